@@ -1,0 +1,89 @@
+// The total on display, and the JSON page that says how old it is.
+import json { Json }
+import ./beats { Elapsed }
+
+pub type Lifetime = Duration where it > 0s
+
+// One instant on both clocks. Ages are measured by `elapsed`, which setting the date doesn't move.
+pub data Instant { elapsed: Elapsed, date: Moment }
+
+// `began` is when its run began. Both times count from the start.
+pub data Total { text: Text, began: Duration, stale_at: Duration }
+
+pub data Counts { launched: Size = 0, missed: Size = 0 }
+
+pub type Board {
+  pub readonly lifetime: Lifetime,
+  pub readonly total: Total? = none,
+  pub counts: Counts = Counts {},
+}
+  claim if @total is some(total) { total.stale_at <= total.began + @lifetime }
+
+// What board.json holds. The optional fields are null until there's a total.
+pub data Page {
+  total: Text? = none,
+  stale: Bool,
+  age_ms: Size? = none,
+  began_at: Moment? = none,
+  stale_at: Moment? = none,
+  written_at: Moment,
+  beats_launched: Size,
+  beats_missed: Size,
+}
+
+pub Page is Json { writes_null = true }
+
+pub fn Board.new(lifetime: Lifetime) -> Board { Board { lifetime } }
+
+pub fn Board.show(edit self, take text: Text, began: Elapsed) {
+  claim @total == Total { text: old text, began, stale_at: began + @lifetime }
+
+  @total = Total { text, began, stale_at: began + @lifetime }
+}
+
+// Marks the total as stale ahead of its time, for when nobody will be there to do it later.
+pub fn Board.retire(edit self, now: Elapsed) {
+  claim if @total is some(total) { total.stale_at <= now }
+
+  if edit @total is some(total) { total.stale_at = min(total.stale_at, now) }
+}
+
+// Returns none if there's no total, or it's stale already.
+pub fn Board.time_to_stale(self, now: Elapsed) -> Duration? {
+  total = try @total
+  if now < total.stale_at { total.stale_at - now } else { none }
+}
+
+pub fn Board.page(self, now: Instant) -> Page {
+  require if @total is some(total) { total.began <= now.elapsed }
+  claim result.total == @total?.text
+  claim result.stale == not (@total is some(total) and now.elapsed < total.stale_at)
+
+  // A page that calls its total fresh has one, whose run began less than a lifetime ago.
+  claim result.stale or (@total is some(total) and now.elapsed < total.began + @lifetime)
+
+  // The age is rounded up, so that it's never understated.
+  claim if @total is some(total) {
+    result.age_ms is some(age) and 0 <= age * 1000 - (now.elapsed - total.began).micros() < 1000
+  }
+
+  blank = Page {
+    stale: true,
+    written_at: now.date,
+    beats_launched: @counts.launched,
+    beats_missed: @counts.missed,
+  }
+
+  total = @total else return blank
+  age = now.elapsed - total.began
+  Page {
+    ..blank,
+    total: total.text,
+    stale: now.elapsed >= total.stale_at,
+    age_ms: age.micros().ceil_div(1000),
+    began_at: now.date - age,
+    stale_at: now.date + (total.stale_at - now.elapsed),
+  }
+}
+
+pub fn Page.encode(self) -> Text { json.encode(self) + "\n" }
