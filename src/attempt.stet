@@ -1,0 +1,95 @@
+// One run of the refresh command, as a process, and whether it came to a total.
+import children
+import exec
+import system
+import tasks
+
+pub data Recipe {
+  program: Setting,
+  arguments: List<Text>,
+  // How long an attempt has to clean up, between SIGTERM and SIGKILL.
+  grace: Duration,
+}
+
+pub type Outcome = total(Text) | failed(LogLine) | cut_off
+
+// Holds the attempt that's running, if there is one.
+pub type Slot { recipe: Recipe, processes: children.Children<Bool>, output: List<u8> = [] }
+
+// There's only ever one child, so its key means nothing.
+const only_child = true
+
+fn Recipe.command(self) -> Command { exec.any_program(@program, @arguments) }
+
+// Fails if the program can't be found or run.
+pub fn Recipe.check(self) { exec.check_exists(@command()) }
+
+pub fn Slot.new(take recipe: Recipe) -> Slot {
+  // The command isn't sent any input, so it needs no room to queue it.
+  Slot { recipe, processes: children.Children<Bool>.new(0) }
+}
+
+// A start that fails comes back from `outcome`, like any other failure.
+pub fn Slot.start(edit self) {
+  // In a tree, the attempt has ended only once all that it started is gone too.
+  options = exec.Start { output: :pipe, error: :inherit, group: :tree(0s) }
+  started = exec.start(@recipe.command(), options)
+  stop = exec.StopOptions { grace: @recipe.grace }
+  if not @processes.add(only_child, started, stop: stop) { panic("an attempt is still running") }
+}
+
+// Waits for at most `time`, and less if the attempt prints something or ends.
+pub fn Slot.wait(edit self, time: Duration) { tasks.limit_waits(time, () => @processes.wait()) }
+
+// Takes in what `wait` found. Returns none unless the attempt has just ended.
+pub fn Slot.outcome(edit self) -> Outcome? {
+  while @processes.next() is some(event) {
+    match event {
+      :output(_, bytes) => @output.extend(bytes)
+      :exited(_, run) => return outcome_of(run.status, run.complete, replace(edit @output, []))
+      :error(_, _) | :writable(_) => panic("only the output is a pipe")
+    }
+  }
+
+  none
+}
+
+// Stops the attempt and waits until it's gone, even in a canceled task.
+pub fn Slot.shut_down(edit self) { @processes.stop_all() }
+
+fn outcome_of(status: exec.ExitStatus, is_complete: Bool, output: [u8]) -> Outcome {
+  // A total is the whole output of a run that succeeded, and any such output that isn't blank is
+  // one.
+  claim (result is :total(_))
+    == (status is :exited(0)
+      and is_complete
+      and output.utf8() is some(text)
+      and not text.trim().is_empty())
+  claim if result is :total(total) { output.utf8() is some(text) and total == text.trim() }
+
+  match status {
+    :exited(0) => {}
+    :exited(code) => return :failed("it exited with {code}")
+    :killed(signal) => return :failed("it was killed by signal {signal}")
+    :not_runnable => return :failed("it isn't a program")
+    :failed(cause) => return :failed("it couldn't be run: {cause}")
+    :needs_terminal => return :failed("it needed the terminal")
+    :timed_out | :too_large | :canceled => return :cut_off
+  }
+
+  if not is_complete {
+    return :failed("it left a process behind, so its output may be incomplete")
+  }
+
+  text = output.utf8() else return :failed("its output isn't UTF-8")
+
+  // A pipeline whose first half failed often exits with 0, and prints nothing.
+  if text.trim().is_empty() { :failed("it printed nothing") } else { :total(text.trim()) }
+}
+
+expect outcome_of(:exited(0), true, " $5\nfrom 2 donors\n") is :total("$5\nfrom 2 donors")
+expect outcome_of(:exited(0), true, " \n") is :failed(_)
+expect outcome_of(:exited(0), true, [0xff]) is :failed(_)
+expect outcome_of(:exited(0), false, "$5") is :failed(_)
+expect outcome_of(:exited(1), true, "$5") is :failed(_)
+expect outcome_of(:canceled, true, "$5") is :cut_off

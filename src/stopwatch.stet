@@ -1,0 +1,20 @@
+// The time since the start. It ignores changes to the date, and counts the time that the machine
+// spends suspended, since a total gets older then too.
+import unix { Process }
+import ./beats { Elapsed }
+import ./board { Instant }
+
+pub type Stopwatch { start_nanos: Int }
+
+pub fn Stopwatch.start() -> Stopwatch { Stopwatch { start_nanos: Process.read_clock(:since_boot) } }
+
+pub fn Stopwatch.elapsed(self) -> Elapsed {
+  1us * ((Process.read_clock(:since_boot) - @start_nanos) / 1000)
+}
+
+pub fn Stopwatch.now(self) -> Instant {
+  // The date is read first, so that a pause between the readings makes a total's dates too early
+  // and not too late.
+  date = Clock.now()
+  Instant { elapsed: @elapsed(), date }
+}

@@ -1,0 +1,96 @@
+#!/usr/bin/env python3
+# Tests the built program, $PROGRAM, with real processes and signals. It runs in an empty folder.
+# Each case waits for what it expects, so a slow machine only makes it take longer.
+import contextlib
+import json
+import os
+import signal
+import subprocess
+import tempfile
+import time
+from pathlib import Path
+
+cases = []
+
+
+def case(function):
+    cases.append(function)
+    return function
+
+
+def launch(options, script):
+    with open("log", "a") as log:
+        command = [os.environ["PROGRAM"], "--out", "out", *options.split(), "sh", "-c", script]
+        return subprocess.Popen(command, stderr=log)
+
+
+@contextlib.contextmanager
+def tote(options, script):
+    process = launch(options, script)
+    try:
+        yield process
+    finally:
+        process.kill()
+        process.wait()
+
+
+def read(name):
+    return Path(name).read_text() if Path(name).exists() else ""
+
+
+def board():
+    """A file that's empty or half written fails the case."""
+    path = Path("out/board.json")
+    return json.loads(path.read_text()) if path.exists() else {}
+
+
+def wait_for(condition):
+    deadline = time.monotonic() + 20
+    while not (found := condition()):
+        assert time.monotonic() < deadline, f"gave up waiting. The log:\n{read('log')[-2000:]}"
+        time.sleep(0.005)
+    return found
+
+
+def is_alive(pid):
+    return Path(f"/proc/{int(pid)}").exists()
+
+
+@case
+def a_reader_only_sees_whole_totals():
+    script = "echo >> runs; n=$(wc -l < runs); yes $n | head -n 50000"
+    with tote("--every 50ms", script):
+        seen = set()
+
+        def has_seen_ten():
+            if total := board().get("total"):
+                lines = total.split("\n")
+                assert lines == [lines[0]] * 50000
+                seen.add(lines[0])
+            return len(seen) >= 10
+
+        wait_for(has_seen_ten)
+
+
+@case
+def a_signal_stops_all_that_the_attempt_started():
+    script = "setsid sh -c 'trap \"\" TERM; echo $$ > pid; exec sleep 60' & wait"
+    with tote("--every 1s", script) as process:
+        pid = wait_for(lambda: read("pid"))
+        process.terminate()
+        assert process.wait() == -signal.SIGTERM
+        assert not is_alive(pid)
+
+
+@case
+def output_that_a_leftover_process_might_add_to_is_refused():
+    with tote("--every 200ms", "printf 12; (sleep 60; echo 34) &"):
+        wait_for(lambda: "left a process behind" in read("log"))
+        assert board().get("total") is None
+
+
+top = os.getcwd()
+for function in cases:
+    os.chdir(tempfile.mkdtemp(dir=top))
+    print(function.__name__, flush=True)
+    function()
