@@ -4,22 +4,27 @@
 import cli
 import io
 import sockets
+import tasks
 import ./attempt { Recipe, Slot }
 import ./beats { Beats, Period }
-import ./board { Board }
-import ./runner
+import ./board { Board, Lifetime }
+import ./publisher { Display, Draft }
+import ./runner { Runner }
+import ./stopwatch { Stopwatch }
 
 // Runs a command on a fixed beat, and publishes the total that it prints.
 data Options {
-  period: Period,        // the time between beats, such as 5s
-  out: cli.File,         // the folder to keep board.json in
-  command: cli.Setting,  // the program that prints the total
+  period: Period,          // the time between beats, such as 5s
+  out: cli.File,           // the folder to keep board.json in
+  stale_after: Lifetime?,  // the age at which a total is stale (default: three beats)
+  command: cli.Setting,    // the program that prints the total
   arguments: cli.Rest,
 }
 
 Options is cli.Cli {
   period as "--every DURATION"
   out as "--out FOLDER"
+  stale_after as "--stale-after DURATION"
   command as "COMMAND"
   arguments as "ARGUMENT"
 }
@@ -30,12 +35,20 @@ fn serve(folder: Path, options: Options, recipe: Recipe) -> u8 {
   }
 
   io.make_folders(folder)
-  runner.run(
-    "{folder}/board.json",
-    Beats.new(options.period),
-    Board.new(options.period * 3),
-    Slot.new(recipe),
-  )
+  file: Path = "{folder}/board.json"
+
+  // A folder that can't be written is refused now, though a later failure to save is outlasted.
+  watch = Stopwatch.start()
+  board = Board.new(options.stale_after else options.period * 3)
+  if publisher.save(file, board.page(watch.now())) is some(error) { fail error }
+
+  with Display = Draft.new(board) {
+    var runner = Runner.new(watch, Beats.new(options.period), Slot.new(recipe))
+    tasks.cancel_when(() => runner.run(), () => publisher.keep_current(file, watch))
+    publisher.sign_off(file, watch)
+    runner.shut_down()
+  }
+
   0
 }
 

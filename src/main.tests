@@ -2,7 +2,10 @@
 import exec { Script }
 import json
 import sim
-import server/scenarios { CommandResult, HostProcess, read_file, run_command, start_command, wait }
+import server/scenarios {
+  CommandResult, HostProcess, consistently, move_clock, read_file, run_command, set_disk_fault,
+  start_command, wait,
+}
 import ./board { Page }
 
 with scenarios
@@ -75,5 +78,74 @@ test "a wrong command line is refused" {
     expect run_command(
       each("--every 0s --out out sum", "--out out sum", "--every 1s --out out")
     ).exit_code == 2
+  })
+}
+
+test "a total goes stale on time, counting from when its run began" {
+  with_sum([prints("$1", 4s), Script { code: 1 }, prints("$2", 1s)], () => {
+    tote = start_tote("--stale-after 15.5s")
+    wait(1s)
+    expect page() is Page { total: none, stale: true, .. }
+    wait(3.1s)
+    expect page() is Page { total: some("$1"), stale: false, age_ms: some(4000..=4100), .. }
+    wait(11.3s)
+    expect not page().stale
+    wait(200ms)
+    expect page() is Page { total: some("$1"), stale: true, .. }
+    expect tote.stderr().ends_with("tote: the total is stale\n")
+    wait(6s)
+    expect page() is Page { total: some("$2"), stale: false, .. }
+  })
+}
+
+test "a total that took too long is stale when it arrives" {
+  with_sum([prints("$1", 4s)], () => {
+    _ = start_tote("--stale-after 3s")
+    expect consistently(30s, () => read_file("out/board.json") is none or page().stale)
+    expect page().total == "$1"
+  })
+}
+
+test "setting the date doesn't move the beat or change an age" {
+  with_sum([prints("$1", 1s)], () => {
+    _ = start_tote()
+    wait(2s)
+    move_clock(each(-1h, 1h))
+    wait(3.5s)
+    expect page() is Page { stale: false, age_ms: some(4500..=5500), beats_missed: 0, .. }
+    expect Exec.calls.size == 1
+  })
+}
+
+test "a signal marks the total as stale, and stops the attempt" {
+  with_sum([prints("$1", 1s), prints("$2", 9s)], () => {
+    tote = start_tote()
+    wait(11s)
+    tote.signal(:term)
+    expect tote.wait_for_exit(1s) == 143 and Exec.signals.has(:term)
+    expect page() is Page { total: some("$1"), stale: true, .. }
+  })
+}
+
+test "a full disk is reported once, and outlasted" {
+  with_sum([prints("$1", 1s), prints("$2", 1s)], () => {
+    tote = start_tote()
+    wait(2s)
+    set_disk_fault(:full)
+    wait(12s)
+    expect page().total == "$1" and tote.stderr().count("can't publish") == 1
+    set_disk_fault(:ok)
+    wait(1.1s)
+    expect page().total == "$2" and tote.stderr().ends_with("tote: publishing again\n")
+  })
+}
+
+test "a slow disk doesn't cost a beat" {
+  with_sum([prints("$1", 1s)], () => {
+    tote = start_tote()
+    wait(2s)
+    set_disk_fault(:slow(8s))
+    wait(59s)
+    expect Exec.calls.size == 7 and not tote.stderr().contains("missed")
   })
 }

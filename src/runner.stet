@@ -1,31 +1,27 @@
 // The event loop. It waits for the next beat and for the attempt at the same time.
-import io
 import tasks
 import ./attempt { Outcome, Slot }
-import ./beats { Beats, Elapsed, Span }
-import ./board { Board, Counts }
+import ./beats { Beats, Span }
+import ./board { Counts }
+import ./publisher { Display }
 import ./stopwatch { Stopwatch }
 
-type Runner {
-  file: Path,
-  watch: Stopwatch,
-  beats: Beats,
-  board: Board,
-  slot: Slot,
-  is_running: Bool = false,
+pub type Runner { watch: Stopwatch, beats: Beats, slot: Slot, is_running: Bool = false }
+
+pub fn Runner.new(watch: Stopwatch, take beats: Beats, take slot: Slot) -> Runner {
+  Runner { watch, beats, slot }
 }
 
-// Launches attempts until the task is canceled, and then stops the one that's running.
-pub fn run(file: Path, take beats: Beats, take board: Board, take slot: Slot) {
-  var runner = Runner { file, watch: Stopwatch.start(), beats, board, slot }
+// Launches attempts until the task is canceled.
+pub fn Runner.run(edit self) {
   while not tasks.is_canceled() {
-    runner.keep_beat()
-    runner.slot.wait(runner.beats.time_to_change(runner.watch.elapsed()))
-    if runner.slot.outcome() is some(outcome) { runner.finish(outcome) }
+    @keep_beat()
+    @slot.wait(@beats.time_to_change(@watch.elapsed()))
+    if @slot.outcome() is some(outcome) { @finish(outcome) }
   }
-
-  runner.slot.shut_down()
 }
+
+pub fn Runner.shut_down(edit self) { @slot.shut_down() }
 
 fn Runner.keep_beat(edit self) {
   now = @watch.elapsed()
@@ -37,17 +33,14 @@ fn Runner.keep_beat(edit self) {
   }
 
   if missed is some(span) { Log.line("tote: missed {describe(span)}") }
-  @board.counts = Counts { launched: @beats.launched, missed: @beats.missed }
+  Display.count(Counts { launched: @beats.launched, missed: @beats.missed })
 }
 
 fn Runner.finish(edit self, outcome: Outcome) {
   @is_running = false
   began = @beats.last_launch else panic("an attempt that ends was launched")
   match outcome {
-    :total(text) => {
-      @board.show(text, began)
-      io.save(@file, @board.page(@watch.now()).encode())
-    }
+    :total(text) => Display.show(text, began)
     :failed(reason) => Log.line("tote: the attempt failed: {reason}")
     :cut_off => {}
   }

@@ -1,0 +1,83 @@
+// Keeps board.json up to date. It has a task of its own, so that a slow disk doesn't delay a beat.
+import io
+import tasks
+import ./beats { Elapsed }
+import ./board { Board, Counts, Page }
+import ./stopwatch { Stopwatch }
+
+// The page is saved at least this often. That keeps its age current, retries a save that failed,
+// and catches up after a suspend, which a sleep doesn't count.
+const heartbeat = 1s
+
+const changed = tasks.Notify.new()
+
+pub shared port Display = Draft { show, count, collect, has_changed }
+
+// The board as it should be. Changes that come during a save are all covered by the next one.
+pub type Draft { board: Board, is_collected: Bool = false }
+
+pub fn Draft.new(take board: Board) -> Draft { Draft { board } }
+
+fn Draft.show(edit self, take text: Text, began: Elapsed) {
+  @board.show(text, began)
+  @is_collected = false
+  changed.wake_all()
+}
+
+fn Draft.count(edit self, counts: Counts) {
+  if counts == @board.counts { return }
+  @board.counts = counts
+  @is_collected = false
+  changed.wake_all()
+}
+
+fn Draft.collect(edit self) -> Board {
+  @is_collected = true
+  @board
+}
+
+fn Draft.has_changed(self) -> Bool { not @is_collected }
+
+// Saves the Display whenever it changes or goes stale, until the task is canceled.
+pub fn keep_current(file: Path, watch: Stopwatch) {
+  var was_stale = true, is_failing = false
+  while not tasks.is_canceled() {
+    board = Display.collect()
+    now = watch.now()
+    page = board.page(now)
+    if save(file, page) is some(error) {
+      if tasks.is_canceled() { return }
+      if not is_failing {
+        Log.line("tote: can't publish, but will keep trying: {error}")
+      }
+
+      is_failing = true
+    } else {
+      if is_failing { Log.line("tote: publishing again") }
+      is_failing = false
+    }
+
+    if page.stale and not was_stale { Log.line("tote: the total is stale") }
+    was_stale = page.stale
+
+    // This counts from before the save, in case the total went stale during it.
+    next_save = now.elapsed + min(heartbeat, board.time_to_stale(now.elapsed) else heartbeat)
+    _ = changed.wait_until(next_save - watch.elapsed(), () => Display.has_changed())
+  }
+}
+
+// Saves the Display with its total marked as stale, since nobody will be there to mark it later.
+pub fn sign_off(file: Path, watch: Stopwatch) {
+  var board = Display.collect()
+  now = watch.now()
+  board.retire(now.elapsed)
+  if tasks.uncanceled(5s, () => save(file, board.page(now))) is some(error) {
+    Log.line("tote: can't mark the total as stale: {error}")
+  }
+}
+
+// Returns the error, if there was one.
+pub fn save(file: Path, page: Page) -> io.Error? {
+  io.save(file, page.encode()) catch e { return e }
+  none
+}
