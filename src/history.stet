@@ -1,0 +1,59 @@
+// How long recent attempts took, and what that says about one that's overrunning.
+import ./beats { Elapsed }
+import ./board { Lifetime }
+
+// Enough to remember an occasional stall, and few enough to notice when the command changes pace.
+const remembered = 20
+
+data Run { length: Elapsed, gave_total: Bool }
+
+pub type History { runs: List<Run> = [] } where runs.size <= remembered
+
+// How long a total is expected to take from now, either way. `restarting` is none if no attempt
+// has succeeded in less time than this one has had already.
+pub data Forecast { waiting: Duration, restarting: Duration? }
+
+pub fn History.new() -> History { History {} }
+
+pub fn History.record(edit self, length: Elapsed, gave_total: Bool) {
+  if @runs.size == remembered { _ = @runs.remove(0) }
+  @runs.push(Run { length, gave_total })
+}
+
+// Splits each past run at `age`. The parts before it show what starting over costs, and the parts
+// after it what waiting does. Each cost is the time spent for each total delivered, so a run that
+// failed or was cut off counts against the part that it used, with no guess at how it would have
+// ended. Returns none if no recent run succeeded.
+pub fn History.forecast(self, age: Elapsed) -> Forecast? {
+  successes = @runs.filter(run => run.gave_total).map(run => run.length)
+  longest = try successes.max()
+
+  // Time beyond the longest success is left out. Otherwise each stall that was waited for would
+  // make starting over look dearer, and the next would be given longer still.
+  split = min(age, longest)
+  before = @runs.sum(run => min(run.length, split).micros())
+  early = successes.count(length => length <= split)
+  restarting = if early > 0 { some(1us * (before / early)) } else { none }
+
+  // An attempt that has outlasted every success is expected to need as long again as it's overdue.
+  late = successes.size - early
+  if late == 0 { return Forecast { waiting: age - longest, restarting } }
+
+  after = @runs.sum(run => max(run.length - split, 0s).micros())
+  Forecast { waiting: 1us * (after / late), restarting }
+}
+
+// Whether starting over should give a fresh total sooner than waiting for an attempt of this age.
+pub fn favors_restart(forecast: Forecast?, age: Elapsed, lifetime: Lifetime) -> Bool {
+  // An attempt isn't thrown away if it should give a fresh total as soon as a new one would.
+  claim if forecast is some(known) and age + known.waiting < lifetime {
+    result == (known.restarting is some(time) and time < known.waiting)
+  }
+
+  // With nothing to go on, an attempt is kept for as long as its total could still be fresh.
+  Forecast { waiting, restarting } = forecast else return age >= lifetime
+  time = restarting else return false
+
+  // A total's age counts from when its run began, so the quicker one may be stale when it arrives.
+  time < waiting or (age + waiting >= lifetime and time < lifetime)
+}
