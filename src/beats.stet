@@ -72,6 +72,15 @@ pub fn Beats.launch(edit self, now: Elapsed) {
   @last_launch = now
 }
 
+// Gives up the next beat without waiting for it to close.
+pub fn Beats.skip(edit self) {
+  claim @next == old @next + 1 and @missed == old @missed + 1
+  claim @last_launch == old @last_launch and @period == old @period
+
+  @next += 1
+  @missed += 1
+}
+
 // How long it is until the next beat closes, if it's open, or else until it opens.
 pub fn Beats.time_to_change(self, now: Elapsed) -> Duration {
   due = @period * @next

@@ -1,0 +1,127 @@
+// Decides what to do on each beat. It's told the time, and touches nothing outside.
+import ./beats { Beats, Elapsed, Period, Span }
+import ./board { Lifetime }
+import ./history { Forecast, History, favors_restart }
+
+pub data Rules { lifetime: Lifetime, max_replacements: Size }
+
+// An attempt that's being replaced is `stopping` until all of it is gone.
+pub type Attempt = absent | running | stopping
+
+// `cut_off` means that this program stopped the attempt.
+pub type Ending = succeeded | failed | cut_off
+
+// What to do about an attempt that's still running on a beat.
+// - `wait`: hold the beat, and launch it if the attempt ends before the beat closes.
+// - `skip`: give the beat up.
+// - `replace`: stop the attempt, and launch the beat once it's gone.
+pub type Verdict = wait | skip | replace
+
+// `is_capped` means that the attempt would have been replaced, but for the cap.
+pub data Overrun {
+  beat: Size,
+  verdict: Verdict,
+  age: Elapsed,
+  forecast: Forecast?,
+  is_capped: Bool,
+}
+
+pub type Action = nothing | launch | overrun(Overrun)
+
+pub type Schedule {
+  pub readonly rules: Rules,
+  pub readonly beats: Beats,
+  pub readonly attempt: Attempt = :absent,
+  // How many attempts have been replaced since one last ended by itself.
+  pub readonly replacements: Size = 0,
+  // The latest beat that had a verdict, so that none has two.
+  judged: Size? = none,
+  history: History = History.new(),
+}
+  claim @replacements <= @rules.max_replacements
+  claim @attempt is :absent or @beats.last_launch is not none
+
+pub fn Schedule.new(period: Period, rules: Rules) -> Schedule {
+  Schedule { rules, beats: Beats.new(period) }
+}
+
+// Returns the beats that have closed without a launch. Call it before `act`.
+pub fn Schedule.expire(edit self, now: Elapsed) -> Span? { @beats.expire(now) }
+
+// The caller has to carry out the action that this returns.
+pub fn Schedule.act(edit self, now: Elapsed) -> Action {
+  require if @beats.last_launch is some(began) { began <= now }
+  spec replaces = result is :overrun(Overrun { verdict: :replace, .. })
+
+  // A beat is launched exactly when it's open and the last attempt is gone, and never in a burst.
+  claim (result is :launch) == ((old @beats).is_open(now) and old @attempt is :absent)
+  claim if result is :launch and old @beats.last_launch is some(before) {
+    2 * (now - before).micros() > @beats.period.micros()
+  }
+
+  claim @beats.last_launch == if result is :launch { some(now) } else { old @beats.last_launch }
+  claim @attempt
+    == if result is :launch { :running } else if replaces { :stopping } else { old @attempt }
+
+  // Each replacement counts toward the cap.
+  claim @replacements == old @replacements + if replaces { 1 } else { 0 }
+
+  if not @beats.is_open(now) { return :nothing }
+  match @attempt {
+    :absent => {
+      @beats.launch(now)
+      @attempt = :running
+      :launch
+    }
+    :running if @judged != @beats.next => {
+      overrun = @judge(now)
+      @judged = overrun.beat
+      match overrun.verdict {
+        :wait => {}
+        :skip => @beats.skip()
+        :replace => {
+          @attempt = :stopping
+          @replacements += 1
+        }
+      }
+
+      :overrun(overrun)
+    }
+    :running | :stopping => :nothing
+  }
+}
+
+// Records that the attempt is gone, along with all that it started.
+pub fn Schedule.finish(edit self, now: Elapsed, ending: Ending) {
+  require @attempt is not :absent
+  claim @attempt is :absent and @beats == old @beats
+  claim @replacements == if ending is :cut_off { old @replacements } else { 0 }
+
+  @history.record(now - @began(), ending is :succeeded)
+  @attempt = :absent
+  if ending is not :cut_off { @replacements = 0 }
+}
+
+// When the latest attempt began.
+pub fn Schedule.began(self) -> Elapsed {
+  @beats.last_launch else panic("nothing has been launched")
+}
+
+fn Schedule.judge(self, now: Elapsed) -> Overrun {
+  age: Elapsed = now - @began()
+  forecast = @history.forecast(age)
+  should_restart = favors_restart(forecast, age, @rules.lifetime)
+  is_capped = should_restart and @replacements >= @rules.max_replacements
+
+  // With no forecast the beat is held, since that costs nothing.
+  ends_too_late = forecast is some(known) and known.waiting >= @beats.time_to_change(now)
+  verdict: Verdict = if should_restart and not is_capped {
+    :replace
+  } else if ends_too_late {
+    :skip
+  } else {
+    :wait
+  }
+
+  Overrun { beat: @beats.next, verdict, age, forecast, is_capped }
+}
