@@ -38,6 +38,9 @@ pub fn Slot.start(edit self) {
   if not @processes.add(only_child, started, stop: stop) { panic("an attempt is still running") }
 }
 
+// Begins to stop the attempt. It has ended once `outcome` says so.
+pub fn Slot.stop(edit self) { @processes.stop(only_child) }
+
 // Waits for at most `time`, and less if the attempt prints something or ends.
 pub fn Slot.wait(edit self, time: Duration) { tasks.limit_waits(time, () => @processes.wait()) }
 

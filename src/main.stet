@@ -6,18 +6,21 @@ import io
 import sockets
 import tasks
 import ./attempt { Recipe, Slot }
-import ./beats { Beats, Period }
+import ./beats { Period }
 import ./board { Board, Lifetime }
 import ./publisher { Display, Draft }
 import ./runner { Runner }
+import ./schedule { Rules, Schedule }
 import ./stopwatch { Stopwatch }
 
 // Runs a command on a fixed beat, and publishes the total that it prints.
 data Options {
-  period: Period,          // the time between beats, such as 5s
-  out: cli.File,           // the folder to keep board.json in
+  period: Period,  // the time between beats, such as 5s
+  out: cli.File,  // the folder to keep board.json in
   stale_after: Lifetime?,  // the age at which a total is stale (default: three beats)
-  command: cli.Setting,    // the program that prints the total
+  max_replacements: Size = 2,  // how many attempts in a row may be replaced
+  grace: Grace?,  // the time from SIGTERM to SIGKILL (default: a quarter beat, up to 1s)
+  command: cli.Setting,  // the program that prints the total
   arguments: cli.Rest,
 }
 
@@ -25,9 +28,12 @@ Options is cli.Cli {
   period as "--every DURATION"
   out as "--out FOLDER"
   stale_after as "--stale-after DURATION"
+  grace as "--grace DURATION"
   command as "COMMAND"
   arguments as "ARGUMENT"
 }
+
+type Grace = Duration where it >= 0s
 
 fn serve(folder: Path, options: Options, recipe: Recipe) -> u8 {
   recipe.check() catch e {
@@ -37,13 +43,13 @@ fn serve(folder: Path, options: Options, recipe: Recipe) -> u8 {
   io.make_folders(folder)
   file: Path = "{folder}/board.json"
 
-  // A folder that can't be written is refused now, though a later failure to save is outlasted.
   watch = Stopwatch.start()
-  board = Board.new(options.stale_after else options.period * 3)
-  if publisher.save(file, board.page(watch.now())) is some(error) { fail error }
+  lifetime = options.stale_after else options.period * 3
+  board = Board.new(lifetime)
 
   with Display = Draft.new(board) {
-    var runner = Runner.new(watch, Beats.new(options.period), Slot.new(recipe))
+    rules = Rules { lifetime, max_replacements: options.max_replacements }
+    var runner = Runner.new(watch, Schedule.new(options.period, rules), Slot.new(recipe))
     tasks.cancel_when(() => runner.run(), () => publisher.keep_current(file, watch))
     publisher.sign_off(file, watch)
     runner.shut_down()
@@ -57,7 +63,8 @@ fn main() -> u8 {
   recipe = Recipe {
     program: options.command.setting(),
     arguments: options.arguments.texts(),
-    grace: options.period / 4,
+    // By default, even an attempt that ignores SIGTERM is gone before its beat closes.
+    grace: options.grace else min(options.period / 4, 1s),
   }
 
   // A signal cancels the work, which then needs long enough to stop the attempt.

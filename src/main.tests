@@ -149,3 +149,51 @@ test "a slow disk doesn't cost a beat" {
     expect Exec.calls.size == 7 and not tote.stderr().contains("missed")
   })
 }
+
+fn stalls(ignores_signals: Bool = false) -> Script {
+  Script { steps: [:stdout("$0"), :sleep(24h)], ignores_signals }
+}
+
+test "a stall is replaced, and what it had printed is dropped" {
+  with_sum([prints("$1", 2s), stalls(each(false, true)), prints("$3", 2s)], () => {
+    tote = start_tote()
+    wait(21.5s)
+    expect page().total == "$1" and Exec.calls.size == 3
+    wait(2s)
+    expect page() is Page { total: some("$3"), beats_launched: 3, beats_missed: 0, .. }
+    expect tote.stderr()
+      == "tote: beat 2: replacing (running for 10s; about 8s to go, or 2s to start over)\n"
+  })
+}
+
+test "a slow command's beats are held or skipped, and the missed ones are reported" {
+  with_sum([prints("$1", 13s)], () => {
+    tote = start_tote()
+    wait(35s)
+    expect tote.stderr().lines() == [
+      "tote: beat 1: waiting (running for 10s; no recent success to go on)",
+      "tote: beat 2: skipping (running for 7s; about 6s to go, and none has been quicker)",
+      "tote: missed beat 2",
+    ]
+    expect page() is Page { beats_launched: 3, beats_missed: 1, .. } and Exec.signals.is_empty()
+  })
+}
+
+test "at the cap, a stall is left to run while the total goes stale" {
+  with_sum([prints("$1", 1s), stalls()], () => {
+    tote = start_tote("--max-replacements 3")
+    wait(107s)
+    expect Exec.calls.size == 5 and tote.stderr().count("no replacements left") == 6
+    expect page() is Page { total: some("$1"), stale: true, beats_launched: 5, beats_missed: 6, .. }
+  })
+}
+
+test "nothing is launched until a replaced attempt is gone" {
+  with_sum([prints("$1", 1s), stalls(ignores_signals: true), prints("$3", 1s)], () => {
+    tote = start_tote("--grace 17s")
+    wait(39s)
+    expect Exec.calls.size == 2 and tote.stderr().count("missed beat") == 2
+    wait(3s)
+    expect page().total == "$3"
+  })
+}

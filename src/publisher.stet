@@ -77,7 +77,7 @@ pub fn sign_off(file: Path, watch: Stopwatch) {
 }
 
 // Returns the error, if there was one.
-pub fn save(file: Path, page: Page) -> io.Error? {
+fn save(file: Path, page: Page) -> io.Error? {
   io.save(file, page.encode()) catch e { return e }
   none
 }

@@ -1,51 +1,61 @@
 // The event loop. It waits for the next beat and for the attempt at the same time.
 import tasks
 import ./attempt { Outcome, Slot }
-import ./beats { Beats, Span }
+import ./beats { Elapsed }
 import ./board { Counts }
 import ./publisher { Display }
+import ./report
+import ./schedule { Schedule }
 import ./stopwatch { Stopwatch }
 
-pub type Runner { watch: Stopwatch, beats: Beats, slot: Slot, is_running: Bool = false }
+pub type Runner { watch: Stopwatch, schedule: Schedule, slot: Slot }
 
-pub fn Runner.new(watch: Stopwatch, take beats: Beats, take slot: Slot) -> Runner {
-  Runner { watch, beats, slot }
+pub fn Runner.new(watch: Stopwatch, take schedule: Schedule, take slot: Slot) -> Runner {
+  Runner { watch, schedule, slot }
 }
 
 // Launches attempts until the task is canceled.
 pub fn Runner.run(edit self) {
   while not tasks.is_canceled() {
-    @keep_beat()
-    @slot.wait(@beats.time_to_change(@watch.elapsed()))
+    now = @watch.elapsed()
+    @keep_beat(now)
+
+    // This counts from `now`, or a beat that has opened since then would be slept through.
+    wake_at = now + @schedule.beats.time_to_change(now)
+    @slot.wait(wake_at - @watch.elapsed())
     if @slot.outcome() is some(outcome) { @finish(outcome) }
   }
 }
 
 pub fn Runner.shut_down(edit self) { @slot.shut_down() }
 
-fn Runner.keep_beat(edit self) {
-  now = @watch.elapsed()
-  missed = @beats.expire(now)
-  if not @is_running and @beats.is_open(now) {
-    @beats.launch(now)
-    @slot.start()
-    @is_running = true
+fn Runner.keep_beat(edit self, now: Elapsed) {
+  missed = @schedule.expire(now)
+  action = @schedule.act(now)
+
+  // Writing to the log can block, so the action is carried out first.
+  match action {
+    :nothing => {}
+    :launch => @slot.start()
+    :overrun(overrun) => if overrun.verdict is :replace { @slot.stop() }
   }
 
-  if missed is some(span) { Log.line("tote: missed {describe(span)}") }
-  Display.count(Counts { launched: @beats.launched, missed: @beats.missed })
+  Display.count(Counts { launched: @schedule.beats.launched, missed: @schedule.beats.missed })
+  if missed is some(span) { report.missed(span) }
+  if action is :overrun(overrun) { report.overrun(overrun) }
 }
 
 fn Runner.finish(edit self, outcome: Outcome) {
-  @is_running = false
-  began = @beats.last_launch else panic("an attempt that ends was launched")
+  now = @watch.elapsed()
   match outcome {
-    :total(text) => Display.show(text, began)
-    :failed(reason) => Log.line("tote: the attempt failed: {reason}")
-    :cut_off => {}
+    :total(text) => {
+      Display.show(text, @schedule.began())
+      @schedule.finish(now, :succeeded)
+    }
+    :failed(reason) => {
+      Log.line("tote: the attempt failed: {reason}")
+      @schedule.finish(now, :failed)
+    }
+    :cut_off => @schedule.finish(now, :cut_off)
   }
-}
-
-fn describe(span: Span) -> LogLine {
-  if span.first == span.last { "beat {span.first}" } else { "beats {span.first} to {span.last}" }
 }

@@ -4,6 +4,7 @@
 import contextlib
 import json
 import os
+import re
 import signal
 import subprocess
 import tempfile
@@ -87,6 +88,47 @@ def output_that_a_leftover_process_might_add_to_is_refused():
     with tote("--every 200ms", "printf 12; (sleep 60; echo 34) &"):
         wait_for(lambda: "left a process behind" in read("log"))
         assert board().get("total") is None
+
+
+@case
+def a_replaced_attempt_is_gone_before_the_next_starts():
+    # Every other run stalls in a nasty way, while it or a process that it started holds a lock.
+    script = """
+      exec 9> running; flock -n 9 || echo >> overlaps
+      echo >> runs; n=$(wc -l < runs)
+      case $n in
+        2) trap 'echo partial; exit 0' TERM; sleep 60 & wait ;;
+        4) trap '' TERM; sleep 60 ;;
+        6) setsid sh -c "trap '' TERM; sleep 60" & wait ;;
+        8) kill -STOP $$ ;;
+      esac
+      echo total $n
+    """
+    with tote("--every 200ms", script):
+
+        def has_got_past_the_stalls():
+            total = board().get("total") or "total 0"
+            assert "partial" not in total
+            return int(total.split()[1]) >= 9
+
+        wait_for(has_got_past_the_stalls)
+        assert not Path("overlaps").exists()
+
+
+@case
+def the_beats_lost_to_a_pause_are_reported_and_not_made_up():
+    with tote("--every 200ms", "echo 1") as process:
+        wait_for(lambda: board().get("total"))
+        process.send_signal(signal.SIGSTOP)
+        time.sleep(1.3)
+        before = board()["beats_launched"]
+        process.send_signal(signal.SIGCONT)
+        wait_for(lambda: board()["beats_launched"] >= before + 5)
+        process.terminate()
+        process.wait()
+    spans = re.findall(r"missed beats? (\d+)(?: to (\d+))?", read("log"))
+    reported = sum(int(last or first) - int(first) + 1 for first, last in spans)
+    assert reported == board()["beats_missed"] >= 5
 
 
 top = os.getcwd()

@@ -1,0 +1,33 @@
+// The log's lines about beats.
+import ./beats { Span }
+import ./history { Forecast }
+import ./schedule { Overrun, Verdict }
+
+pub fn missed(span: Span) {
+  if span.first == span.last {
+    Log.line("tote: missed beat {span.first}")
+  } else {
+    Log.line("tote: missed beats {span.first} to {span.last}")
+  }
+}
+
+pub fn overrun(found: Overrun) {
+  cap: LogLine = if found.is_capped { "; no replacements left" } else { "" }
+  reasons: LogLine = "running for {rounded(found.age)}; {outlook(found.forecast)}{cap}"
+  Log.line("tote: beat {found.beat}: {verb(found.verdict)} ({reasons})")
+  if found.verdict is :skip { missed(Span { first: found.beat, last: found.beat }) }
+}
+
+table verb(verdict: Verdict) -> LogLine {
+  :wait    => "waiting"
+  :skip    => "skipping"
+  :replace => "replacing"
+}
+
+fn outlook(forecast: Forecast?) -> LogLine {
+  Forecast { waiting, restarting } = forecast else return "no recent success to go on"
+  time = restarting else return "about {rounded(waiting)} to go, and none has been quicker"
+  "about {rounded(waiting)} to go, or {rounded(time)} to start over"
+}
+
+fn rounded(time: Duration) -> Duration { time.round_down(1ms) }
