@@ -1,6 +1,8 @@
 // One run of the refresh command, as a process, and whether it came to a total.
 import children
 import exec
+import io
+import net
 import system
 import tasks
 
@@ -14,7 +16,12 @@ pub data Recipe {
 pub type Outcome = total(Text) | failed(LogLine) | cut_off
 
 // Holds the attempt that's running, if there is one.
-pub type Slot { recipe: Recipe, processes: children.Children<Bool>, output: List<u8> = [] }
+pub type Slot {
+  recipe: Recipe,
+  lock: net.Conn,
+  processes: children.Children<Bool>,
+  output: List<u8> = [],
+}
 
 // There's only ever one child, so its key means nothing.
 const only_child = true
@@ -24,15 +31,22 @@ fn Recipe.command(self) -> Command { exec.any_program(@program, @arguments) }
 // Fails if the program can't be found or run.
 pub fn Recipe.check(self) { exec.check_exists(@command()) }
 
-pub fn Slot.new(take recipe: Recipe) -> Slot {
+// Each attempt holds a copy of `lock`. So if this program is killed, the next can't launch an
+// attempt until the last one's processes are gone.
+pub fn Slot.new(take recipe: Recipe, lock: io.Lock) -> Slot {
+  handle = match Exec.from_file(lock.file, 0) {
+    :ok(opened) => opened
+    :failed(cause) => fail cause
+  }
+
   // The command isn't sent any input, so it needs no room to queue it.
-  Slot { recipe, processes: children.Children<Bool>.new(0) }
+  Slot { recipe, lock: handle, processes: children.Children<Bool>.new(0) }
 }
 
 // A start that fails comes back from `outcome`, like any other failure.
 pub fn Slot.start(edit self) {
   // In a tree, the attempt has ended only once all that it started is gone too.
-  options = exec.Start { output: :pipe, error: :inherit, group: :tree(0s) }
+  options = exec.Start { output: :pipe, error: :inherit, group: :tree(0s), extra_fds: [@lock.id()] }
   started = exec.start(@recipe.command(), options)
   stop = exec.StopOptions { grace: @recipe.grace }
   if not @processes.add(only_child, started, stop: stop) { panic("an attempt is still running") }

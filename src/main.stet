@@ -35,21 +35,30 @@ Options is cli.Cli {
 
 type Grace = Duration where it >= 0s
 
+// This gives the attempt of a tote that has just been killed time to go.
+const lock_wait = 2s
+
 fn serve(folder: Path, options: Options, recipe: Recipe) -> u8 {
   recipe.check() catch e {
     return io.report(1, "tote: can't run {options.command.text()}: {e}")
   }
 
   io.make_folders(folder)
-  file: Path = "{folder}/board.json"
 
+  // The system releases the lock however this process ends, so it's never left stale.
+  lock = io.lock("{folder}/board.lock", lock_wait) catch io.Error { reason: :busy, .. } {
+    return io.report(1, "tote: another tote, or its attempt, is using {folder.display()}")
+  }
+
+  slot = Slot.new(recipe, lock)
+  file: Path = "{folder}/board.json"
   watch = Stopwatch.start()
   lifetime = options.stale_after else options.period * 3
   board = Board.new(lifetime)
 
   with Display = Draft.new(board) {
     rules = Rules { lifetime, max_replacements: options.max_replacements }
-    var runner = Runner.new(watch, Schedule.new(options.period, rules), Slot.new(recipe))
+    var runner = Runner.new(watch, Schedule.new(options.period, rules), slot)
     tasks.cancel_when(() => runner.run(), () => publisher.keep_current(file, watch))
     publisher.sign_off(file, watch)
     runner.shut_down()

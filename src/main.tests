@@ -197,3 +197,18 @@ test "nothing is launched until a replaced attempt is gone" {
     expect page().total == "$3"
   })
 }
+
+test "of two copies that start together, only one launches anything" {
+  with_sum([prints("$1", 1s)], () => {
+    copies = simulate(only: [], () => {
+      started = [start_tote(), start_tote()]
+      wait(5s)
+      started
+    })
+
+    refused = copies.filter(tote => tote.exit_code() is not none)
+    expect refused.size == 1 and refused[0].exit_code() == 1
+    expect refused[0].stderr().contains("another tote")
+    expect Exec.calls.size == 1 and page().total == "$1"
+  })
+}

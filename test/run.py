@@ -131,6 +131,25 @@ def the_beats_lost_to_a_pause_are_reported_and_not_made_up():
     assert reported == board()["beats_missed"] >= 5
 
 
+@case
+def a_tote_that_follows_a_killed_one_does_not_overlap_its_attempt():
+    script = "exec 9> running; flock -n 9 || echo >> overlaps; setsid sleep 60 & echo $! >> pids; wait"
+    for count in range(1, 11):
+        with tote("--every 1m", script):
+            wait_for(lambda: len(read("pids").split()) == count)
+    wait_for(lambda: not any(map(is_alive, read("pids").split())))
+    assert not Path("overlaps").exists()
+
+
+@case
+def a_second_tote_is_refused():
+    with tote("--every 100ms", "echo first"):
+        wait_for(lambda: board().get("total"))
+        with tote("--every 100ms", "touch second") as second:
+            assert second.wait(20) == 1
+        assert "another tote" in read("log") and not Path("second").exists()
+
+
 top = os.getcwd()
 for function in cases:
     os.chdir(tempfile.mkdtemp(dir=top))
