@@ -31,7 +31,10 @@ pub data Page {
   beats_missed: Size,
 }
 
-pub Page is Json { writes_null = true }
+pub Page is Json {
+  writes_null = true
+  is_saved = true
+}
 
 pub fn Board.new(lifetime: Lifetime) -> Board { Board { lifetime } }
 
@@ -39,6 +42,24 @@ pub fn Board.show(edit self, take text: Text, began: Elapsed) {
   claim @total == Total { text: old text, began, stale_at: began + @lifetime }
 
   @total = Total { text, began, stale_at: began + @lifetime }
+}
+
+// Keeps an earlier run's total on display. It's marked as stale, because only the date says how old
+// it is, and the date may have been set since.
+pub fn Board.inherit(edit self, page: Page, now: Instant) {
+  claim @total == old @total or (@total is some(total) and total.stale_at <= now.elapsed)
+
+  Page {
+    total: some(text),
+    age_ms: some(age_ms),
+    began_at: some(began_at),
+    stale_at: some(stale_at),
+    ..,
+  } = page else return
+
+  began = now.elapsed - max(now.date - began_at, Duration.from_ms(age_ms))
+  lasted = min(stale_at - began_at, @lifetime)
+  @total = Total { text, began, stale_at: min(began + lasted, now.elapsed) }
 }
 
 // Marks the total as stale ahead of its time, for when nobody will be there to do it later.

@@ -45,3 +45,19 @@ test "retiring a total can only bring its staleness forward" {
   expect early.page(at(12s)).stale and early.page(at(12s)).stale_at == at(12s).date
   expect late.page(at(40s)).stale_at == at(25s).date
 }
+
+test "an inherited total is stale, and no younger than it was" {
+  earlier = sample().page(at(14s))
+  (date, age_ms) = each((at(15s).date, 5000), (at(70s).date, 60_000), (at(0s).date, 4000))
+  now = Instant { elapsed: 0s, date }
+  var board = Board.new(15s)
+  board.inherit(earlier, now)
+  page = board.page(now)
+  expect page.total == "$1,200" and page.stale and page.age_ms == age_ms
+}
+
+test "whatever page is inherited, it's stale and can be inherited again" (earlier: Page) {
+  var board = Board.new(15s)
+  board.inherit(earlier, at(1s))
+  expect json.decode<Page>(board.page(at(2s)).encode()).stale
+}

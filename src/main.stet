@@ -52,9 +52,11 @@ fn serve(folder: Path, options: Options, recipe: Recipe) -> u8 {
 
   slot = Slot.new(recipe, lock)
   file: Path = "{folder}/board.json"
+  earlier = publisher.load(file)
   watch = Stopwatch.start()
   lifetime = options.stale_after else options.period * 3
-  board = Board.new(lifetime)
+  var board = Board.new(lifetime)
+  if earlier is some(page) { board.inherit(page, watch.now()) }
 
   with Display = Draft.new(board) {
     rules = Rules { lifetime, max_replacements: options.max_replacements }

@@ -3,8 +3,8 @@ import exec { Script }
 import json
 import sim
 import server/scenarios {
-  CommandResult, HostProcess, consistently, move_clock, read_file, run_command, set_disk_fault,
-  start_command, wait,
+  CommandResult, HostProcess, becomes_true, consistently, move_clock, read_file, run_command,
+  set_disk_fault, start_command, wait, write_file,
 }
 import ./board { Page }
 
@@ -210,5 +210,45 @@ test "of two copies that start together, only one launches anything" {
     expect refused.size == 1 and refused[0].exit_code() == 1
     expect refused[0].stderr().contains("another tote")
     expect Exec.calls.size == 1 and page().total == "$1"
+  })
+}
+
+test "after a restart, the last total stays up as stale until there's a new one" {
+  with_sum([prints("$1", 1s), prints("$2", 5s)], () => {
+    first = start_tote()
+    wait(2s)
+    first.signal(each(:term, :kill))
+    wait(3s)
+    _ = start_tote()
+    wait(500ms)
+    expect page() is Page { total: some("$1"), stale: true, age_ms: some(5000..=5500), .. }
+    wait(5s)
+    expect page() is Page { total: some("$2"), stale: false, beats_launched: 1, .. }
+  })
+}
+
+test "a file that isn't a board is left alone" {
+  with_sum([prints("$1", 1s)], () => {
+    write_file("out/board.json", `{"donors":["Ann"]}`)
+    refused = run_command("--every 10s --out out sum")
+    expect refused.exit_code == 1 and refused.stderr.contains("isn't a tote board")
+    expect read_file("out/board.json") == `{"donors":["Ann"]}` and Exec.calls.is_empty()
+  })
+}
+
+test "whatever fails, the board is whole, and the next tote carries on" {
+  halves = Script { steps: [:stdout("$1,"), :sleep(500ms), :stdout("200")] }
+  with_sum([halves], () => {
+    simulate(() => {
+      tote = start_tote()
+      wait(2s)
+      tote.signal(:term)
+      _ = tote.wait_for_exit(1m)
+    })
+
+    expect read_file("out/board.json") is none or (page().total else "$1,200") == "$1,200"
+    _ = start_tote()
+    expect becomes_true(5s, () => read_file("out/board.json") is not none and not page().stale)
+    expect page().total == "$1,200"
   })
 }

@@ -1,5 +1,7 @@
 // Keeps board.json up to date. It has a task of its own, so that a slow disk doesn't delay a beat.
+import error
 import io
+import json
 import tasks
 import ./beats { Elapsed }
 import ./board { Board, Counts, Page }
@@ -38,6 +40,13 @@ fn Draft.collect(edit self) -> Board {
 
 fn Draft.has_changed(self) -> Bool { not @is_collected }
 
+// Returns the page that an earlier run left, if any. Any other file fails, so it isn't overwritten.
+pub fn load(file: Path) -> Page? {
+  saved = io.read(file) catch io.Error { reason: :missing, .. } { return none }
+  if saved.is_empty() { return none }
+  json.decode<Page>(saved) catch e { fail error.other("{file.display()} isn't a tote board: {e}") }
+}
+
 // Saves the Display whenever it changes or goes stale, until the task is canceled.
 pub fn keep_current(file: Path, watch: Stopwatch) {
   var was_stale = true, is_failing = false
@@ -45,10 +54,10 @@ pub fn keep_current(file: Path, watch: Stopwatch) {
     board = Display.collect()
     now = watch.now()
     page = board.page(now)
-    if save(file, page) is some(error) {
+    if save(file, page) is some(cause) {
       if tasks.is_canceled() { return }
       if not is_failing {
-        Log.line("tote: can't publish, but will keep trying: {error}")
+        Log.line("tote: can't publish, but will keep trying: {cause}")
       }
 
       is_failing = true
@@ -71,8 +80,8 @@ pub fn sign_off(file: Path, watch: Stopwatch) {
   var board = Display.collect()
   now = watch.now()
   board.retire(now.elapsed)
-  if tasks.uncanceled(5s, () => save(file, board.page(now))) is some(error) {
-    Log.line("tote: can't mark the total as stale: {error}")
+  if tasks.uncanceled(5s, () => save(file, board.page(now))) is some(cause) {
+    Log.line("tote: can't mark the total as stale: {cause}")
   }
 }
 
