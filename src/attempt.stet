@@ -11,9 +11,11 @@ pub data Recipe {
   arguments: List<Text>,
   // How long an attempt has to clean up, between SIGTERM and SIGKILL.
   grace: Duration,
+  timeout: Duration,
+  max_output_bytes: Size?,
 }
 
-pub type Outcome = total(Text) | failed(LogLine) | cut_off
+pub type Outcome = total(Text) | failed(LogLine) | replaced | timed_out
 
 // Holds the attempt that's running, if there is one.
 pub type Slot {
@@ -49,7 +51,9 @@ pub fn Slot.start(edit self) {
   options = exec.Start { output: :pipe, error: :inherit, group: :tree(0s), extra_fds: [@lock.id()] }
   started = exec.start(@recipe.command(), options)
   stop = exec.StopOptions { grace: @recipe.grace }
-  if not @processes.add(only_child, started, stop: stop) { panic("an attempt is still running") }
+  if not @processes.add(only_child, started, @recipe.timeout, stop) {
+    panic("an attempt is still running")
+  }
 }
 
 // Begins to stop the attempt. It has ended once `outcome` says so.
@@ -62,8 +66,14 @@ pub fn Slot.wait(edit self, time: Duration) { tasks.limit_waits(time, () => @pro
 pub fn Slot.outcome(edit self) -> Outcome? {
   while @processes.next() is some(event) {
     match event {
-      :output(_, bytes) => @output.extend(bytes)
-      :exited(_, run) => return outcome_of(run.status, run.complete, replace(edit @output, []))
+      :output(_, bytes) => if not @has_overflowed() {
+        @output.extend(bytes)
+        if @has_overflowed() { @stop() }
+      }
+      :exited(_, run) => {
+        status: exec.ExitStatus = if @has_overflowed() { :too_large } else { run.status }
+        return outcome_of(status, run.complete, replace(edit @output, []))
+      }
       :error(_, _) | :writable(_) => panic("only the output is a pipe")
     }
   }
@@ -73,6 +83,10 @@ pub fn Slot.outcome(edit self) -> Outcome? {
 
 // Stops the attempt and waits until it's gone, even in a canceled task.
 pub fn Slot.shut_down(edit self) { @processes.stop_all() }
+
+fn Slot.has_overflowed(self) -> Bool {
+  @recipe.max_output_bytes is some(limit) and @output.size > limit
+}
 
 fn outcome_of(status: exec.ExitStatus, is_complete: Bool, output: [u8]) -> Outcome {
   // A total is the whole output of a run that succeeded, and any such output that isn't blank is
@@ -91,7 +105,9 @@ fn outcome_of(status: exec.ExitStatus, is_complete: Bool, output: [u8]) -> Outco
     :not_runnable => return :failed("it isn't a program")
     :failed(cause) => return :failed("it couldn't be run: {cause}")
     :needs_terminal => return :failed("it needed the terminal")
-    :timed_out | :too_large | :canceled => return :cut_off
+    :too_large => return :failed("it printed too much")
+    :timed_out => return :timed_out
+    :canceled => return :replaced
   }
 
   if not is_complete {
@@ -109,4 +125,4 @@ expect outcome_of(:exited(0), true, " \n") is :failed(_)
 expect outcome_of(:exited(0), true, [0xff]) is :failed(_)
 expect outcome_of(:exited(0), false, "$5") is :failed(_)
 expect outcome_of(:exited(1), true, "$5") is :failed(_)
-expect outcome_of(:canceled, true, "$5") is :cut_off
+expect outcome_of(:canceled, true, "$5") is :replaced

@@ -20,6 +20,8 @@ data Options {
   stale_after: Lifetime?,  // the age at which a total is stale (default: three beats)
   max_replacements: Size = 2,  // how many attempts in a row may be replaced
   grace: Grace?,  // the time from SIGTERM to SIGKILL (default: a quarter beat, up to 1s)
+  timeout: Timeout?,  // give up on an attempt that runs this long, even at the cap
+  max_output: Size?,  // fail an attempt that prints more bytes than this
   command: cli.Setting,  // the program that prints the total
   arguments: cli.Rest,
 }
@@ -29,10 +31,13 @@ Options is cli.Cli {
   out as "--out FOLDER"
   stale_after as "--stale-after DURATION"
   grace as "--grace DURATION"
+  timeout as "--timeout DURATION"
+  max_output as "--max-output BYTES"
   command as "COMMAND"
   arguments as "ARGUMENT"
 }
 
+type Timeout = Duration where it > 0s
 type Grace = Duration where it >= 0s
 
 // This gives the attempt of a tote that has just been killed time to go.
@@ -76,6 +81,8 @@ fn main() -> u8 {
     arguments: options.arguments.texts(),
     // By default, even an attempt that ignores SIGTERM is gone before its beat closes.
     grace: options.grace else min(options.period / 4, 1s),
+    timeout: options.timeout else forever,
+    max_output_bytes: options.max_output,
   }
 
   // A signal cancels the work, which then needs long enough to stop the attempt.

@@ -252,3 +252,23 @@ test "whatever fails, the board is whole, and the next tote carries on" {
     expect page().total == "$1,200"
   })
 }
+
+test "a timeout ends a stall at the cap, and doesn't renew the allowance" {
+  with_sum([prints("$1", 1s), stalls(), stalls(), stalls(), prints("$5", 1s)], () => {
+    tote = start_tote("--max-replacements 1 --timeout 37s")
+    wait(102s)
+    expect page().total == "$5" and Exec.calls.size == 5
+    expect tote.stderr().count("replacing") == 1 and tote.stderr().count("timed out") == 2
+  })
+}
+
+test "an attempt that prints too much fails, even if it then succeeds" {
+  with_sum([prints("$1", 1s), prints("$22", 1s), prints("$3", 1s)], () => {
+    tote = start_tote("--max-output 3")
+    wait(12s)
+    expect page().total == "$1"
+      and tote.stderr() == "tote: the attempt failed: it printed too much\n"
+    wait(10s)
+    expect page().total == "$3"
+  })
+}

@@ -56,6 +56,10 @@ fn Runner.finish(edit self, outcome: Outcome) {
       Log.line("tote: the attempt failed: {reason}")
       @schedule.finish(now, :failed)
     }
-    :cut_off => @schedule.finish(now, :cut_off)
+    :timed_out => {
+      Log.line("tote: the attempt timed out")
+      @schedule.finish(now, :cut_off)
+    }
+    :replaced => @schedule.finish(now, :cut_off)
   }
 }

@@ -8,7 +8,7 @@ pub data Rules { lifetime: Lifetime, max_replacements: Size }
 // An attempt that's being replaced is `stopping` until all of it is gone.
 pub type Attempt = absent | running | stopping
 
-// `cut_off` means that this program stopped the attempt.
+// `cut_off` means that the attempt was replaced or timed out.
 pub type Ending = succeeded | failed | cut_off
 
 // What to do about an attempt that's still running on a beat.

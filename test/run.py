@@ -150,6 +150,18 @@ def a_second_tote_is_refused():
         assert "another tote" in read("log") and not Path("second").exists()
 
 
+@case
+def a_command_that_prints_forever_is_stopped():
+    with tote("--every 1m --max-output 1000000", "yes"):
+        wait_for(lambda: "printed too much" in read("log"))
+
+
+@case
+def a_large_total_is_published_whole():
+    with tote("--every 1m", "head -c 20000000 /dev/zero | tr '\\0' 7"):
+        assert wait_for(lambda: board().get("total")) == "7" * 20_000_000
+
+
 top = os.getcwd()
 for function in cases:
     os.chdir(tempfile.mkdtemp(dir=top))
