@@ -47,8 +47,15 @@ pub fn Slot.new(take recipe: Recipe, lock: io.Lock) -> Slot {
 
 // A start that fails comes back from `outcome`, like any other failure.
 pub fn Slot.start(edit self) {
-  // In a tree, the attempt has ended only once all that it started is gone too.
-  options = exec.Start { output: :pipe, error: :inherit, group: :tree(0s), extra_fds: [@lock.id()] }
+  // In a tree, the attempt has ended only once all that it started is gone too. A process that
+  // outlives the command, such as a tee, has the grace period to finish.
+  options = exec.Start {
+    output: :pipe,
+    error: :inherit,
+    group: :tree(@recipe.grace),
+    extra_fds: [@lock.id()],
+  }
+
   started = exec.start(@recipe.command(), options)
   stop = exec.StopOptions { grace: @recipe.grace }
   if not @processes.add(only_child, started, @recipe.timeout, stop) {

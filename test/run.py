@@ -91,6 +91,12 @@ def output_that_a_leftover_process_might_add_to_is_refused():
 
 
 @case
+def a_leftover_process_has_the_grace_period_to_finish():
+    with tote("--every 1m --grace 20s", "printf 12; (sleep 0.1; echo 34) &"):
+        assert wait_for(lambda: board().get("total")) == "1234"
+
+
+@case
 def a_replaced_attempt_is_gone_before_the_next_starts():
     # Every other run stalls in a nasty way, while it or a process that it started holds a lock.
     script = """
@@ -135,7 +141,7 @@ def the_beats_lost_to_a_pause_are_reported_and_not_made_up():
 def a_tote_that_follows_a_killed_one_does_not_overlap_its_attempt():
     script = "exec 9> running; flock -n 9 || echo >> overlaps; setsid sleep 60 & echo $! >> pids; wait"
     for count in range(1, 11):
-        with tote("--every 1m", script):
+        with tote("--every 1m --grace 30s", script):
             wait_for(lambda: len(read("pids").split()) == count)
     wait_for(lambda: not any(map(is_alive, read("pids").split())))
     assert not Path("overlaps").exists()
