@@ -8,6 +8,7 @@ import tasks
 import ./attempt { Recipe, Slot }
 import ./beats { Period }
 import ./board { Board, Lifetime }
+import ./log { Backlog, Outbox }
 import ./publisher { Display, Draft }
 import ./runner { Runner }
 import ./schedule { Rules, Schedule }
@@ -63,12 +64,14 @@ fn serve(folder: Path, options: Options, recipe: Recipe) -> u8 {
   var board = Board.new(lifetime)
   if earlier is some(page) { board.inherit(page, watch.now()) }
 
-  with Display = Draft.new(board) {
-    rules = Rules { lifetime, max_replacements: options.max_replacements }
-    var runner = Runner.new(watch, Schedule.new(options.period, rules), slot)
-    tasks.cancel_when(() => runner.run(), () => publisher.keep_current(file, watch))
-    publisher.sign_off(file, watch)
-    runner.shut_down()
+  rules = Rules { lifetime, max_replacements: options.max_replacements }
+  var runner = Runner.new(watch, Schedule.new(options.period, rules), slot)
+  with Display = Draft.new(board), Outbox = Backlog.new() {
+    log.while_writing(() => {
+      tasks.cancel_when(() => runner.run(), () => publisher.keep_current(file, watch))
+      publisher.sign_off(file, watch)
+      runner.shut_down()
+    })
   }
 
   0

@@ -5,6 +5,7 @@ import json
 import tasks
 import ./beats { Elapsed }
 import ./board { Board, Counts, Page }
+import ./log
 import ./stopwatch { Stopwatch }
 
 // The page is saved at least this often. That keeps its age current, retries a save that failed,
@@ -56,17 +57,15 @@ pub fn keep_current(file: Path, watch: Stopwatch) {
     page = board.page(now)
     if save(file, page) is some(cause) {
       if tasks.is_canceled() { return }
-      if not is_failing {
-        Log.line("tote: can't publish, but will keep trying: {cause}")
-      }
+      if not is_failing { log.line("can't publish, but will keep trying: {cause}") }
 
       is_failing = true
     } else {
-      if is_failing { Log.line("tote: publishing again") }
+      if is_failing { log.line("publishing again") }
       is_failing = false
     }
 
-    if page.stale and not was_stale { Log.line("tote: the total is stale") }
+    if page.stale and not was_stale { log.line("the total is stale") }
     was_stale = page.stale
 
     // This counts from before the save, in case the total went stale during it.
@@ -81,7 +80,7 @@ pub fn sign_off(file: Path, watch: Stopwatch) {
   now = watch.now()
   board.retire(now.elapsed)
   if tasks.uncanceled(5s, () => save(file, board.page(now))) is some(cause) {
-    Log.line("tote: can't mark the total as stale: {cause}")
+    log.line("can't mark the total as stale: {cause}")
   }
 }
 

@@ -1,20 +1,21 @@
 // The log's lines about beats.
 import ./beats { Span }
 import ./history { Forecast }
+import ./log
 import ./schedule { Overrun, Verdict }
 
 pub fn missed(span: Span) {
   if span.first == span.last {
-    Log.line("tote: missed beat {span.first}")
+    log.line("missed beat {span.first}")
   } else {
-    Log.line("tote: missed beats {span.first} to {span.last}")
+    log.line("missed beats {span.first} to {span.last}")
   }
 }
 
 pub fn overrun(found: Overrun) {
   cap: LogLine = if found.is_capped { "; no replacements left" } else { "" }
   reasons: LogLine = "running for {rounded(found.age)}; {outlook(found.forecast)}{cap}"
-  Log.line("tote: beat {found.beat}: {verb(found.verdict)} ({reasons})")
+  log.line("beat {found.beat}: {verb(found.verdict)} ({reasons})")
   if found.verdict is :skip { missed(Span { first: found.beat, last: found.beat }) }
 }
 

@@ -3,6 +3,7 @@ import tasks
 import ./attempt { Outcome, Slot }
 import ./beats { Elapsed }
 import ./board { Counts }
+import ./log
 import ./publisher { Display }
 import ./report
 import ./schedule { Schedule }
@@ -32,8 +33,6 @@ pub fn Runner.shut_down(edit self) { @slot.shut_down() }
 fn Runner.keep_beat(edit self, now: Elapsed) {
   missed = @schedule.expire(now)
   action = @schedule.act(now)
-
-  // Writing to the log can block, so the action is carried out first.
   match action {
     :nothing => {}
     :launch => @slot.start()
@@ -53,11 +52,11 @@ fn Runner.finish(edit self, outcome: Outcome) {
       @schedule.finish(now, :succeeded)
     }
     :failed(reason) => {
-      Log.line("tote: the attempt failed: {reason}")
+      log.line("the attempt failed: {reason}")
       @schedule.finish(now, :failed)
     }
     :timed_out => {
-      Log.line("tote: the attempt timed out")
+      log.line("the attempt timed out")
       @schedule.finish(now, :cut_off)
     }
     :replaced => @schedule.finish(now, :cut_off)

@@ -19,15 +19,15 @@ def case(function):
     return function
 
 
-def launch(options, script):
+def launch(options, script, stderr):
     with open("log", "a") as log:
         command = [os.environ["PROGRAM"], "--out", "out", *options.split(), "sh", "-c", script]
-        return subprocess.Popen(command, stderr=log)
+        return subprocess.Popen(command, stderr=stderr or log)
 
 
 @contextlib.contextmanager
-def tote(options, script):
-    process = launch(options, script)
+def tote(options, script, stderr=None):
+    process = launch(options, script, stderr)
     try:
         yield process
     finally:
@@ -166,6 +166,17 @@ def a_command_that_prints_forever_is_stopped():
 def a_large_total_is_published_whole():
     with tote("--every 1m", "head -c 20000000 /dev/zero | tr '\\0' 7"):
         assert wait_for(lambda: board().get("total")) == "7" * 20_000_000
+
+
+@case
+def a_log_that_nobody_reads_does_not_stop_the_board():
+    # After one total, the command fills the pipe that it shares with the log.
+    script = "if [ -e ran ]; then yes >&2; else touch ran; echo 1; fi"
+    with tote("--every 200ms --stale-after 1s", script, subprocess.PIPE) as process:
+        wait_for(lambda: board().get("total") and board()["stale"])
+        process.stderr.close()
+        launched = board()["beats_launched"]
+        wait_for(lambda: board()["beats_launched"] >= launched + 3)
 
 
 top = os.getcwd()
