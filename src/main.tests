@@ -3,8 +3,8 @@ import exec { Script }
 import json
 import sim
 import server/scenarios {
-  CommandResult, HostProcess, becomes_true, consistently, move_clock, read_file, run_command,
-  set_disk_fault, start_command, wait, write_file,
+  CommandResult, HostProcess, becomes_true, consistently, main_host, move_clock, read_file,
+  run_command, set_disk_fault, start_command, wait, write_file,
 }
 import ./board { Page }
 
@@ -114,6 +114,21 @@ test "setting the date doesn't move the beat or change an age" {
     wait(3.5s)
     expect page() is Page { stale: false, age_ms: some(4500..=5500), beats_missed: 0, .. }
     expect Exec.calls.size == 1
+  })
+}
+
+test "a pause ages the total and misses its beats, with no burst afterward" {
+  with_sum([prints("$1", 1s)], () => {
+    tote = start_tote()
+    wait(2s)
+    main_host().pause(1m)
+    wait(60.5s)
+    expect page() is Page { stale: true, age_ms: some(62_000..=62_500), .. }
+    expect tote.stderr().contains("tote: missed beats 1 to 5\n") and Exec.calls.size == 2
+    wait(7s)
+    expect Exec.calls.size == 2
+    wait(1s)
+    expect Exec.calls.size == 3
   })
 }
 

@@ -110,7 +110,8 @@ def a_replaced_attempt_is_gone_before_the_next_starts():
       esac
       echo total $n
     """
-    with tote("--every 200ms", script):
+    # On a busy machine the ordinary runs may be replaced too, which mustn't use up the cap.
+    with tote("--every 200ms --max-replacements 1000", script):
 
         def has_got_past_the_stalls():
             total = board().get("total") or "total 0"
