@@ -65,6 +65,7 @@ pub fn Board.inherit(edit self, page: Page, now: Instant) {
 // Marks the total as stale ahead of its time, for when nobody will be there to do it later.
 pub fn Board.retire(edit self, now: Elapsed) {
   claim if @total is some(total) { total.stale_at <= now }
+  claim @total?.began == (old @total)?.began
 
   if edit @total is some(total) { total.stale_at = min(total.stale_at, now) }
 }

@@ -46,7 +46,12 @@ pub fn Schedule.new(period: Period, rules: Rules) -> Schedule {
 }
 
 // Returns the beats that have closed without a launch. Call it before `act`.
-pub fn Schedule.expire(edit self, now: Elapsed) -> Span? { @beats.expire(now) }
+pub fn Schedule.expire(edit self, now: Elapsed) -> Span? {
+  claim @replacements == old @replacements and @attempt == old @attempt
+  claim @beats.last_launch == old @beats.last_launch
+
+  @beats.expire(now)
+}
 
 // The caller has to carry out the action that this returns.
 pub fn Schedule.act(edit self, now: Elapsed) -> Action {
