@@ -12,3 +12,17 @@
 4. The beat never drifts from the original start time, and a stall is never followed by a burst of launches.
 5. A slow command isn't starved: attempts are never replaced more times in a row than the cap.
 6. Every beat is either launched or reported as missed.
+
+## Other rules
+- Beats count from 0, which is launched at once. The counts on the board start again with each run of tote.
+- A total is the command's standard output, less the whitespace around it. The command has no input, and shares tote's standard error.
+- An attempt fails if it exits with anything but 0, prints nothing, prints what isn't UTF-8, or asks for the terminal. The last total stays up, and there's no retry before the next beat.
+- A process that outlives the command has `--grace` to finish. Then it's killed, and the attempt fails.
+- A process that can't be killed, as under sudo or on a dead mount, is given up on after about 10 s, and the beat goes on. That's the one exception to rule 3.
+- An attempt that succeeds or fails renews the allowance of replacements. One that times out neither uses nor renews it.
+- With no success among the last 20 attempts, an attempt is replaced once it's as old as `--stale-after`.
+- Beats and ages ignore changes to the date, and count the time that the machine is suspended.
+- A total is marked stale when tote stops. The next tote keeps it on the board, as stale, until it has a new one.
+- tote won't start if the command can't be found, if board.json holds anything but a board, or if another tote still has the folder after 2 s.
+- A save that fails is reported once, and tried again at least every second.
+- If nobody reads standard error, up to 1 MiB of the log is held back. Further lines are dropped, and counted.
