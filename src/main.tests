@@ -287,3 +287,48 @@ test "an attempt that prints too much fails, even if it then succeeds" {
     expect page().total == "$3"
   })
 }
+
+// The simulated machine takes a few milliseconds to start tote, and to see that a child has ended.
+fn is_just_after(time: Duration, expected: Duration) -> Bool { expected <= time < expected + 20ms }
+
+test "a total whose run outlasted a missed beat is as old as that run" {
+  with_sum([prints("$1", 17s)], () => {
+    start = Clock.now()
+    tote = start_tote("--stale-after 15s")
+    wait(17.1s)
+    expect tote.stderr().contains("tote: missed beat 1\n")
+    expect page() is Page { total: some("$1"), stale: true, age_ms: some(17_000..=17_100), .. }
+    expect page().began_at is some(began) and is_just_after(began - start, 0s)
+  })
+}
+
+test "a total whose run was launched late is dated from the launch, and not from its beat" {
+  with_sum([prints("$1", 13s), prints("$2", 1s)], () => {
+    start = Clock.now()
+    _ = start_tote()
+    wait(14.1s)
+    expect page() is Page { total: some("$2"), age_ms: some(1000..=1100), .. }
+    expect page().began_at is some(began) and is_just_after(began - start, 13s)
+  })
+}
+
+fn fails_after(time: Duration) -> Script { Script { steps: [:sleep(time)], code: 1 } }
+
+test "a quick failure doesn't pass for a quick total" {
+  with_sum([each(fails_after(1s), prints("", 1s)), prints("$2", 12s)], () => {
+    tote = start_tote()
+    wait(22.1s)
+    expect tote.stderr().lines()[1..]
+      == ["tote: beat 2: waiting (running for 10s; no recent success to go on)"]
+    expect page().total == "$2"
+  })
+}
+
+test "an attempt that succeeds or fails renews the allowance of replacements" {
+  between = each(prints("$3", 1s), fails_after(1s), prints("", 1s), Script { runnable: false })
+  with_sum([prints("$1", 1s), stalls(), between, stalls(), prints("$5", 1s)], () => {
+    tote = start_tote("--max-replacements 1")
+    wait(42s)
+    expect tote.stderr().count("replacing") == 2 and page().total == "$5"
+  })
+}
