@@ -332,3 +332,63 @@ test "an attempt that succeeds or fails renews the allowance of replacements" {
     expect tote.stderr().count("replacing") == 2 and page().total == "$5"
   })
 }
+
+test "--stale-after decides when an attempt with nothing to go on is replaced" {
+  (options, beat) = each(("--stale-after 10s", 1), ("", 3), ("--stale-after 45s", 5))
+  with_sum([stalls(), prints("$2", 1s)], () => {
+    tote = start_tote(options)
+    wait(10s * beat - 1s)
+    expect Exec.signals.is_empty()
+    wait(3s)
+    expect tote.stderr().contains("tote: beat {beat}: replacing") and page().total == "$2"
+  })
+}
+
+test "--stale-after decides whether a total that's nearly done is worth waiting for" {
+  // On beat 4 the attempt has about 1 s to go, for a total that would then be 11 s old.
+  (options, verb) = each(("--stale-after 10.5s", "replacing"), ("--stale-after 12s", "waiting"))
+  with_sum([prints("$1", 11s), prints("$2", 4s), prints("$3", 4s), prints("$4", 11s)], () => {
+    tote = start_tote(options)
+    wait(41s)
+    expect tote.stderr().contains("tote: beat 4: {verb}")
+  })
+}
+
+test "by default, a total is stale after three beats" {
+  period = each(2s, 10s)
+  with_sum([prints("$1", 1s), fails_after(1s)], () => {
+    _ = start_command("--every {period} --out out sum")
+    wait(period * 3 - 100ms)
+    expect not page().stale
+    wait(200ms)
+    expect page() is Page { total: some("$1"), stale: true, .. }
+  })
+}
+
+test "the cap is two replacements by default, and can be none" {
+  (options, cap) = each(("", 2), ("--max-replacements 0", 0))
+  with_sum([prints("$1", 1s), stalls()], () => {
+    tote = start_tote(options)
+    wait(2m)
+    expect tote.stderr().count("replacing") == cap and Exec.calls.size == cap + 2
+  })
+}
+
+test "by default, the grace period is a quarter beat, up to 1s" {
+  (period, grace) = each((2s, 500ms), (10s, 1s))
+  with_sum([prints("$1", 100ms), stalls(ignores_signals: true)], () => {
+    _ = start_command("--every {period} --out out sum")
+    wait(period * 2 + grace - 50ms)
+    expect Exec.signals.has(:term) and not Exec.signals.has(:kill)
+    wait(100ms)
+    expect Exec.signals.has(:kill) and Exec.calls.size == 3
+  })
+}
+
+test "by default, an attempt has no time limit" {
+  with_sum([prints("$1", 23h)], () => {
+    _ = start_command("--every 24h --out out sum")
+    wait(23h + 1m)
+    expect page().total == "$1" and Exec.signals.is_empty()
+  })
+}
