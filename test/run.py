@@ -9,6 +9,7 @@ import signal
 import subprocess
 import tempfile
 import time
+from datetime import datetime
 from pathlib import Path
 
 cases = []
@@ -55,6 +56,11 @@ def wait_for(condition):
 
 def is_alive(pid):
     return Path(f"/proc/{int(pid)}").exists()
+
+
+def missed_beats():
+    spans = re.findall(r"missed beats? (\d+)(?: to (\d+))?", read("log"))
+    return [beat for first, last in spans for beat in range(int(first), int(last or first) + 1)]
 
 
 @case
@@ -133,9 +139,53 @@ def the_beats_lost_to_a_pause_are_reported_and_not_made_up():
         wait_for(lambda: board()["beats_launched"] >= before + 5)
         process.terminate()
         process.wait()
-    spans = re.findall(r"missed beats? (\d+)(?: to (\d+))?", read("log"))
-    reported = sum(int(last or first) - int(first) + 1 for first, last in spans)
-    assert reported == board()["beats_missed"] >= 5
+    assert len(missed_beats()) == board()["beats_missed"] >= 5
+
+
+@case
+def processes_start_on_the_original_beat_whatever_stalls():
+    # Each run notes when it started, and some overrun. None is replaced, so each gets to note it.
+    period = 0.05
+    script = """
+      date +%s.%N >> starts
+      case $(wc -l < starts) in *3) sleep 0.055 ;; *7) sleep 0.13 ;; esac
+      echo 1
+    """
+    spawned = time.time()
+    with tote("--every 50ms --max-replacements 0", script) as process:
+        for count in range(20, 121, 20):
+            wait_for(lambda: len(read("starts").split()) >= count)
+            if count == 60:
+                process.send_signal(signal.SIGSTOP)
+                time.sleep(10.4 * period)
+                process.send_signal(signal.SIGCONT)
+        process.terminate()
+        process.wait()
+
+    # The beats that weren't reported as missed are those that were launched, so each start says
+    # when beat 0 was due.
+    starts = [float(line) for line in read("starts").split()[:120]]
+    missed = missed_beats()
+    beats = [beat for beat in range(len(starts) + len(missed)) if beat not in missed]
+    origins = [start - beat * period for start, beat in zip(starts, beats)]
+    assert min(origins) >= spawned
+
+    # A busy machine can only make a start late, so the promptest in each stretch shows the beat.
+    promptest = [min(origins[at : at + 30]) - spawned for at in range(0, 120, 30)]
+    assert max(promptest) - min(promptest) < 0.01, f"the beat drifted: {promptest}"
+
+    # However late they are, three launches fall between one start and the third after it.
+    assert all(last - first > 1.5 * period for first, last in zip(starts, starts[3:])), "a burst"
+
+
+@case
+def a_total_is_as_old_as_the_process_that_printed_it():
+    with tote("--every 200ms --max-replacements 0", "date +%s.%N; sleep 0.7"):
+        wait_for(lambda: board().get("total"))
+        page = board()
+    began = datetime.fromisoformat(page["began_at"].replace("Z", "+00:00"))
+    assert began.timestamp() <= float(page["total"])
+    assert page["age_ms"] >= 700 and page["stale"]
 
 
 @case
