@@ -392,3 +392,16 @@ test "by default, an attempt has no time limit" {
     expect page().total == "$1" and Exec.signals.is_empty()
   })
 }
+
+test "a replaced attempt that prints too much as it stops doesn't renew the allowance" {
+  protests = Script {
+    steps: [:sleep(10.5s), :stdout("interrupted"), :sleep(24h)],
+    ignores_signals: true,
+  }
+
+  with_sum([prints("$1", 1s), protests], () => {
+    tote = start_tote("--max-replacements 1 --max-output 3")
+    wait(35s)
+    expect tote.stderr().count("replacing") == 1 and tote.stderr().contains("no replacements left")
+  })
+}

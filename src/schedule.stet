@@ -41,6 +41,13 @@ pub type Schedule {
   claim @replacements <= @rules.max_replacements
   claim @attempt is :absent or @beats.last_launch is not none
 
+  // Nothing gets around the cap. It never changes, and the count only starts again at the end of an
+  // attempt that wasn't replaced.
+  claim every method {
+    @rules == old @rules
+      and (@replacements >= old @replacements or (old @attempt is :running and @attempt is :absent))
+  }
+
 pub fn Schedule.new(period: Period, rules: Rules) -> Schedule {
   Schedule { rules, beats: Beats.new(period) }
 }
@@ -100,11 +107,14 @@ pub fn Schedule.act(edit self, now: Elapsed) -> Action {
 pub fn Schedule.finish(edit self, now: Elapsed, ending: Ending) {
   require @attempt is not :absent
   claim @attempt is :absent and @beats == old @beats
-  claim @replacements == if ending is :cut_off { old @replacements } else { 0 }
+  claim @replacements
+    == if old @attempt is :stopping or ending is :cut_off { old @replacements } else { 0 }
 
+  // A replaced attempt can still fail as it stops, as by printing too much. If that renewed the
+  // allowance, such a command could be replaced forever.
+  if @attempt is :running and ending is not :cut_off { @replacements = 0 }
   @history.record(now - @began(), ending is :succeeded)
   @attempt = :absent
-  if ending is not :cut_off { @replacements = 0 }
 }
 
 // When the latest attempt began.

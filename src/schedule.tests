@@ -90,6 +90,14 @@ test "an attempt that ends by itself renews the allowance" {
   expect trace.verdicts == [:replace, :replace]
 }
 
+test "a replaced attempt doesn't renew the allowance, however it ends" {
+  var schedule = Schedule.new(10s, Rules { lifetime: 10s, max_replacements: 1 })
+  _ = schedule.act(0s)
+  expect schedule.act(10s) is :overrun(Overrun { verdict: :replace, .. })
+  schedule.finish(11s, each(Ending.all))
+  expect schedule.replacements == 1
+}
+
 test "a command that has become slow for good stops being replaced" {
   runs = List.filled(20, takes(1s)) + [takes(each(12s, 18s, 24s))]
   trace = play(runs, 30m)
