@@ -21,7 +21,7 @@
 - A process that can't be killed, as under sudo or on a dead mount, is given up on after about 10 s, and the beat goes on. That's the one exception to rule 3.
 - An attempt that succeeds or fails renews the allowance of replacements, unless it was already being replaced. One that times out neither uses nor renews it.
 - With no success among the last 20 attempts, an attempt is replaced once it's as old as `--stale-after`.
-- Beats and ages ignore changes to the date, and count the time that the machine is suspended.
+- Beats and ages ignore changes to the date, and count the time that the machine is suspended. tote catches up within a second of waking.
 - A total is marked stale when tote stops. The next tote keeps it on the board, as stale, until it has a new one.
 - tote won't start if the command can't be found, if board.json holds anything but a board, or if another tote still has the folder after 2 s.
 - A save that fails is reported once, and tried again at least every second.

@@ -120,6 +120,7 @@ test "setting the date doesn't move the beat or change an age" {
 test "a pause ages the total and misses its beats, with no burst afterward" {
   with_sum([prints("$1", 1s)], () => {
     tote = start_tote()
+    expect becomes_true(1s, () => Exec.calls.size == 1)
     wait(2s)
     main_host().pause(1m)
     wait(60.5s)

@@ -9,6 +9,9 @@ import ./report
 import ./schedule { Schedule }
 import ./stopwatch { Stopwatch }
 
+// A sleep doesn't count the time that the machine is suspended, so a long one could outlast a beat.
+const longest_sleep = 1s
+
 pub type Runner { watch: Stopwatch, schedule: Schedule, slot: Slot }
 
 pub fn Runner.new(watch: Stopwatch, take schedule: Schedule, take slot: Slot) -> Runner {
@@ -22,7 +25,7 @@ pub fn Runner.run(edit self) {
     @keep_beat(now)
 
     // This counts from `now`, or a beat that has opened since then would be slept through.
-    wake_at = now + @schedule.beats.time_to_change(now)
+    wake_at = now + min(@schedule.beats.time_to_change(now), longest_sleep)
     @slot.wait(wake_at - @watch.elapsed())
     if @slot.outcome() is some(outcome) { @finish(outcome) }
   }

@@ -1,0 +1,43 @@
+// These tests run the event loop by itself, since a scene in main.tests can't be suspended.
+import exec { Exec, FakeExec, FakeStreams, Script, Scripts }
+import io
+import net { Net }
+import system { FakeDisk }
+import unix { FakeProcess, Process }
+import ./attempt { Recipe }
+import ./board { Board }
+import ./log { Backlog, Outbox }
+import ./publisher { Draft }
+import ./schedule { Rules }
+
+with Exec, Scripts = FakeExec.new(), Net = FakeStreams.new(), Process = FakeProcess.new()
+with Fs, Disk, FileInfo, FileControl = FakeDisk.new()
+with Display = Draft.new(Board.new(3m)), Outbox = Backlog.new()
+
+// Runs a quick command once a minute, for as long as `scene` lasts.
+fn while_running(scene: concurrent fn()) {
+  Exec.register("sum", Script { steps: [:stdout("$1")] })
+  recipe = Recipe {
+    program: "sum",
+    arguments: [],
+    grace: 1s,
+    timeout: forever,
+    max_output_bytes: none,
+  }
+
+  slot = Slot.new(recipe, io.lock("board.lock"))
+  schedule = Schedule.new(1m, Rules { lifetime: 3m, max_replacements: 2 })
+  var runner = Runner.new(Stopwatch.start(), schedule, slot)
+  tasks.cancel_when(() => runner.run(), scene)
+}
+
+test "after a suspend, the next beat is launched on time" {
+  while_running(() => {
+    _ = tasks.sleep(2s)
+    Process.time_asleep = 40s
+    _ = tasks.sleep(17.9s)
+    expect Exec.calls.size == 1
+    _ = tasks.sleep(200ms)
+    expect Exec.calls.size == 2
+  })
+}
