@@ -29,22 +29,34 @@ pub fn Runner.run(edit self) {
     @slot.wait(wake_at - @watch.elapsed())
     if @slot.outcome() is some(outcome) { @finish(outcome) }
   }
+
+  // The signal may have come during a pause, whose beats are still to be reported.
+  @expire(@watch.elapsed())
+  @show_counts()
 }
 
 pub fn Runner.shut_down(edit self) { @slot.shut_down() }
 
 fn Runner.keep_beat(edit self, now: Elapsed) {
-  missed = @schedule.expire(now)
-  action = @schedule.act(now)
-  match action {
+  @expire(now)
+  match @schedule.act(now) {
     :nothing => {}
     :launch => @slot.start()
-    :overrun(overrun) => if overrun.verdict is :replace { @slot.stop() }
+    :overrun(overrun) => {
+      if overrun.verdict is :replace { @slot.stop() }
+      report.overrun(overrun)
+    }
   }
 
+  @show_counts()
+}
+
+fn Runner.expire(edit self, now: Elapsed) {
+  if @schedule.expire(now) is some(span) { report.missed(span) }
+}
+
+fn Runner.show_counts(self) {
   Display.count(Counts { launched: @schedule.beats.launched, missed: @schedule.beats.missed })
-  if missed is some(span) { report.missed(span) }
-  if action is :overrun(overrun) { report.overrun(overrun) }
 }
 
 fn Runner.finish(edit self, outcome: Outcome) {

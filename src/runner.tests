@@ -41,3 +41,13 @@ test "after a suspend, the next beat is launched on time" {
     expect Exec.calls.size == 2
   })
 }
+
+test "the beats that closed just before a signal are reported" {
+  while_running(() => {
+    _ = tasks.sleep(2.5s)
+    Process.time_asleep = 5m
+  })
+
+  expect Outbox.collect() == "tote: missed beats 1 to 4\n"
+  expect Display.collect().counts == Counts { launched: 1, missed: 4 } and Exec.calls.size == 1
+}

@@ -143,6 +143,21 @@ def the_beats_lost_to_a_pause_are_reported_and_not_made_up():
 
 
 @case
+def the_beats_lost_to_a_pause_are_reported_if_a_signal_ends_it():
+    # This is what Ctrl-Z and `kill %1` do. The signal races the timer, so it's tried several times.
+    for count in range(6):
+        Path("log").write_text("")
+        with tote("--every 50ms", f"echo {count}") as process:
+            wait_for(lambda: board().get("total") == str(count))
+            process.send_signal(signal.SIGSTOP)
+            time.sleep(0.3)
+            process.terminate()
+            process.send_signal(signal.SIGCONT)
+            process.wait()
+        assert len(missed_beats()) == board()["beats_missed"] >= 3
+
+
+@case
 def processes_start_on_the_original_beat_whatever_stalls():
     # Each run notes when it started, and some overrun. None is replaced, so each gets to note it.
     period = 0.05
