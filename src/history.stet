@@ -16,6 +16,8 @@ pub data Forecast { waiting: Duration, restarting: Duration? }
 pub fn History.new() -> History { History {} }
 
 pub fn History.record(edit self, length: Elapsed, gave_total: Bool) {
+  claim @runs == (old @runs).last_items(19) + [Run { length, gave_total }]
+
   if @runs.size == remembered { _ = @runs.remove(0) }
   @runs.push(Run { length, gave_total })
 }

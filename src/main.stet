@@ -44,6 +44,10 @@ type Grace = Duration where it >= 0s
 // This gives the attempt of a tote that has just been killed time to go.
 const lock_wait = 2s
 
+// A total only reaches the board by way of the functions whose claims say how it's dated.
+claim never uses Display.show except [Runner.finish]
+claim never uses Board.show except [Draft.show]
+
 fn serve(folder: Path, options: Options, recipe: Recipe) -> u8 {
   recipe.check() catch e {
     return io.report(1, "tote: can't run {options.command.text()}: {e}")

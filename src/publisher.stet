@@ -4,7 +4,7 @@ import io
 import json
 import tasks
 import ./beats { Elapsed }
-import ./board { Board, Counts, Page }
+import ./board { Board, Counts, Page, Total }
 import ./log
 import ./stopwatch { Stopwatch }
 
@@ -22,6 +22,9 @@ pub type Draft { board: Board, is_collected: Bool = false }
 pub fn Draft.new(take board: Board) -> Draft { Draft { board } }
 
 fn Draft.show(edit self, take text: Text, began: Elapsed) {
+  claim @board.total == Total { text: old text, began, stale_at: began + @board.lifetime }
+  claim @board.lifetime == old @board.lifetime and not @is_collected
+
   @board.show(text, began)
   @is_collected = false
   changed.wake_all()

@@ -3,6 +3,7 @@ import tasks
 import ./attempt { Outcome, Slot }
 import ./beats { Elapsed }
 import ./board { Counts }
+import ./history { History }
 import ./log
 import ./publisher { Display }
 import ./report
@@ -60,6 +61,24 @@ fn Runner.show_counts(self) {
 }
 
 fn Runner.finish(edit self, outcome: Outcome) {
+  // Every total goes to the board, and nothing else does. It's dated from its own launch.
+  claim Display.show.calls.size == if outcome is :total(_) { 1 } else { 0 }
+  claim before Display.show(text, began) {
+    outcome is :total(total) and text == total and (old @schedule).beats.last_launch == began
+  }
+
+  // Only a total counts as one in the estimates.
+  claim History.record.calls.size == 1
+  claim before History.record(_, _, gave_total) { gave_total == (outcome is :total(_)) }
+
+  // The allowance is renewed by an attempt that succeeds or fails by itself, and by no other.
+  claim @schedule.replacements
+    == if old @schedule.attempt is :running and outcome is :total(_) | :failed(_) {
+      0
+    } else {
+      old @schedule.replacements
+    }
+
   now = @watch.elapsed()
   match outcome {
     :total(text) => {

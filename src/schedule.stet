@@ -110,6 +110,13 @@ pub fn Schedule.finish(edit self, now: Elapsed, ending: Ending) {
   claim @replacements
     == if old @attempt is :stopping or ending is :cut_off { old @replacements } else { 0 }
 
+  // The estimates learn how long the attempt really ran.
+  claim before History.record(_, length, gave_total) {
+    (old @beats).last_launch is some(began)
+      and length == now - began
+      and gave_total == (ending is :succeeded)
+  }
+
   // A replaced attempt can still fail as it stops, as by printing too much. If that renewed the
   // allowance, such a command could be replaced forever.
   if @attempt is :running and ending is not :cut_off { @replacements = 0 }
