@@ -23,6 +23,8 @@ pub type Slot {
   lock: net.Conn,
   processes: children.Children<Bool>,
   output: List<u8> = [],
+  // Whether an attempt has been started and not yet seen to end.
+  pub readonly is_busy: ProofOnly<Bool> = proof_only(false),
 }
 
 // There's only ever one child, so its key means nothing.
@@ -36,6 +38,8 @@ pub fn Recipe.check(self) { exec.check_exists(@command()) }
 // Each attempt holds a copy of `lock`. So if this program is killed, the next can't launch an
 // attempt until the last one's processes are gone.
 pub fn Slot.new(take recipe: Recipe, lock: io.Lock) -> Slot {
+  claim if succeeds { not result.is_busy }
+
   handle = match Exec.from_file(lock.file, 0) {
     :ok(opened) => opened
     :failed(cause) => fail cause
@@ -47,6 +51,15 @@ pub fn Slot.new(take recipe: Recipe, lock: io.Lock) -> Slot {
 
 // A start that fails comes back from `outcome`, like any other failure.
 pub fn Slot.start(edit self) {
+  // Two attempts never run at once.
+  proved require not @is_busy
+  claim @is_busy and exec.start.calls.size == 1
+
+  // The attempt is tracked with all that it starts, and holds the lock until they're gone.
+  claim before exec.start(_, start) {
+    start.group is :tree(_) and start.extra_fds.has((old self).lock.id())
+  }
+
   // In a tree, the attempt has ended only once all that it started is gone too. A process that
   // outlives the command, such as a tee, has the grace period to finish.
   options = exec.Start {
@@ -61,6 +74,8 @@ pub fn Slot.start(edit self) {
   if not @processes.add(only_child, started, @recipe.timeout, stop) {
     panic("an attempt is still running")
   }
+
+  @is_busy = proof_only(true)
 }
 
 // Begins to stop the attempt. It has ended once `outcome` says so.
@@ -71,6 +86,11 @@ pub fn Slot.wait(edit self, time: Duration) { tasks.limit_waits(time, () => @pro
 
 // Takes in what `wait` found. Returns none unless the attempt has just ended.
 pub fn Slot.outcome(edit self) -> Outcome? {
+  claim @is_busy == (old @is_busy and result is none)
+  claim if result is not none {
+    last children.Children<Bool>.next returned some(:exited(_, _))
+  }
+
   while @processes.next() is some(event) {
     match event {
       :output(_, bytes) => if not @has_overflowed() {
@@ -78,6 +98,7 @@ pub fn Slot.outcome(edit self) -> Outcome? {
         if @has_overflowed() { @stop() }
       }
       :exited(_, run) => {
+        @is_busy = proof_only(false)
         status: exec.ExitStatus = if @has_overflowed() { :too_large } else { run.status }
         return outcome_of(status, run.complete, replace(edit @output, []))
       }

@@ -2,6 +2,7 @@
 //
 // Runs COMMAND on a fixed beat, and publishes what it prints in FOLDER/board.json.
 import cli
+import exec
 import io
 import sockets
 import tasks
@@ -47,6 +48,11 @@ const lock_wait = 2s
 // A total only reaches the board by way of the functions whose claims say how it's dated.
 claim never uses Display.show except [Runner.finish]
 claim never uses Board.show except [Draft.show]
+
+// Likewise, there's only one way to start an attempt, and only one to replace it.
+claim never uses exec.start except [Slot.start]
+claim never uses Slot.start except [Runner.keep_beat]
+claim never uses Slot.stop except [Runner.keep_beat, Slot.outcome]
 
 fn serve(folder: Path, options: Options, recipe: Recipe) -> u8 {
   recipe.check() catch e {

@@ -14,13 +14,25 @@ import ./stopwatch { Stopwatch }
 const longest_sleep = 1s
 
 pub type Runner { watch: Stopwatch, schedule: Schedule, slot: Slot }
+  // The schedule never takes an attempt for gone while its processes may be running.
+  claim if @slot.is_busy { @schedule.attempt is not :absent }
 
 pub fn Runner.new(watch: Stopwatch, take schedule: Schedule, take slot: Slot) -> Runner {
+  proved require not slot.is_busy
+
   Runner { watch, schedule, slot }
 }
 
 // Launches attempts until the task is canceled.
 pub fn Runner.run(edit self) {
+  // Each beat is judged by a fresh reading of the clock, and each outcome is passed on as it came.
+  claim before Runner.keep_beat(_, now) { last Stopwatch.elapsed returned read and read == now }
+  claim before Runner.finish(_, outcome) {
+    last Slot.outcome returned some(found) and found == outcome
+  }
+
+  claim after Slot.outcome returned some(_) { Runner.finish called }
+
   while not tasks.is_canceled() {
     now = @watch.elapsed()
     @keep_beat(now)
@@ -39,6 +51,14 @@ pub fn Runner.run(edit self) {
 pub fn Runner.shut_down(edit self) { @slot.shut_down() }
 
 fn Runner.keep_beat(edit self, now: Elapsed) {
+  // A process is started for each beat that's counted as launched, and its start is noted as `now`.
+  claim Slot.start.calls.size == @schedule.beats.launched - old @schedule.beats.launched
+  claim @schedule.beats.last_launch
+    == if Slot.start called { some(now) } else { old @schedule.beats.last_launch }
+
+  // An attempt is stopped for each replacement that's counted toward the cap, and at no other time.
+  claim Slot.stop.calls.size == @schedule.replacements - old @schedule.replacements
+
   @expire(now)
   match @schedule.act(now) {
     :nothing => {}
@@ -61,6 +81,8 @@ fn Runner.show_counts(self) {
 }
 
 fn Runner.finish(edit self, outcome: Outcome) {
+  proved require not @slot.is_busy
+
   // Every total goes to the board, and nothing else does. It's dated from its own launch.
   claim Display.show.calls.size == if outcome is :total(_) { 1 } else { 0 }
   claim before Display.show(text, began) {
