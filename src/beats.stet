@@ -83,6 +83,12 @@ pub fn Beats.skip(edit self) {
 
 // How long it is until the next beat closes, if it's open, or else until it opens.
 pub fn Beats.time_to_change(self, now: Elapsed) -> Duration {
+  // It counts from the original start time, so lateness is never carried over to the next beat.
+  claim if now < @period * @next { now + result == @period * @next }
+  claim if @is_open(now) {
+    result.micros() == ((2 * @next + 1) * @period.micros()).ceil_div(2) - now.micros()
+  }
+
   due = @period * @next
   if now < due { due - now } else { due + (@period + 1us) / 2 - now }
 }

@@ -4,7 +4,14 @@ import ./history { Forecast }
 import ./log
 import ./schedule { Overrun, Verdict }
 
+// Whether a call so far has reported this beat as missed.
+pub spec fn was_missed(beat: Int) -> Bool {
+  any missed(span) returned _ { span.first <= beat <= span.last }
+}
+
 pub fn missed(span: Span) {
+  claim log.line.calls.size == 1
+
   if span.first == span.last {
     log.line("missed beat {span.first}")
   } else {

@@ -1,7 +1,7 @@
 // The event loop. It waits for the next beat and for the attempt at the same time.
 import tasks
 import ./attempt { Outcome, Slot }
-import ./beats { Elapsed }
+import ./beats { Beats, Elapsed, has_closed }
 import ./board { Counts }
 import ./history { History }
 import ./log
@@ -23,6 +23,11 @@ pub fn Runner.new(watch: Stopwatch, take schedule: Schedule, take slot: Slot) ->
   Runner { watch, schedule, slot }
 }
 
+// Whether a call so far has put these beats' counts on the board.
+spec fn was_counted(beats: Beats) -> Bool {
+  Display.count(Counts { launched: beats.launched, missed: beats.missed }) called
+}
+
 // Launches attempts until the task is canceled.
 pub fn Runner.run(edit self) {
   // Each beat is judged by a fresh reading of the clock, and each outcome is passed on as it came.
@@ -32,6 +37,23 @@ pub fn Runner.run(edit self) {
   }
 
   claim after Slot.outcome returned some(_) { Runner.finish called }
+
+  // It never asks to sleep past the time when the next beat opens or closes.
+  claim before Slot.wait(_, time) {
+    last Runner.keep_beat(runner, now) returned _
+      and last Stopwatch.elapsed returned later
+      and later + time <= now + runner.schedule.beats.time_to_change(now)
+  }
+
+  // When it stops, every beat that has closed has been launched or reported as missed.
+  claim last Stopwatch.elapsed returned now
+    and not has_closed(@schedule.beats.period, @schedule.beats.next, now)
+  claim Slot.start.calls.size == @schedule.beats.launched - old @schedule.beats.launched
+  claim every beat in old @schedule.beats.next..@schedule.beats.next {
+    report.was_missed(beat) or any Beats.launch(beats, _) returned _ { beats.next == beat + 1 }
+  }
+
+  claim was_counted(@schedule.beats)
 
   while not tasks.is_canceled() {
     now = @watch.elapsed()
@@ -56,6 +78,21 @@ fn Runner.keep_beat(edit self, now: Elapsed) {
   claim @schedule.beats.last_launch
     == if Slot.start called { some(now) } else { old @schedule.beats.last_launch }
 
+  // Each beat that it moves past is either the one that it launched, or reported as missed.
+  claim every beat in old @schedule.beats.next..@schedule.beats.next {
+    report.was_missed(beat) != (Slot.start called and beat == @schedule.beats.next - 1)
+  }
+
+  // No beat that has closed is left over, and the board is told the counts.
+  claim not has_closed(@schedule.beats.period, @schedule.beats.next, now)
+  claim was_counted(@schedule.beats)
+
+  // Whatever came before, a process only starts in the first half of a period.
+  claim before Slot.start(_) {
+    2 * (now.micros() % (old @schedule).beats.period.micros())
+      < (old @schedule).beats.period.micros()
+  }
+
   // An attempt is stopped for each replacement that's counted toward the cap, and at no other time.
   claim Slot.stop.calls.size == @schedule.replacements - old @schedule.replacements
 
@@ -73,6 +110,10 @@ fn Runner.keep_beat(edit self, now: Elapsed) {
 }
 
 fn Runner.expire(edit self, now: Elapsed) {
+  claim every beat: Int {
+    report.was_missed(beat) == (old @schedule.beats.next <= beat < @schedule.beats.next)
+  }
+
   if @schedule.expire(now) is some(span) { report.missed(span) }
 }
 
