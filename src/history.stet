@@ -52,7 +52,14 @@ pub fn favors_restart(forecast: Forecast?, age: Elapsed, lifetime: Lifetime) -> 
     result == (known.restarting is some(time) and time < known.waiting)
   }
 
+  // One whose total would be stale is thrown away if a new one's would be fresh, or come sooner.
+  claim if forecast is some(known) and age + known.waiting >= lifetime {
+    result == (known.restarting is some(time) and time < max(known.waiting, lifetime))
+  }
+
   // With nothing to go on, an attempt is kept for as long as its total could still be fresh.
+  claim if forecast is none { result == (age >= lifetime) }
+
   Forecast { waiting, restarting } = forecast else return age >= lifetime
   time = restarting else return false
 

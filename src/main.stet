@@ -54,6 +54,34 @@ claim never uses exec.start except [Slot.start]
 claim never uses Slot.start except [Runner.keep_beat]
 claim never uses Slot.stop except [Runner.keep_beat, Slot.outcome]
 
+// The start time is taken once, and there's only one count of beats and of replacements.
+claim before Stopwatch.start { not Stopwatch.start called }
+claim before Schedule.new(_, _) { not Schedule.new called }
+claim before Slot.new(_, _) { not Slot.new called and io.lock returned _ }
+
+spec fn lifetime_for(options: Options) -> Duration { options.stale_after else options.period * 3 }
+
+// The board, the schedule and the attempts all go by the command line, and README.md's defaults.
+claim before Board.new(lifetime) {
+  any cli.read<Options>(_, _, _, _, _) returned options { lifetime == lifetime_for(options) }
+}
+
+claim before Schedule.new(period, rules) {
+  any cli.read<Options>(_, _, _, _, _) returned options {
+    period == options.period
+      and rules.lifetime == lifetime_for(options)
+      and rules.max_replacements == options.max_replacements
+  }
+}
+
+claim before Slot.new(recipe, _) {
+  any cli.read<Options>(_, _, _, _, _) returned options {
+    recipe.grace == (options.grace else min(options.period / 4, 1s))
+      and recipe.timeout == (options.timeout else forever)
+      and recipe.max_output_bytes == options.max_output
+  }
+}
+
 fn serve(folder: Path, options: Options, recipe: Recipe) -> u8 {
   recipe.check() catch e {
     return io.report(1, "tote: can't run {options.command.text()}: {e}")

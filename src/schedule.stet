@@ -49,6 +49,8 @@ pub type Schedule {
   }
 
 pub fn Schedule.new(period: Period, rules: Rules) -> Schedule {
+  claim result.rules == rules and result.beats.period == period and result.beats.next == 0
+
   Schedule { rules, beats: Beats.new(period) }
 }
 
@@ -130,6 +132,21 @@ pub fn Schedule.began(self) -> Elapsed {
 }
 
 fn Schedule.judge(self, now: Elapsed) -> Overrun {
+  claim result.beat == @beats.next
+  claim @beats.last_launch is some(began) and result.age == now - began
+  claim History.forecast(@history, result.age) returned result.forecast
+
+  // An attempt is replaced exactly when starting over is better and the cap allows it.
+  claim (result.verdict is :replace)
+    == (favors_restart(result.forecast, result.age, @rules.lifetime)
+      and @replacements < @rules.max_replacements)
+
+  // Otherwise its beat is given up only if it's expected to outlast that beat.
+  claim if result.verdict is not :replace {
+    (result.verdict is :skip)
+      == (result.forecast is some(known) and known.waiting >= @beats.time_to_change(now))
+  }
+
   age: Elapsed = now - @began()
   forecast = @history.forecast(age)
   should_restart = favors_restart(forecast, age, @rules.lifetime)
