@@ -36,7 +36,11 @@ pub Page is Json {
   is_saved = true
 }
 
-pub fn Board.new(lifetime: Lifetime) -> Board { Board { lifetime } }
+pub fn Board.new(lifetime: Lifetime) -> Board {
+  claim result.lifetime == lifetime and result.total is none
+
+  Board { lifetime }
+}
 
 pub fn Board.show(edit self, take text: Text, began: Elapsed) {
   claim @total == Total { text: old text, began, stale_at: began + @lifetime }
@@ -48,6 +52,19 @@ pub fn Board.show(edit self, take text: Text, began: Elapsed) {
 // it is, and the date may have been set since.
 pub fn Board.inherit(edit self, page: Page, now: Instant) {
   claim @total == old @total or (@total is some(total) and total.stale_at <= now.elapsed)
+
+  // Any total that tote wrote is kept, and is no younger than its page said, by either measure.
+  claim if page is Page {
+    total: some(text),
+    age_ms: some(age_ms),
+    began_at: some(began_at),
+    stale_at: some(_),
+    ..,
+  } {
+    @total is some(total)
+      and total.text == text
+      and now.elapsed - total.began >= max(now.date - began_at, Duration.from_ms(age_ms))
+  }
 
   Page {
     total: some(text),
@@ -72,6 +89,13 @@ pub fn Board.retire(edit self, now: Elapsed) {
 
 // Returns none if there's no total, or it's stale already.
 pub fn Board.time_to_stale(self, now: Elapsed) -> Duration? {
+  claim result
+    == if @total is some(total) and now < total.stale_at {
+      some(total.stale_at - now)
+    } else {
+      none
+    }
+
   total = try @total
   if now < total.stale_at { total.stale_at - now } else { none }
 }
@@ -88,6 +112,15 @@ pub fn Board.page(self, now: Instant) -> Page {
   claim if @total is some(total) {
     result.age_ms is some(age) and 0 <= age * 1000 - (now.elapsed - total.began).micros() < 1000
   }
+
+  // A display that goes by the dates sees the same age and the same expiry.
+  claim result.written_at == now.date
+  claim if @total is some(total) {
+    result.began_at == now.date - (now.elapsed - total.began)
+      and result.stale_at == now.date + (total.stale_at - now.elapsed)
+  }
+
+  claim result.beats_launched == @counts.launched and result.beats_missed == @counts.missed
 
   blank = Page {
     stale: true,

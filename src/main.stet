@@ -49,7 +49,11 @@ const lock_wait = 2s
 claim never uses Display.show except [Runner.finish]
 claim never uses Board.show except [Draft.show]
 
-// Likewise, there's only one way to start an attempt, and only one to replace it.
+// The board is only written by an atomic save of a whole page.
+claim never uses files except [files.read, io.make_folders, io.lock, exec.start, publisher.save]
+claim never uses publisher.save except [publisher.keep_current, publisher.sign_off]
+
+// There's only one way to start an attempt, and only one to replace it.
 claim never uses exec.start except [Slot.start]
 claim never uses Slot.start except [Runner.keep_beat]
 claim never uses Slot.stop except [Runner.keep_beat, Slot.outcome]

@@ -31,6 +31,8 @@ fn Draft.show(edit self, take text: Text, began: Elapsed) {
 }
 
 fn Draft.count(edit self, counts: Counts) {
+  claim @board.counts == counts and @board.total == old @board.total
+
   if counts == @board.counts { return }
   @board.counts = counts
   @is_collected = false
@@ -38,6 +40,8 @@ fn Draft.count(edit self, counts: Counts) {
 }
 
 fn Draft.collect(edit self) -> Board {
+  claim result == old @board and @board == old @board
+
   @is_collected = true
   @board
 }
@@ -53,6 +57,15 @@ pub fn load(file: Path) -> Page? {
 
 // Saves the Display whenever it changes or goes stale, until the task is canceled.
 pub fn keep_current(file: Path, watch: Stopwatch) {
+  // Each save is of the latest board, as of a new reading of the clock.
+  claim before save(_, page) { last Board.page returned made and made == page }
+  claim before Board.page(board, now) {
+    last Display.collect returned latest
+      and latest == board
+      and last Stopwatch.now returned read
+      and read == now
+  }
+
   var was_stale = true, is_failing = false
   while not tasks.is_canceled() {
     board = Display.collect()
@@ -79,6 +92,9 @@ pub fn keep_current(file: Path, watch: Stopwatch) {
 
 // Saves the Display with its total marked as stale, since nobody will be there to mark it later.
 pub fn sign_off(file: Path, watch: Stopwatch) {
+  claim save called
+  claim before save(_, page) { page.stale }
+
   var board = Display.collect()
   now = watch.now()
   board.retire(now.elapsed)
@@ -89,6 +105,13 @@ pub fn sign_off(file: Path, watch: Stopwatch) {
 
 // Returns the error, if there was one.
 fn save(file: Path, page: Page) -> io.Error? {
+  claim before io.save(_, bytes, durable) {
+    durable and any Page.encode(encoded) returned text { encoded == page and bytes == text.bytes }
+  }
+
+  claim never uses files except [io.save]
+  claim (result is none) == (io.save returned _)
+
   io.save(file, page.encode()) catch e { return e }
   none
 }
