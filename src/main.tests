@@ -406,3 +406,88 @@ test "a replaced attempt that prints too much as it stops doesn't renew the allo
     expect tote.stderr().count("replacing") == 1 and tote.stderr().contains("no replacements left")
   })
 }
+
+// One run of the command. It prints its number at once, so that there's always something to leak.
+data Run { halves: Halves, succeeds: Bool, ignores_signals: Bool }
+
+type Halves = Int where 1 <= it <= 60
+type Runs = List<Run> where it.size <= 8
+type Cap = Int where 0 <= it <= 2
+
+fn Run.script(self, number: Int) -> Script {
+  Script {
+    steps: [:stdout("${number}"), :sleep(0.5s * @halves)],
+    code: if @succeeds { 0 } else { 1 },
+    ignores_signals: @ignores_signals,
+  }
+}
+
+fn missed_beats(log: Str) -> List<Int> {
+  log.lines().filter_map(line => line.strip_prefix("tote: missed beat ")?.to_int())
+}
+
+// Watches tote from outside, every half second, and checks the six rules in NOTES.md. It doesn't
+// judge whether a replacement or a skip was wise.
+fn check_rules(first_runs: [Run], cap: Cap) {
+  runs = first_runs + List.filled(10, Run { halves: 60, succeeds: true, ignores_signals: false })
+  with_sum(List.filled_by(runs.size, number => runs[number].script(number)), () => {
+    start = Clock.now()
+    tote = start_tote("--stale-after 15s --max-replacements {cap}")
+    var launches = List<Duration>(), ends_at: Duration? = none, is_replaced = false
+    var replaced = 0, in_a_row = 0, shown: Int? = none
+    wait(250ms)
+    for tick in 0..=190 {
+      now = 0.5s * tick
+      latest = launches.size - 1
+      if Exec.signals.count(signal => signal is :term) > replaced {
+        replaced += 1
+        in_a_row += 1
+        expect in_a_row <= cap and now % 10s == 0s
+        is_replaced = true
+        ends_at =
+          ends_at.map(end => min(end, if runs[latest].ignores_signals { now + 1s } else { now }))
+      }
+
+      if ends_at is some(end) and end <= now {
+        if not is_replaced { in_a_row = 0 }
+        if not is_replaced and runs[latest].succeeds { shown = latest }
+        ends_at = none
+        is_replaced = false
+      }
+
+      // A beat is launched as soon as the last attempt is gone, unless it has been given up.
+      beats = launches.map(at => at / 10s) + missed_beats(tote.stderr())
+      if ends_at is none and now % 10s < 5s and not beats.has(now / 10s) {
+        ends_at = now + 0.5s * runs[launches.size].halves
+        launches.push(now)
+      }
+
+      expect Exec.calls.size == launches.size
+      if now % 10s == 5s {
+        expect beats.sorted() == List.filled_by(now / 10s + 1, beat => beat)
+      }
+
+      board = page()
+      expect board.total == shown.map(number => "${number}")
+        and board.beats_launched == launches.size
+      expect board.beats_missed == missed_beats(tote.stderr()).size
+      expect board.stale == (shown.map(number => now - launches[number] >= 15s) else true)
+      if shown is some(number) {
+        expect board.began_at is some(began)
+          and (began - start).round_down(0.5s) == launches[number]
+      }
+
+      wait(0.5s)
+    }
+  })
+}
+
+test "whatever the command does, tote keeps its rules" (runs: Runs, cap: Cap) {
+  check_rules(runs, cap)
+}
+
+test "tote keeps its rules through stalls that reach the cap" {
+  quick = Run { halves: 2, succeeds: true, ignores_signals: false }
+  slow = Run { halves: 34, succeeds: each(true, false), ignores_signals: each(true, false) }
+  check_rules([quick, slow, slow, slow, quick, slow], each(0..=2))
+}
