@@ -126,6 +126,10 @@ fn outcome_of(status: exec.ExitStatus, is_complete: Bool, output: [u8]) -> Outco
       and not text.trim().is_empty())
   claim if result is :total(total) { output.utf8() is some(text) and total == text.trim() }
 
+  // Any other ending is a failure, unless tote itself cut the attempt off.
+  claim (result is :replaced) == (status is :canceled)
+  claim (result is :timed_out) == (status is :timed_out)
+
   match status {
     :exited(0) => {}
     :exited(code) => return :failed("it exited with {code}")

@@ -56,6 +56,14 @@ test "an inherited total is stale, and no younger than it was" {
   expect page.total == "$1,200" and page.stale and page.age_ms == age_ms
 }
 
+test "an inherited total went stale when it was due to, or else at the restart" {
+  (restart, stale_at) = each((20s, 20s), (70s, 25s))
+  now = Instant { elapsed: 0s, date: at(restart).date }
+  var board = Board.new(15s)
+  board.inherit(sample().page(at(14s)), now)
+  expect board.page(now).stale_at == at(stale_at).date
+}
+
 test "whatever page is inherited, it's stale and can be inherited again" (earlier: Page) {
   var board = Board.new(15s)
   board.inherit(earlier, at(1s))

@@ -27,6 +27,12 @@ pub fn History.record(edit self, length: Elapsed, gave_total: Bool) {
 // failed or was cut off counts against the part that it used, with no guess at how it would have
 // ended. Returns none if no recent run succeeded.
 pub fn History.forecast(self, age: Elapsed) -> Forecast? {
+  // A failure is never a reason to expect a total.
+  claim (result is not none) == @runs.any(run => run.gave_total)
+  claim if result is some(forecast) {
+    (forecast.restarting is not none) == @runs.any(run => run.gave_total and run.length <= age)
+  }
+
   successes = @runs.filter(run => run.gave_total).map(run => run.length)
   longest = try successes.max()
 

@@ -6,6 +6,7 @@ import server/scenarios {
   CommandResult, HostProcess, becomes_true, consistently, main_host, move_clock, read_file,
   run_command, set_disk_fault, start_command, wait, write_file,
 }
+import unix { SignalKind }
 import ./board { Page }
 
 with scenarios
@@ -490,4 +491,57 @@ test "tote keeps its rules through stalls that reach the cap" {
   quick = Run { halves: 2, succeeds: true, ignores_signals: false }
   slow = Run { halves: 34, succeeds: each(true, false), ignores_signals: each(true, false) }
   check_rules([quick, slow, slow, slow, quick, slow], each(0..=2))
+}
+
+test "Ctrl-C and a hangup also mark the total as stale" {
+  (signal, exit_code) = each((SignalKind.int, 130), (SignalKind.hup, 129))
+  with_sum([prints("$1", 1s)], () => {
+    tote = start_tote()
+    wait(2s)
+    tote.signal(signal)
+    expect tote.wait_for_exit(1s) == exit_code and page().stale
+  })
+}
+
+test "a second tote waits 2 s for the folder" {
+  with_sum([prints("$1", 1s)], () => {
+    first = start_tote()
+    wait(1s)
+    refused = start_tote()
+    wait(1.9s)
+    expect refused.exit_code() is none
+    wait(200ms)
+    expect refused.exit_code() == 1
+
+    next = start_tote()
+    wait(1s)
+    first.signal(:term)
+    wait(2s)
+    expect next.exit_code() is none and Exec.calls.size == 2
+  })
+}
+
+test "the board is saved every second, even when nothing happens" {
+  with_sum([prints("$1", 1s)], () => {
+    _ = start_tote("--stale-after 4s")
+    wait(2s)
+    expect consistently(7s, () => Clock.now() - page().written_at < 1.02s)
+  })
+}
+
+test "an empty board.json is taken for no board" {
+  with_sum([prints("$1", 1s)], () => {
+    write_file("out/board.json", "")
+    _ = start_tote()
+    wait(2s)
+    expect page().total == "$1"
+  })
+}
+
+test "a board.json that can't be read isn't taken for no board" {
+  with_sum([prints("$1", 1s)], () => {
+    write_file("out/board.json/donors", "Ann")
+    refused = start_tote()
+    expect refused.wait_for_exit(1s) == 1 and Exec.calls.is_empty()
+  })
 }

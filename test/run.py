@@ -20,15 +20,15 @@ def case(function):
     return function
 
 
-def launch(options, script, stderr):
+def launch(options, script, stderr, stdin):
     with open("log", "a") as log:
         command = [os.environ["PROGRAM"], "--out", "out", *options.split(), "sh", "-c", script]
-        return subprocess.Popen(command, stderr=stderr or log)
+        return subprocess.Popen(command, stdin=stdin, stderr=stderr or log)
 
 
 @contextlib.contextmanager
-def tote(options, script, stderr=None):
-    process = launch(options, script, stderr)
+def tote(options, script, stderr=None, stdin=None):
+    process = launch(options, script, stderr, stdin)
     try:
         yield process
     finally:
@@ -77,6 +77,13 @@ def a_reader_only_sees_whole_totals():
             return len(seen) >= 10
 
         wait_for(has_seen_ten)
+
+
+@case
+def the_command_has_no_input_and_its_errors_go_to_the_log():
+    with tote("--every 1m", "cat; echo warning >&2; echo 1", stdin=subprocess.PIPE):
+        assert wait_for(lambda: board().get("total")) == "1"
+        assert read("log") == "warning\n"
 
 
 @case
