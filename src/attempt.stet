@@ -91,6 +91,12 @@ pub fn Slot.outcome(edit self) -> Outcome? {
     last children.Children<Bool>.next returned some(:exited(_, _))
   }
 
+  claim if result is some(:total(_)) {
+    last children.Children<Bool>.next returned some(:exited(_, run))
+      and run.status is :exited(0)
+      and run.complete
+  }
+
   while @processes.next() is some(event) {
     match event {
       :output(_, bytes) => if not @has_overflowed() {

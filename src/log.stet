@@ -49,7 +49,7 @@ fn write(stream: net.ConnId?, text: Str) {
 
 test "a backlog stops growing, and says how much it dropped" {
   var backlog = Backlog.new()
-  for _ in 0..4 { backlog.add("x".repeat(max_backlog_bytes / 2)) }
+  for _ in 0..4 { backlog.add("x".repeat(512 * 1024)) }
   lines = (backlog.collect() else "").lines().map(each_line => copy each_line)
   expect lines.size == 3 and lines[2] == "tote: 2 lines of this log were dropped"
   expect backlog.collect() is none

@@ -545,3 +545,26 @@ test "a board.json that can't be read isn't taken for no board" {
     expect refused.wait_for_exit(1s) == 1 and Exec.calls.is_empty()
   })
 }
+
+test "when tote stops, the attempt has its whole grace period and is then killed" {
+  with_sum([stalls(ignores_signals: true)], () => {
+    tote = start_tote("--grace 20s")
+    wait(1s)
+    tote.signal(:term)
+    wait(19.9s)
+    expect tote.exit_code() is none and not Exec.signals.has(:kill)
+    expect tote.wait_for_exit(200ms) == 143 and Exec.signals.has(:kill)
+  })
+}
+
+test "when tote stops, it waits for a slow disk to mark the total as stale" {
+  with_sum([prints("$1", 1s)], () => {
+    tote = start_tote()
+    wait(2.5s)
+    set_disk_fault(:slow(400ms))
+    tote.signal(:term)
+    expect tote.wait_for_exit(10s) == 143 and tote.stderr() == ""
+    set_disk_fault(:ok)
+    expect page() is Page { total: some("$1"), stale: true, .. }
+  })
+}

@@ -66,6 +66,23 @@ pub fn keep_current(file: Path, watch: Stopwatch) {
       and read == now
   }
 
+  claim before save(_, _) {
+    after save returned _ { Display.collect called and Stopwatch.now called }
+  }
+
+  // However long a save took, it never asks to sleep past the time when a fresh page goes stale.
+  claim before wait_for_change(time) {
+    last Board.page(saved, now) returned _
+      and last Stopwatch.elapsed returned later
+      and if saved.total is some(total) and now.elapsed < total.stale_at {
+        later + time <= total.stale_at
+      }
+  }
+
+  claim before wait_for_change(_) {
+    after save returned _ { Stopwatch.elapsed called }
+  }
+
   var was_stale = true, is_failing = false
   while not tasks.is_canceled() {
     board = Display.collect()
@@ -86,9 +103,11 @@ pub fn keep_current(file: Path, watch: Stopwatch) {
 
     // This counts from before the save, in case the total went stale during it.
     next_save = now.elapsed + min(heartbeat, board.time_to_stale(now.elapsed) else heartbeat)
-    _ = changed.wait_until(next_save - watch.elapsed(), () => Display.has_changed())
+    wait_for_change(next_save - watch.elapsed())
   }
 }
+
+fn wait_for_change(time: Duration) { _ = changed.wait_until(time, () => Display.has_changed()) }
 
 // Saves the Display with its total marked as stale, since nobody will be there to mark it later.
 pub fn sign_off(file: Path, watch: Stopwatch) {

@@ -32,6 +32,10 @@ spec fn was_counted(beats: Beats) -> Bool {
 pub fn Runner.run(edit self) {
   // Each beat is judged by a fresh reading of the clock, and each outcome is passed on as it came.
   claim before Runner.keep_beat(_, now) { last Stopwatch.elapsed returned read and read == now }
+  claim before Runner.expire(_, _) {
+    after Slot.wait returned _ { Stopwatch.elapsed called }
+  }
+
   claim before Runner.finish(_, outcome) {
     last Slot.outcome returned some(found) and found == outcome
   }

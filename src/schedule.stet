@@ -141,6 +141,10 @@ fn Schedule.judge(self, now: Elapsed) -> Overrun {
     == (favors_restart(result.forecast, result.age, @rules.lifetime)
       and @replacements < @rules.max_replacements)
 
+  claim result.is_capped
+    == (favors_restart(result.forecast, result.age, @rules.lifetime)
+      and result.verdict is not :replace)
+
   // Otherwise its beat is given up only if it's expected to outlast that beat.
   claim if result.verdict is not :replace {
     (result.verdict is :skip)
