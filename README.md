@@ -47,14 +47,27 @@ Each decision and each missed beat is reported on standard error:
 
 ## What's proved
 
-These are about the code that decides, given the times and events that it's told of.
+The numbers are those of the rules in NOTES.md. The proofs run from the parsed options, the clock's readings and the reports about child processes, to the calls that start and stop a process, log a missed beat and save a page.
 
-- A beat is launched exactly when it's in the first half of its period, hasn't been launched or given up, and the last attempt is gone. Two launches are always more than half a period apart.
-- Each beat that has gone by is counted once, as launched or as missed.
-- Replacements never exceed the cap, and their count only starts again when an attempt isn't cut off.
-- A page calls a total fresh only if its run began less than `--stale-after` before, and its `age_ms` is that time, rounded up.
-- Output counts as a total only if it's complete, it's UTF-8 that isn't blank, and the command exited with 0.
+1. **Whole totals.** Output counts as a total only if it's complete, it's UTF-8 that isn't blank, and the command exited with 0. Each total is handed to the board, and nothing else is, apart from the one that's kept across a restart. The board is only written by an atomic save of a whole page. Gathering the output's pieces, and writing a page as JSON, are only tested.
+2. **Honest ages.** A total is dated from the reading of the clock on which its own attempt was launched. A page calls it fresh only if that was less than `--stale-after` before. Its `age_ms` is that time, rounded up, and `began_at` agrees. Each save is of the latest board and a new reading of the clock, and tote never asks to sleep past the time when a fresh page goes stale. A total that's kept across a restart is stale, and no younger than its page said. That a save comes promptly after a change, every second, and when tote stops, is only tested.
+3. **One at a time.** No attempt is started until the last has been reported as ended. Each is started as a process tree, after the folder has been locked. That a tree's processes are all gone by then, and that the lock keeps another tote out, are up to the library and the system, and only tested.
+4. **A fixed beat.** The start time is taken once. Whenever tote looks at the clock, it launches a beat exactly if that's in the first half of its period, hasn't been launched or given up, and the last attempt is gone. It never asks to sleep past the next beat. Two launches are always more than half a period apart, by those readings. A pause between a reading and the process's start can bring two real starts closer, so real times are only tested.
+5. **The cap.** Replacements never exceed `--max-replacements`, and their count only starts again when an attempt that wasn't replaced succeeds or fails. That it defaults to 2 is only tested.
+6. **Every beat is accounted for.** Each beat that has closed, up to when the event loop stops, is counted once, as launched or as missed. A process is started for each that's launched, and a line is queued for the log for those that are missed. The line's words, and its being written, are only tested.
+
+The estimates are told each attempt's length, and whether it gave a total. Given the estimates, the choice to replace, wait or skip is the one described above, by the `--stale-after` and the cap on the command line. The estimates' arithmetic is only tested.
+
+## What's checked at run time
+
+tote panics, and exits, if the clock goes back to before the latest launch, if an attempt is reported to end when there isn't one, or if a count overflows. It isn't proved that it never panics, or that it never gets stuck.
 
 ## What's only tested
 
-The estimates, and which decision they lead to, are only tested. So is everything that touches the system: reading the clock, starting and stopping processes, the lock, the log, the page's dates and its saving, and the age of a total that's kept across a restart. src/main.tests runs the whole program with simulated time, disk faults and kills. test/run.py uses real processes and signals.
+Besides what's named above, the parsing of the command line, signals, timeouts, the limit on output, and catching up after a suspend are only tested.
+
+- src/main.tests runs the whole program with simulated time, disk faults and kills. One of its tests watches tote from outside while it runs generated commands, and checks all six rules.
+- src/runner.tests suspends the machine under the event loop.
+- test/run.py uses real processes and signals. It checks 120 real start times against the original beat, through overruns and a pause, and fails if they drift by 10 ms.
+
+A process that can't be killed isn't tested at all.
