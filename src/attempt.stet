@@ -91,6 +91,7 @@ pub fn Slot.outcome(edit self) -> Outcome? {
     last children.Children<Bool>.next returned some(:exited(_, _))
   }
 
+  claim if result is some(outcome) { outcome_of returned outcome }
   claim if result is some(:total(_)) {
     last children.Children<Bool>.next returned some(:exited(_, run))
       and run.status is :exited(0)

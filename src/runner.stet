@@ -77,6 +77,9 @@ pub fn Runner.run(edit self) {
 pub fn Runner.shut_down(edit self) { @slot.shut_down() }
 
 fn Runner.keep_beat(edit self, now: Elapsed) {
+  spec period = (old @schedule).beats.period
+  spec is_first_half = 2 * (now.micros() % period.micros()) < period.micros()
+
   // A process is started for each beat that's counted as launched, and its start is noted as `now`.
   claim Slot.start.calls.size == @schedule.beats.launched - old @schedule.beats.launched
   claim @schedule.beats.last_launch
@@ -91,11 +94,14 @@ fn Runner.keep_beat(edit self, now: Elapsed) {
   claim not has_closed(@schedule.beats.period, @schedule.beats.next, now)
   claim was_counted(@schedule.beats)
 
-  // Whatever came before, a process only starts in the first half of a period.
-  claim before Slot.start(_) {
-    2 * (now.micros() % (old @schedule).beats.period.micros())
-      < (old @schedule).beats.period.micros()
-  }
+  // Whatever came before, a process only starts in the first half of a period. It always does then,
+  // if the last attempt is gone and that period's beat is still to be launched.
+  claim before Slot.start(_) { is_first_half }
+  claim (Slot.start called)
+    == (is_first_half
+      and old @schedule.attempt is :absent
+      and now / period >= old @schedule.beats.next)
+  claim Schedule.act called
 
   // An attempt is stopped for each replacement that's counted toward the cap, and at no other time.
   claim Slot.stop.calls.size == @schedule.replacements - old @schedule.replacements

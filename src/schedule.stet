@@ -77,6 +77,15 @@ pub fn Schedule.act(edit self, now: Elapsed) -> Action {
   claim @attempt
     == if result is :launch { :running } else if replaces { :stopping } else { old @attempt }
 
+  // An attempt that's running on an open beat gets a verdict, once, and only a skip gives it up.
+  claim (result is :overrun(_))
+    == ((old @beats).is_open(now) and old @attempt is :running and old @judged != old @beats.next)
+  claim if result is :overrun(overrun) {
+    Schedule.judge returned overrun
+      and @judged == old @beats.next
+      and @beats.missed == old @beats.missed + if overrun.verdict is :skip { 1 } else { 0 }
+  }
+
   // Each replacement counts toward the cap.
   claim @replacements == old @replacements + if replaces { 1 } else { 0 }
 
