@@ -2,9 +2,11 @@
 # Tests the built program, $PROGRAM, with real processes and signals. It runs in an empty folder.
 # Each case waits for what it expects, so a slow machine only makes it take longer.
 import contextlib
+import fcntl
 import json
 import os
 import re
+import shutil
 import signal
 import subprocess
 import tempfile
@@ -250,6 +252,31 @@ def a_log_that_nobody_reads_does_not_stop_the_board():
         process.stderr.close()
         launched = board()["beats_launched"]
         wait_for(lambda: board()["beats_launched"] >= launched + 3)
+
+
+def check_log_after_stop(bytes_read_early, stop):
+    """Stops tote while the reader of its log is a full pipe behind, and then catches up."""
+    reader, writer = os.pipe()
+    filler = b"\n" * fcntl.fcntl(writer, fcntl.F_GETPIPE_SZ)
+    os.write(writer, filler)
+    shutil.rmtree("out", ignore_errors=True)
+    with tote("--every 2ms --max-replacements 0", "exec sleep 60", writer) as process:
+        os.close(writer)
+        wait_for(lambda: board().get("beats_missed", 0) >= 150)
+        early = os.read(reader, bytes_read_early)
+        time.sleep(0.05)
+        process.send_signal(stop)
+        time.sleep(0.05)
+        with open(reader, "rb") as rest:
+            Path("log").write_bytes((early + rest.read()).removeprefix(filler))
+    reported, missed = len(missed_beats()), board()["beats_missed"]
+    assert reported == missed, f"{reported} of {missed} missed beats were reported"
+    assert read("log").endswith("\n")
+
+
+@case
+def a_stop_does_not_cut_off_a_log_that_is_half_written():
+    check_log_after_stop(4096, signal.SIGTERM)
 
 
 top = os.getcwd()
