@@ -8,17 +8,20 @@ import unix { Stderr }
 // Lines are dropped and counted once this much is waiting.
 const max_backlog_bytes = 1 << 20
 
-const added = tasks.Notify.new()
+// How long a reader that's behind gets to catch up, once the work has ended.
+const closing_time = 1s
 
-pub shared port Outbox = Backlog { add, collect }
+const changed = tasks.Notify.new()
 
-pub type Backlog { text: Text = "", dropped: Size = 0 }
+pub shared port Outbox = Backlog { add, collect, close, is_closed, is_empty }
+
+pub type Backlog { text: Text = "", dropped: Size = 0, expects_more: Bool = true }
 
 pub fn Backlog.new() -> Backlog { Backlog {} }
 
 fn Backlog.add(edit self, message: Str) {
   if @text.size >= max_backlog_bytes { @dropped += 1 } else { @text.add("tote: {message}\n") }
-  added.wake_all()
+  changed.wake_all()
 }
 
 fn Backlog.collect(edit self) -> Text? {
@@ -29,16 +32,39 @@ fn Backlog.collect(edit self) -> Text? {
   if @text.is_empty() { none } else { replace(edit @text, "") }
 }
 
+fn Backlog.close(edit self) {
+  @expects_more = false
+  changed.wake_all()
+}
+
+fn Backlog.is_closed(self) -> Bool { not @expects_more }
+
+fn Backlog.is_empty(self) -> Bool { @text.is_empty() }
+
 pub fn line(message: LogLine) { Outbox.add(message.unquoted()) }
 
 // Runs `work`, and writes what's logged meanwhile.
 pub fn while_writing(work: fn()) {
-  stream = if Exec.standard_stream(:error) is :ok(opened) { some(opened) } else { none }
-  tasks.cancel_when(work, () => {
-    while added.wait_for_item(() => Outbox.collect()) is :ok(text) { write(stream, text) }
-  })
+  _ = tasks.all(
+    () => {
+      work()
+      Outbox.close()
+    },
+    // A write that's canceled loses the rest of its text, so a signal mustn't reach this task.
+    () => tasks.uncanceled(forever, () => tasks.cancel_when(write_until_closed, wait_to_give_up)),
+  )
+}
 
-  if Outbox.collect() is some(text) { tasks.uncanceled(1s, () => write(stream, text)) }
+fn write_until_closed() {
+  stream = if Exec.standard_stream(:error) is :ok(opened) { some(opened) } else { none }
+  while changed.wait_until(forever, () => Outbox.is_closed() or not Outbox.is_empty()) {
+    text = Outbox.collect() else return
+    write(stream, text)
+  }
+}
+
+fn wait_to_give_up() {
+  if changed.wait_until(forever, () => Outbox.is_closed()) { _ = tasks.sleep(closing_time) }
 }
 
 // If standard error couldn't be opened as a stream, a write that blocks is the only kind there is.
