@@ -568,3 +568,20 @@ test "when tote stops, it waits for a slow disk to mark the total as stale" {
     expect page() is Page { total: some("$1"), stale: true, .. }
   })
 }
+
+test "an attempt that has timed out isn't also replaced" {
+  with_sum([prints("$1", 1s), stalls(ignores_signals: true), stalls(), prints("$4", 1s)], () => {
+    tote = start_tote("--max-replacements 1 --timeout 9.8s")
+    wait(32s)
+    expect tote.stderr().starts_with("tote: the attempt timed out\ntote: beat 3: replacing")
+    expect page().total == "$4"
+  })
+}
+
+test "a beat isn't skipped for an attempt that's about to time out" {
+  with_sum([prints("$1", 1s), stalls(), prints("$3", 1s)], () => {
+    _ = start_tote("--max-replacements 0 --timeout 21s")
+    wait(33s)
+    expect page() is Page { total: some("$3"), stale: false, beats_missed: 1, .. }
+  })
+}
