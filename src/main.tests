@@ -585,3 +585,31 @@ test "a beat isn't skipped for an attempt that's about to time out" {
     expect page() is Page { total: some("$3"), stale: false, beats_missed: 1, .. }
   })
 }
+
+test "an attempt that reaches a limit gets no more verdicts, and costs no beat that it needn't" (
+  limit_halves: Halves,
+  grace_halves: Halves,
+  is_timeout: Bool,
+  ignores_signals: Bool,
+) {
+  limit = 0.5s * limit_halves - 250ms
+  grace = 0.5s * grace_halves
+  stall = Script { steps: [:sleep(limit), :stdout("too much"), :sleep(24h)], ignores_signals }
+  option = if is_timeout { "--timeout {limit}" } else { "--max-output 3" }
+  with_sum([prints("$1", 100ms), stall, prints("$3", 100ms)], () => {
+    tote = start_tote("{option} --grace {grace} --max-replacements 0")
+    stopped_at = 10s + limit
+    gone_at = if ignores_signals { stopped_at + grace } else { stopped_at }
+    wait(gone_at + 10s)
+    expect page().total == "$3"
+    for beat in 2..=gone_at / 10s {
+      due = 10s * beat
+      expect tote.stderr().contains("tote: beat {beat}:") == (due < stopped_at)
+
+      // tote can see a timeout coming, but not too much output.
+      if is_timeout or stopped_at < due {
+        expect missed_beats(tote.stderr()).has(beat) == (due + 5s < gone_at)
+      }
+    }
+  })
+}
