@@ -37,8 +37,10 @@ The age counts from when the total's run began. `age_ms` and `stale` are as of `
 Beat n is due n periods after the start. It can be launched until halfway to the next beat, and after that it's missed. If an attempt is still running on a beat, tote uses the last 20 attempts to estimate how long a total would take by waiting, and by starting over.
 
 - **Replace,** if starting over should be quicker, or if only that should give a total that isn't stale already. The attempt and all that it started are stopped before the next one begins.
-- Otherwise **wait,** if the attempt should end in time to launch this beat late.
+- Otherwise **wait,** if the attempt should end, or will time out, in time to launch this beat late.
 - Otherwise **skip** the beat.
+
+An attempt that's already being stopped needs no decision, and the beat is held for it.
 
 Each decision and each missed beat is reported on standard error:
 

@@ -23,6 +23,8 @@ pub type Slot {
   lock: net.Conn,
   processes: children.Children<Bool>,
   output: List<u8> = [],
+  // When the latest attempt times out.
+  deadline: MonotonicTime? = none,
   // Whether an attempt has been started and not yet seen to end.
   pub readonly is_busy: ProofOnly<Bool> = proof_only(false),
 }
@@ -71,6 +73,7 @@ pub fn Slot.start(edit self) {
 
   started = exec.start(@recipe.command(), options)
   stop = exec.StopOptions { grace: @recipe.grace }
+  @deadline = Clock.monotonic() + @recipe.timeout
   if not @processes.add(only_child, started, @recipe.timeout, stop) {
     panic("an attempt is still running")
   }
@@ -80,6 +83,12 @@ pub fn Slot.start(edit self) {
 
 // Begins to stop the attempt. It has ended once `outcome` says so.
 pub fn Slot.stop(edit self) { @processes.stop(only_child) }
+
+// How much longer the attempt will be let run, which is 0s once it has reached a limit.
+pub fn Slot.time_left(self) -> Duration {
+  deadline = @deadline else return 0s
+  if @has_overflowed() { 0s } else { max(deadline - Clock.monotonic(), 0s) }
+}
 
 // Waits for at most `time`, and less if the attempt prints something or ends.
 pub fn Slot.wait(edit self, time: Duration) { tasks.limit_waits(time, () => @processes.wait()) }

@@ -102,12 +102,13 @@ fn Runner.keep_beat(edit self, now: Elapsed) {
       and old @schedule.attempt is :absent
       and now / period >= old @schedule.beats.next)
   claim Schedule.act called
+  claim before Schedule.act(_, _, time_left) { Slot.time_left returned time_left }
 
   // An attempt is stopped for each replacement that's counted toward the cap, and at no other time.
   claim Slot.stop.calls.size == @schedule.replacements - old @schedule.replacements
 
   @expire(now)
-  match @schedule.act(now) {
+  match @schedule.act(now, @slot.time_left()) {
     :nothing => {}
     :launch => @slot.start()
     :overrun(overrun) => {

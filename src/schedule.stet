@@ -62,8 +62,9 @@ pub fn Schedule.expire(edit self, now: Elapsed) -> Span? {
   @beats.expire(now)
 }
 
-// The caller has to carry out the action that this returns.
-pub fn Schedule.act(edit self, now: Elapsed) -> Action {
+// The caller has to carry out the action that this returns. `time_left` is how long the attempt has
+// until it's stopped anyway, and is 0s if that has begun.
+pub fn Schedule.act(edit self, now: Elapsed, time_left: Duration) -> Action {
   require if @beats.last_launch is some(began) { began <= now }
   spec replaces = result is :overrun(Overrun { verdict: :replace, .. })
 
@@ -79,7 +80,10 @@ pub fn Schedule.act(edit self, now: Elapsed) -> Action {
 
   // An attempt that's running on an open beat gets a verdict, once, and only a skip gives it up.
   claim (result is :overrun(_))
-    == ((old @beats).is_open(now) and old @attempt is :running and old @judged != old @beats.next)
+    == ((old @beats).is_open(now)
+      and old @attempt is :running
+      and time_left > 0s
+      and old @judged != old @beats.next)
   claim if result is :overrun(overrun) {
     Schedule.judge returned overrun
       and @judged == old @beats.next
@@ -96,8 +100,8 @@ pub fn Schedule.act(edit self, now: Elapsed) -> Action {
       @attempt = :running
       :launch
     }
-    :running if @judged != @beats.next => {
-      overrun = @judge(now)
+    :running if time_left > 0s and @judged != @beats.next => {
+      overrun = @judge(now, time_left)
       @judged = overrun.beat
       match overrun.verdict {
         :wait => {}
@@ -140,7 +144,7 @@ pub fn Schedule.began(self) -> Elapsed {
   @beats.last_launch else panic("nothing has been launched")
 }
 
-fn Schedule.judge(self, now: Elapsed) -> Overrun {
+fn Schedule.judge(self, now: Elapsed, time_left: Duration) -> Overrun {
   claim result.beat == @beats.next
   claim @beats.last_launch is some(began) and result.age == now - began
   claim History.forecast(@history, result.age) returned result.forecast
@@ -157,7 +161,9 @@ fn Schedule.judge(self, now: Elapsed) -> Overrun {
   // Otherwise its beat is given up only if it's expected to outlast that beat.
   claim if result.verdict is not :replace {
     (result.verdict is :skip)
-      == (result.forecast is some(known) and known.waiting >= @beats.time_to_change(now))
+      == (result.forecast is some(known)
+        and known.waiting >= @beats.time_to_change(now)
+        and time_left >= @beats.time_to_change(now))
   }
 
   age: Elapsed = now - @began()
@@ -166,7 +172,8 @@ fn Schedule.judge(self, now: Elapsed) -> Overrun {
   is_capped = should_restart and @replacements >= @rules.max_replacements
 
   // With no forecast the beat is held, since that costs nothing.
-  ends_too_late = forecast is some(known) and known.waiting >= @beats.time_to_change(now)
+  ends_too_late =
+    forecast is some(known) and min(known.waiting, time_left) >= @beats.time_to_change(now)
   verdict: Verdict = if should_restart and not is_capped {
     :replace
   } else if ends_too_late {

@@ -31,7 +31,7 @@ fn play(
       for beat in span.first..=span.last { trace.missed.push(beat) }
     }
 
-    match schedule.act(now) {
+    match schedule.act(now, forever) {
       :nothing => {}
       :launch => {
         expect end is none
@@ -92,8 +92,8 @@ test "an attempt that ends by itself renews the allowance" {
 
 test "a replaced attempt doesn't renew the allowance, however it ends" {
   var schedule = Schedule.new(10s, Rules { lifetime: 10s, max_replacements: 1 })
-  _ = schedule.act(0s)
-  expect schedule.act(10s) is :overrun(Overrun { verdict: :replace, .. })
+  _ = schedule.act(0s, forever)
+  expect schedule.act(10s, forever) is :overrun(Overrun { verdict: :replace, .. })
   schedule.finish(11s, each(Ending.all))
   expect schedule.replacements == 1
 }
