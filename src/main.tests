@@ -613,3 +613,13 @@ test "an attempt that reaches a limit gets no more verdicts, and costs no beat t
     }
   })
 }
+
+test "after an outage, an attempt that's nearly done is still waited for" {
+  usual = [prints("$1", 8s), prints("$2", 11s), prints("$3", 8s), prints("$4", 11s)]
+  outage = [stalls(), each(prints("$5", 5m), fails_after(5m))]
+  with_sum(usual[..] + outage + [prints("$6", 8s), prints("$7", 11s), prints("$8", 8s)], () => {
+    tote = start_tote("--max-replacements 1")
+    wait(7m)
+    expect page().total == "$8" and tote.stderr().count("replacing") == 1
+  })
+}
