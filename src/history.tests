@@ -65,3 +65,20 @@ test "whatever came before, an attempt that hangs is restarted in the end" (
   for (ms, gave_total) in runs { history.record(1ms * Int(ms), gave_total) }
   expect history.restarts_at(24h)
 }
+
+test "how long an outage lasted doesn't bear on an attempt that's no older than a healthy run" (
+  runs: List<(u16, Bool)>,
+  age_ms: u16,
+  outage_gave_total: Bool,
+) {
+  age = 1ms * Int(age_ms)
+  forecasts = [48h, 480h].map(outage => {
+    var history = History.new()
+    for (ms, gave_total) in runs { history.record(1ms * Int(ms), gave_total) }
+    history.record(age + 1s, true)
+    history.record(outage, outage_gave_total)
+    history.forecast(age)
+  })
+
+  expect forecasts[0] == forecasts[1]
+}
