@@ -34,7 +34,7 @@ The age counts from when the total's run began. `age_ms` and `stale` are as of `
 
 ## When an attempt overruns
 
-Beat n is due n periods after the start. It can be launched until halfway to the next beat, and after that it's missed. If an attempt is still running on a beat, tote uses the last 20 attempts to estimate how long a total would take by waiting, and by starting over.
+Beat n is due n periods after the start. It can be launched until halfway to the next beat, and after that it's missed. If an attempt is still running on a beat, tote uses the last 20 attempts to estimate how long a total would take by waiting, and by starting over. It will decide again on each beat, so a past stall only counts against waiting for as many beats as are worth waiting.
 
 - **Replace,** if starting over should be quicker, or if only that should give a total that isn't stale already. The attempt and all that it started are stopped before the next one begins.
 - Otherwise **wait,** if the attempt should end, or will time out, in time to launch this beat late.

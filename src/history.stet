@@ -1,5 +1,5 @@
 // How long recent attempts took, and what that says about one that's overrunning.
-import ./beats { Elapsed }
+import ./beats { Elapsed, Period }
 import ./board { Lifetime }
 
 // Enough to remember an occasional stall, and few enough to notice when the command changes pace.
@@ -26,7 +26,7 @@ pub fn History.record(edit self, length: Elapsed, gave_total: Bool) {
 // after it what waiting does. Each cost is the time spent for each total delivered, so a run that
 // failed or was cut off counts against the part that it used, with no guess at how it would have
 // ended. Returns none if no recent run succeeded.
-pub fn History.forecast(self, age: Elapsed) -> Forecast? {
+pub fn History.forecast(self, age: Elapsed, period: Period) -> Forecast? {
   // A failure is never a reason to expect a total.
   claim (result is not none) == @runs.any(run => run.gave_total)
   claim if result is some(forecast) {
@@ -43,12 +43,22 @@ pub fn History.forecast(self, age: Elapsed) -> Forecast? {
   early = successes.count(length => length <= split)
   restarting = if early > 0 { some(1us * (before / early)) } else { none }
 
-  // An attempt that has outlasted every success is expected to need as long again as it's overdue.
-  late = successes.size - early
-  if late == 0 { return Forecast { waiting: age - longest, restarting } }
+  // The attempt is judged again on each beat, so waiting is costed for the best number of beats,
+  // and not to the end of the worst stall.
+  costs = successes
+    .filter(length => length > age)
+    .map(length => @cost_of_waiting(age, (length - age).round_up(period)))
 
-  after = @runs.sum(run => max(run.length - split, 0s).micros())
-  Forecast { waiting: 1us * (after / late), restarting }
+  // An attempt that has outlasted every success is expected to need as long again as it's overdue.
+  Forecast { waiting: costs.min() else (age - longest), restarting }
+}
+
+// The time spent for each total, had each run that passed `age` been given up to `extra` more. One
+// of them has to have succeeded in that time.
+fn History.cost_of_waiting(self, age: Elapsed, extra: Duration) -> Duration {
+  spent = @runs.sum(run => min(max(run.length - age, 0s), extra).micros())
+  totals = @runs.count(run => run.gave_total and age < run.length <= age + extra)
+  1us * (spent / totals)
 }
 
 // Whether starting over should give a fresh total sooner than waiting for an attempt of this age.

@@ -1,3 +1,5 @@
+const beat = 5s
+
 fn history_of(successes: [Duration], cut_off: [Duration] = []) -> History {
   var history = History.new()
   for length in successes { history.record(length, true) }
@@ -6,18 +8,18 @@ fn history_of(successes: [Duration], cut_off: [Duration] = []) -> History {
 }
 
 fn History.restarts_at(self, age: Elapsed, lifetime: Lifetime = 1h) -> Bool {
-  favors_restart(@forecast(age), age, lifetime)
+  favors_restart(@forecast(age, beat), age, lifetime)
 }
 
 test "a quick command that has stalled is restarted" {
   history = history_of([1s, 1s, 1s])
-  expect history.forecast(5s) == Forecast { waiting: 4s, restarting: 1s }
+  expect history.forecast(5s, beat) == Forecast { waiting: 4s, restarting: 1s }
   expect history.restarts_at(5s)
 }
 
 test "a command that's always slow is waited for, until it's well overdue" {
   history = history_of([11s, 12s, 13s])
-  expect history.forecast(5s) == Forecast { waiting: 7s, restarting: none }
+  expect history.forecast(5s, beat) == Forecast { waiting: 7s, restarting: none }
   expect not history.restarts_at(each(5s, 10s, 15s, 20s, 25s))
   expect history.restarts_at(30s)
 }
@@ -28,7 +30,7 @@ test "a run that's a little longer than any before isn't taken for a stall" {
 
 test "an occasional slow run is waited for only if it's nearly done" {
   history = history_of([1s, 1s, 1s, 1s, 21s])
-  expect history.forecast(5s) == Forecast { waiting: 16s, restarting: 2.25s }
+  expect history.forecast(5s, beat) == Forecast { waiting: 16s, restarting: 2.25s }
   expect history.restarts_at(5s) and not history.restarts_at(20s)
 }
 
@@ -54,8 +56,8 @@ test "with no success to go on, an attempt is kept until its total would be stal
 }
 
 test "only the last twenty runs count" {
-  expect history_of([1s], cut_off: List.filled(19, 5s)).forecast(5s) is not none
-  expect history_of([1s], cut_off: List.filled(20, 5s)).forecast(5s) is none
+  expect history_of([1s], cut_off: List.filled(19, 5s)).forecast(5s, beat) is not none
+  expect history_of([1s], cut_off: List.filled(20, 5s)).forecast(5s, beat) is none
 }
 
 test "whatever came before, an attempt that hangs is restarted in the end" (
@@ -77,8 +79,43 @@ test "how long an outage lasted doesn't bear on an attempt that's no older than 
     for (ms, gave_total) in runs { history.record(1ms * Int(ms), gave_total) }
     history.record(age + 1s, true)
     history.record(outage, outage_gave_total)
-    history.forecast(age)
+    history.forecast(age, beat)
   })
 
   expect forecasts[0] == forecasts[1]
+}
+
+test "a past stall counts against waiting, for the beat that it would have cost" {
+  expect history_of([2s, 6s]).forecast(5s, beat)?.waiting == 1s
+  expect history_of([2s, 6s], cut_off: [1h]).forecast(5s, beat)?.waiting == 6s
+}
+
+type Seconds = Int where 0 <= it <= 40
+type Recent = List<(Seconds, Bool)> where it.size <= 20
+
+// Plays these seconds of every run, one at a time, and returns the time spent for each total.
+fn replay(runs: Recent, first: Int, last: Int) -> Duration? {
+  var spent = 0s, totals = 0
+  for (length, gave_total) in runs {
+    for second in first..=last {
+      if 1 <= second <= length { spent += 1s }
+      if second == length and gave_total { totals += 1 }
+    }
+  }
+
+  if totals == 0 { none } else { spent / totals }
+}
+
+test "the estimates are what each choice would have cost on the past runs" (
+  runs: Recent,
+  age: Seconds,
+) {
+  var history = History.new()
+  for (length, gave_total) in runs { history.record(1s * length, gave_total) }
+  longest = runs.filter(run => run.1).map(run => run.0).max()
+  waits = List.filled_by(9, beats => age + 5 * beats).filter_map(end => replay(runs, age + 1, end))
+  expect history.forecast(1s * age, beat) == longest.map(length => Forecast {
+    waiting: waits.min() else (1s * (age - length)),
+    restarting: replay(runs, 0, min(age, length)),
+  })
 }

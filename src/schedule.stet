@@ -147,7 +147,7 @@ pub fn Schedule.began(self) -> Elapsed {
 fn Schedule.judge(self, now: Elapsed, time_left: Duration) -> Overrun {
   claim result.beat == @beats.next
   claim @beats.last_launch is some(began) and result.age == now - began
-  claim History.forecast(@history, result.age) returned result.forecast
+  claim History.forecast(@history, result.age, @beats.period) returned result.forecast
 
   // An attempt is replaced exactly when starting over is better and the cap allows it.
   claim (result.verdict is :replace)
@@ -167,7 +167,7 @@ fn Schedule.judge(self, now: Elapsed, time_left: Duration) -> Overrun {
   }
 
   age: Elapsed = now - @began()
-  forecast = @history.forecast(age)
+  forecast = @history.forecast(age, @beats.period)
   should_restart = favors_restart(forecast, age, @rules.lifetime)
   is_capped = should_restart and @replacements >= @rules.max_replacements
 
