@@ -2,12 +2,15 @@
 # Tests the built program, $PROGRAM, with real processes and signals. It runs in an empty folder.
 # Each case waits for what it expects, so a slow machine only makes it take longer.
 import contextlib
+import ctypes
+import errno
 import fcntl
 import json
 import os
 import re
 import shutil
 import signal
+import struct
 import subprocess
 import tempfile
 import time
@@ -22,15 +25,15 @@ def case(function):
     return function
 
 
-def launch(options, script, stderr, stdin):
+def launch(options, script, stderr, stdin, prepare):
     with open("log", "a") as log:
         command = [os.environ["PROGRAM"], "--out", "out", *options.split(), "sh", "-c", script]
-        return subprocess.Popen(command, stdin=stdin, stderr=stderr or log)
+        return subprocess.Popen(command, stdin=stdin, stderr=stderr or log, preexec_fn=prepare)
 
 
 @contextlib.contextmanager
-def tote(options, script, stderr=None, stdin=None):
-    process = launch(options, script, stderr, stdin)
+def tote(options, script, stderr=None, stdin=None, prepare=None):
+    process = launch(options, script, stderr, stdin, prepare)
     try:
         yield process
     finally:
@@ -277,6 +280,49 @@ def check_log_after_stop(bytes_read_early, stop):
 @case
 def a_stop_does_not_cut_off_a_log_that_is_half_written():
     check_log_after_stop(4096, signal.SIGTERM)
+
+
+def deny_signals():
+    """Has kill(2) fail here and in all descendants, as it does for a process under sudo."""
+    kill, pidfd_send_signal = {"x86_64": 62, "aarch64": 129}[os.uname().machine], 424
+    load_call, jump_if, answer, allow, fail_with = 0x20, 0x15, 0x06, 0x7FFF0000, 0x50000
+    steps = [
+        (load_call, 0, 0, 0),
+        (jump_if, 2, 0, kill),
+        (jump_if, 1, 0, pidfd_send_signal),
+        (answer, 0, 0, allow),
+        (answer, 0, 0, fail_with | errno.EPERM),
+    ]
+    code = ctypes.create_string_buffer(b"".join(struct.pack("HBBI", *step) for step in steps))
+    program = struct.pack("HP", len(steps), ctypes.addressof(code))
+    prctl, set_no_new_privs, set_seccomp, by_filter = ctypes.CDLL(None).prctl, 38, 22, 2
+    assert prctl(set_no_new_privs, 1, 0, 0, 0) == 0 and prctl(set_seccomp, by_filter, program) == 0
+
+
+def check_survivor_is_waited_for(stall, prepare=None):
+    """The first run times out, and leaves a process that reads `gate` until it's closed here."""
+    script = f"""
+      exec 9> running; flock -n 9 || echo >> overlaps
+      if [ -e ran ]; then echo 1; else touch ran; {stall}; fi
+    """
+    os.mkfifo("gate")
+    gate = os.open("gate", os.O_RDWR)
+    with tote("--every 100ms --timeout 1s --max-replacements 0", script, prepare=prepare):
+        wait_for(lambda: re.search("the attempt", read("log")))
+        time.sleep(0.5)
+        assert not Path("overlaps").exists(), "two attempts ran at once"
+        os.close(gate)
+        assert wait_for(lambda: board().get("total")) == "1"
+
+
+@case
+def a_process_that_cannot_be_killed_is_not_overlapped():
+    check_survivor_is_waited_for("cat gate", deny_signals)
+
+
+@case
+def a_process_whose_tracker_was_killed_is_not_overlapped():
+    check_survivor_is_waited_for("cat gate > /dev/null & kill -KILL $PPID; wait")
 
 
 top = os.getcwd()
