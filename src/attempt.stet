@@ -2,7 +2,7 @@
 import children
 import exec
 import io
-import net
+import net { Net }
 import system
 import tasks
 
@@ -99,6 +99,9 @@ pub fn Slot.outcome(edit self) -> Outcome? {
   claim if result is not none {
     last children.Children<Bool>.next returned some(:exited(_, _))
   }
+
+  // However it ended, a report of its exit isn't enough: the system has to have closed its files.
+  claim if result is not none { last Net.read_some returned :closed }
 
   claim if result is some(outcome) { outcome_of returned outcome }
   claim if result is some(:total(_)) {
