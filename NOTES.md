@@ -18,7 +18,7 @@
 - A total is the command's standard output, less the whitespace around it. The command has no input, and shares tote's standard error.
 - An attempt fails if it exits with anything but 0, prints nothing, prints what isn't UTF-8, or asks for the terminal. The last total stays up, and there's no retry before the next beat.
 - A process that outlives the command has `--grace` to finish. Then it's killed, and the attempt fails.
-- A process that can't be killed, as under sudo or on a dead mount, is given up on after about 10 s, and the beat goes on. That's the one exception to rule 3.
+- A process that can't be killed, as under sudo or on a dead mount, is reported and waited for, even past `--timeout`, and the beats meanwhile are missed. tote sees it by a pipe that it inherits as descriptor 4, so one that has closed that is given up on within about 10 s.
 - An attempt that succeeds or fails renews the allowance of replacements, unless it was already being replaced. One that times out neither uses nor renews it.
 - With no success among the last 20 attempts, an attempt is replaced once it's as old as `--stale-after`.
 - Beats and ages ignore changes to the date, and count the time that the machine is suspended. tote catches up within a second of waking.

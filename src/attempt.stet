@@ -5,6 +5,7 @@ import io
 import net { Net }
 import system
 import tasks
+import ./log
 
 pub data Recipe {
   program: Setting,
@@ -25,6 +26,11 @@ pub type Slot {
   output: List<u8> = [],
   // When the latest attempt times out.
   deadline: MonotonicTime? = none,
+  // A pipe whose other end the attempt's processes inherit, so it closes when the last has gone.
+  // That shows one that couldn't be killed, which a tree gives up on.
+  lifeline: net.Conn? = none,
+  // How the command exited, until the lifeline closes too.
+  exit: exec.RunResult? = none,
   // Whether an attempt has been started and not yet seen to end.
   pub readonly is_busy: ProofOnly<Bool> = proof_only(false),
 }
@@ -55,23 +61,21 @@ pub fn Slot.new(take recipe: Recipe, lock: io.Lock) -> Slot {
 pub fn Slot.start(edit self) {
   // Two attempts never run at once.
   proved require not @is_busy
-  claim @is_busy and exec.start.calls.size == 1
+  claim @is_busy
+  claim exec.start.calls.size == if Exec.pipe returned :failed(_) { 0 } else { 1 }
+  claim if last Exec.pipe returned :ok(reader, _) {
+    @lifeline is some(kept) and kept.id() == reader.id()
+  }
 
   // The attempt is tracked with all that it starts, and holds the lock until they're gone.
   claim before exec.start(_, start) {
-    start.group is :tree(_) and start.extra_fds.has((old self).lock.id())
+    start.group is :tree(_)
+      and start.extra_fds.has((old self).lock.id())
+      and last Exec.pipe returned :ok(_, writer)
+      and start.extra_fds.has(writer.id())
   }
 
-  // In a tree, the attempt has ended only once all that it started is gone too. A process that
-  // outlives the command, such as a tee, has the grace period to finish.
-  options = exec.Start {
-    output: :pipe,
-    error: :inherit,
-    group: :tree(@recipe.grace),
-    extra_fds: [@lock.id()],
-  }
-
-  started = exec.start(@recipe.command(), options)
+  started = @spawn()
   stop = exec.StopOptions { grace: @recipe.grace }
   @deadline = Clock.monotonic() + @recipe.timeout
   if not @processes.add(only_child, started, @recipe.timeout, stop) {
@@ -81,34 +85,80 @@ pub fn Slot.start(edit self) {
   @is_busy = proof_only(true)
 }
 
+fn Slot.spawn(edit self) -> exec.StartResult {
+  (reader, writer) = match Exec.pipe() {
+    :ok(near, far) => (near, far)
+    :failed(cause) => return :failed(cause)
+  }
+
+  // In a tree, all that the command started is killed when it ends. A process that outlives the
+  // command, such as a tee, has the grace period to finish.
+  options = exec.Start {
+    output: :pipe,
+    error: :inherit,
+    group: :tree(@recipe.grace),
+    extra_fds: [@lock.id(), writer.id()],
+  }
+
+  @lifeline = reader
+  exec.start(@recipe.command(), options)
+}
+
 // Begins to stop the attempt. It has ended once `outcome` says so.
 pub fn Slot.stop(edit self) { @processes.stop(only_child) }
 
-// How much longer the attempt will be let run, which is 0s once it has reached a limit.
+// How much longer the attempt will be let run, which is 0s once it has exited or reached a limit.
 pub fn Slot.time_left(self) -> Duration {
   deadline = @deadline else return 0s
-  if @has_overflowed() { 0s } else { max(deadline - Clock.monotonic(), 0s) }
+  if @exit is not none or @has_overflowed() { 0s } else { max(deadline - Clock.monotonic(), 0s) }
 }
 
 // Waits for at most `time`, and less if the attempt prints something or ends.
-pub fn Slot.wait(edit self, time: Duration) { tasks.limit_waits(time, () => @processes.wait()) }
+pub fn Slot.wait(edit self, time: Duration) {
+  if @exit is not none and @lifeline is some(lifeline) {
+    _ = tasks.limit_waits(time, () => Net.wait_for_close(lifeline))
+  } else {
+    tasks.limit_waits(time, () => @processes.wait())
+  }
+}
 
 // Takes in what `wait` found. Returns none unless the attempt has just ended.
 pub fn Slot.outcome(edit self) -> Outcome? {
   claim @is_busy == (old @is_busy and result is none)
-  claim if result is not none {
-    last children.Children<Bool>.next returned some(:exited(_, _))
-  }
+  claim if result is not none { last Slot.find_exit returned some(_) and @exit is none }
 
   // However it ended, a report of its exit isn't enough: the system has to have closed its files.
-  claim if result is not none { last Net.read_some returned :closed }
+  claim if result is not none and (old self).lifeline is some(lifeline) {
+    last Net.read_some(pipe, _, _) returned :closed and pipe.id() == lifeline.id()
+  }
 
   claim if result is some(outcome) { outcome_of returned outcome }
   claim if result is some(:total(_)) {
-    last children.Children<Bool>.next returned some(:exited(_, run))
-      and run.status is :exited(0)
-      and run.complete
+    last Slot.find_exit returned some(run) and run.status is :exited(0) and run.complete
   }
+
+  had_exited = @exit is not none
+  run = try @find_exit()
+  if @lifeline is some(lifeline) and is_held_open(lifeline) {
+    if not had_exited {
+      log.line("waiting for a process of the attempt that couldn't be stopped")
+    }
+
+    return none
+  }
+
+  @lifeline = none
+  @exit = none
+  @is_busy = proof_only(false)
+  status: exec.ExitStatus = if @has_overflowed() { :too_large } else { run.status }
+  outcome_of(status, run.complete, replace(edit @output, []))
+}
+
+// Gathers the output so far, and returns how the command exited, if it has.
+fn Slot.find_exit(edit self) -> exec.RunResult? {
+  claim result == @exit
+  claim @exit == old @exit
+    or (last children.Children<Bool>.next returned some(:exited(_, run)) and @exit == run)
 
   while @processes.next() is some(event) {
     match event {
@@ -117,15 +167,27 @@ pub fn Slot.outcome(edit self) -> Outcome? {
         if @has_overflowed() { @stop() }
       }
       :exited(_, run) => {
-        @is_busy = proof_only(false)
-        status: exec.ExitStatus = if @has_overflowed() { :too_large } else { run.status }
-        return outcome_of(status, run.complete, replace(edit @output, []))
+        @exit = run
+        break
       }
       :error(_, _) | :writable(_) => panic("only the output is a pipe")
     }
   }
 
-  none
+  @exit
+}
+
+// Whether any process has the pipe's other end. Whatever one wrote to it is dropped.
+fn is_held_open(pipe: net.Conn) -> Bool {
+  loop {
+    var dropped = List<u8>()
+    match Net.read_some(pipe, edit dropped, 4096) {
+      :ok(0) => return true
+      :ok(_) => {}
+      :closed => return false
+      :broken => panic("only a socket can break")
+    }
+  }
 }
 
 // Stops the attempt and waits until it's gone, even in a canceled task.

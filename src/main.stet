@@ -56,7 +56,7 @@ claim never uses publisher.save except [publisher.keep_current, publisher.sign_o
 // There's only one way to start an attempt, and only one to replace it.
 claim never uses exec.start except [Slot.start]
 claim never uses Slot.start except [Runner.keep_beat]
-claim never uses Slot.stop except [Runner.keep_beat, Slot.outcome]
+claim never uses Slot.stop except [Runner.keep_beat, Slot.find_exit]
 
 // The start time is taken once, and there's only one count of beats and of replacements.
 claim before Stopwatch.start { not Stopwatch.start called }

@@ -623,3 +623,13 @@ test "after an outage, an attempt that's nearly done is still waited for" {
     expect page().total == "$8" and tote.stderr().count("replacing") == 1
   })
 }
+
+test "an attempt fails if it can't be given a lifeline, and the beat goes on" {
+  with_sum([prints("$1", 1s)], () => {
+    Exec.pipe.answer_next(:failed(:full))
+    tote = start_tote()
+    wait(12s)
+    expect tote.stderr().count("couldn't be run") == 1
+    expect Exec.calls.size == 1 and page().total == "$1"
+  })
+}

@@ -308,9 +308,10 @@ def check_survivor_is_waited_for(stall, prepare=None):
     os.mkfifo("gate")
     gate = os.open("gate", os.O_RDWR)
     with tote("--every 100ms --timeout 1s --max-replacements 0", script, prepare=prepare):
-        wait_for(lambda: re.search("the attempt", read("log")))
+        wait_for(lambda: "the attempt" in read("log"))
         time.sleep(0.5)
         assert not Path("overlaps").exists(), "two attempts ran at once"
+        assert read("log").count("couldn't be stopped") == 1
         os.close(gate)
         assert wait_for(lambda: board().get("total")) == "1"
 
