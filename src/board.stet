@@ -18,6 +18,7 @@ pub type Board {
   pub counts: Counts = Counts {},
 }
   claim if @total is some(total) { total.stale_at <= total.began + @lifetime }
+  claim every method { @lifetime == old @lifetime }
 
 // What board.json holds. The optional fields are null until there's a total.
 pub data Page {
@@ -83,6 +84,7 @@ pub fn Board.inherit(edit self, page: Page, now: Instant) {
 pub fn Board.retire(edit self, now: Elapsed) {
   claim if @total is some(total) { total.stale_at <= now }
   claim @total?.began == (old @total)?.began
+  claim @total?.text == (old @total)?.text and @counts == old @counts
 
   if edit @total is some(total) { total.stale_at = min(total.stale_at, now) }
 }

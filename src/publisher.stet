@@ -18,6 +18,7 @@ pub shared port Display = Draft { show, count, collect, has_changed }
 
 // The board as it should be. Changes that come during a save are all covered by the next one.
 pub type Draft { board: Board, is_collected: Bool = false }
+  claim every method { @board.lifetime == old @board.lifetime }
 
 pub fn Draft.new(take board: Board) -> Draft { Draft { board } }
 
@@ -70,6 +71,15 @@ pub fn keep_current(file: Path, watch: Stopwatch) {
     after save returned _ { Display.collect called and Stopwatch.now called }
   }
 
+  // Nothing that's saved was worked out before the last sleep.
+  claim before save(_, _) {
+    after wait_for_change returned _ { Board.page called }
+  }
+
+  claim before Board.page(_, _) {
+    after wait_for_change returned _ { Display.collect called and Stopwatch.now called }
+  }
+
   // However long a save took, it never asks to sleep past the time when a fresh page goes stale.
   claim before wait_for_change(time) {
     last Board.page(saved, now) returned _
@@ -113,6 +123,17 @@ fn wait_for_change(time: Duration) { _ = changed.wait_until(time, () => Display.
 pub fn sign_off(file: Path, watch: Stopwatch) {
   claim save called
   claim before save(_, page) { page.stale }
+
+  // Otherwise it's the latest board, as of a new reading of the clock.
+  claim before save(_, page) { last Board.page returned made and made == page }
+  claim before Board.page(board, now) {
+    last Display.collect returned latest
+      and board.total?.text == latest.total?.text
+      and board.total?.began == latest.total?.began
+      and board.counts == latest.counts
+      and last Stopwatch.now returned read
+      and read == now
+  }
 
   var board = Display.collect()
   now = watch.now()
