@@ -137,6 +137,18 @@ pub fn Slot.outcome(edit self) -> Outcome? {
     last Slot.find_exit returned some(run) and run.status is :exited(0) and run.complete
   }
 
+  // An exit is passed on as it was reported, unless there was too much output, and is only held
+  // back for a process that's still there.
+  claim before outcome_of(status, is_complete, _) {
+    last Slot.find_exit(slot) returned some(run)
+      and is_complete == run.complete
+      and (status == run.status or slot.has_overflowed())
+  }
+
+  claim if result is none {
+    last Slot.find_exit returned none or last Net.read_some returned :ok(0)
+  }
+
   had_exited = @exit is not none
   run = try @find_exit()
   if @lifeline is some(lifeline) and is_held_open(lifeline) {
@@ -159,8 +171,13 @@ fn Slot.find_exit(edit self) -> exec.RunResult? {
   claim result == @exit
   claim @exit == old @exit
     or (last children.Children<Bool>.next returned some(:exited(_, run)) and @exit == run)
+  claim every children.Children<Bool>.next returned event {
+    if event is some(:exited(_, run)) { @exit == run }
+  }
 
   while @processes.next() is some(event) {
+    invariant not children.Children<Bool>.next returned some(:exited(_, _))
+
     match event {
       :output(_, bytes) => if not @has_overflowed() {
         @output.extend(bytes)

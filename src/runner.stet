@@ -42,6 +42,9 @@ pub fn Runner.run(edit self) {
 
   claim after Slot.outcome returned some(_) { Runner.finish called }
 
+  // That would stop an attempt without counting it toward the cap.
+  claim never uses Slot.shut_down
+
   // It never asks to sleep past the time when the next beat opens or closes.
   claim before Slot.wait(_, time) {
     last Runner.keep_beat(runner, now) returned _
