@@ -257,8 +257,9 @@ def a_log_that_nobody_reads_does_not_stop_the_board():
         wait_for(lambda: board()["beats_launched"] >= launched + 3)
 
 
-def check_log_after_stop(bytes_read_early, stop):
-    """Stops tote while the reader of its log is a full pipe behind, and then catches up."""
+@case
+def a_stop_does_not_cut_off_a_log_that_is_half_written():
+    # The log's reader is a full pipe behind when tote is stopped, and then catches up.
     reader, writer = os.pipe()
     filler = b"\n" * fcntl.fcntl(writer, fcntl.F_GETPIPE_SZ)
     os.write(writer, filler)
@@ -266,20 +267,15 @@ def check_log_after_stop(bytes_read_early, stop):
     with tote("--every 2ms --max-replacements 0", "exec sleep 60", writer) as process:
         os.close(writer)
         wait_for(lambda: board().get("beats_missed", 0) >= 150)
-        early = os.read(reader, bytes_read_early)
+        early = os.read(reader, 4096)
         time.sleep(0.05)
-        process.send_signal(stop)
+        process.terminate()
         time.sleep(0.05)
         with open(reader, "rb") as rest:
             Path("log").write_bytes((early + rest.read()).removeprefix(filler))
     reported, missed = len(missed_beats()), board()["beats_missed"]
     assert reported == missed, f"{reported} of {missed} missed beats were reported"
     assert read("log").endswith("\n")
-
-
-@case
-def a_stop_does_not_cut_off_a_log_that_is_half_written():
-    check_log_after_stop(4096, signal.SIGTERM)
 
 
 def deny_signals():
@@ -303,7 +299,7 @@ def check_survivor_is_waited_for(stall, prepare=None):
     """The first run times out, and leaves a process that reads `gate` until it's closed here."""
     script = f"""
       exec 9> running; flock -n 9 || echo >> overlaps
-      if [ -e ran ]; then echo 1; else touch ran; {stall}; fi
+      if [ -e ran ]; then echo 1; else exec 8< gate; touch ran; {stall}; fi
     """
     os.mkfifo("gate")
     gate = os.open("gate", os.O_RDWR)
@@ -318,12 +314,12 @@ def check_survivor_is_waited_for(stall, prepare=None):
 
 @case
 def a_process_that_cannot_be_killed_is_not_overlapped():
-    check_survivor_is_waited_for("cat gate", deny_signals)
+    check_survivor_is_waited_for("cat <&8", deny_signals)
 
 
 @case
 def a_process_whose_tracker_was_killed_is_not_overlapped():
-    check_survivor_is_waited_for("cat gate > /dev/null & kill -KILL $PPID; wait")
+    check_survivor_is_waited_for("cat <&8 > /dev/null & kill -KILL $PPID; wait")
 
 
 top = os.getcwd()
