@@ -2,6 +2,10 @@
 
 ## Open questions
 - **What ends an attempt that hangs once the cap is reached?** SPEC.md caps consecutive replacements, and doesn't say. We take the cap at its word: that attempt is left to run while the board goes stale. An operator who would rather give up on it sets `--timeout`, which has no default.
+- **Should the board wait for a process that can't be killed?** We take "only one attempt runs at once" at its word, so it goes stale until that process ends. The alternative is to give up on it after a while, and let two run.
+- **Are two close starts after a pause a burst?** If tote is paused just as it launches a beat, that process starts late, and the next beat may follow within half a period. We allow that, since the first total is dated from before the pause. The alternative is to miss the second beat.
+- **Should output have a limit by default?** SPEC.md gives none, so without `--max-output` a command that prints forever can use up the machine's memory.
+- **What if the folder or board.lock is deleted during a show?** tote carries on, can't publish until the folder is back, and no longer keeps a second tote out. It could instead exit, or make and lock the folder again.
 - **How does waiting differ from skipping?** We take "wait" to mean that the beat is held, and launched late when the attempt ends, and "skip" to mean that the beat is given up.
 - **How old is stale, and how high is the cap?** SPEC.md gives no numbers. Both are options, which default to three beats and to two replacements.
 
@@ -24,5 +28,7 @@
 - Beats and ages ignore changes to the date, and count the time that the machine is suspended. tote catches up within a second of waking.
 - A total is marked stale when tote stops. The next tote keeps it on the board, as stale, until it has a new one.
 - tote won't start if the command can't be found, if board.json holds anything but a board, or if another tote still has the folder after 2 s.
+- Nor will it start if the command's program is inside the `--out` folder, or if board.json is a link that leads out of it.
+- A disk that's slow to sync doesn't delay a beat. One that's slow to write or rename can, and those beats are reported as missed.
 - A save that fails is reported once, and tried again at least every second.
-- If nobody reads standard error, up to 1 MiB of the log is held back. Further lines are dropped, and counted.
+- If nobody reads standard error, up to 1 MiB of the log is held back. Further lines are dropped, and counted. When tote stops, a reader that's behind has a second to catch up.

@@ -53,12 +53,12 @@ The numbers are those of the rules in NOTES.md. The proofs run from the parsed o
 
 1. **Whole totals.** Output counts as a total only if it's complete, it's UTF-8 that isn't blank, and the command exited with 0. Each total is handed to the board, and nothing else is, apart from the one that's kept across a restart. The board is only written by an atomic save of a whole page. Gathering the output's pieces, and writing a page as JSON, are only tested.
 2. **Honest ages.** A total is dated from the reading of the clock on which its own attempt was launched. A page calls it fresh only if that was less than `--stale-after` before. Its `age_ms` is that time, rounded up, and `began_at` agrees. Each save is of the latest board and a new reading of the clock, and tote never asks to sleep past the time when a fresh page goes stale. A total that's kept across a restart is stale, and no younger than its page said. That a save comes promptly after a change, every second, and when tote stops, is only tested.
-3. **One at a time.** No attempt is started until the last has been reported as ended, and a pipe that its processes inherit has closed. Each is started as a process tree, after the folder has been locked. That a tree's processes are all gone by then, and that the lock keeps another tote out, are up to the library and the system, and only tested. NOTES.md has the exceptions.
+3. **One at a time.** No attempt is started until the last has been reported as ended, and a pipe that its processes inherit has closed. Each is started as a process tree, after the folder has been locked. That a tree's processes are all gone by then, and that the lock keeps another tote out, are up to the library and the system, and only tested. Both have an exception: a process that can't be killed and has closed that pipe, and a board.lock that has been deleted.
 4. **A fixed beat.** The start time is taken once. Whenever tote looks at the clock, it launches a beat exactly if that's in the first half of its period, hasn't been launched or given up, and the last attempt is gone. It never asks to sleep past the next beat. Two launches are always more than half a period apart, by those readings. A pause between a reading and the process's start can bring two real starts closer, so real times are only tested.
 5. **The cap.** Replacements never exceed `--max-replacements`, and their count only starts again when an attempt that wasn't replaced succeeds or fails. That it defaults to 2 is only tested.
-6. **Every beat is accounted for.** Each beat that has closed, up to when the event loop stops, is counted once, as launched or as missed. A process is started for each that's launched, and a line is queued for the log for those that are missed. The line's words, and its being written, are only tested.
+6. **Every beat is accounted for.** Each beat that has closed, up to when the event loop stops, is counted once, as launched or as missed. A process is started for each that's launched, unless the system refuses, and a line is queued for the log for those that are missed. The line's words, and its being written, are only tested.
 
-The estimates are told each attempt's length, and whether it gave a total. Given the estimates, the choice to replace, wait or skip is the one described above, by the `--stale-after` and the cap on the command line. The estimates' arithmetic is only tested.
+The estimates are told each attempt's length, and whether it gave a total. Given the estimates and the time that the attempt has left, the choice to replace, wait or skip is the one described above, by the `--stale-after` and the cap on the command line. The estimates' arithmetic is only tested, against a model that replays the past runs. The time left is only tested too.
 
 ## What's checked at run time
 
@@ -69,5 +69,6 @@ tote panics, and exits, if the clock goes back to before the latest launch, if a
 Besides what's named above, the parsing of the command line, signals, timeouts, the limit on output, and catching up after a suspend are only tested.
 
 - src/main.tests runs the whole program with simulated time, disk faults and kills. One of its tests watches tote from outside while it runs generated commands, and checks all six rules.
+- src/log.tests stops the log at any time, with a reader that's behind.
 - src/runner.tests suspends the machine under the event loop.
 - test/run.py uses real processes and signals. It checks 120 real start times against the original beat, through overruns and a pause, and fails if they drift by 10 ms. It makes a process unkillable by having kill(2) fail, and doesn't try sudo or a dead mount.

@@ -1,4 +1,4 @@
-// Keeps board.json up to date. It has a task of its own, so that a slow disk doesn't delay a beat.
+// Keeps board.json up to date. It has a task of its own, so that a slow sync doesn't delay a beat.
 import error
 import io
 import json
