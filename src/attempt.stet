@@ -109,6 +109,13 @@ pub fn Slot.stop(edit self) { @processes.stop(only_child) }
 
 // How much longer the attempt will be let run, which is 0s once it has exited or reached a limit.
 pub fn Slot.time_left(self) -> Duration {
+  // The schedule gives no verdict on an attempt that has none left, so this decides which get one.
+  claim if @exit is none and not @has_overflowed() and @deadline is some(deadline) {
+    last Clock.monotonic returned now and result == max(deadline - now, 0s)
+  } else {
+    result == 0s
+  }
+
   deadline = @deadline else return 0s
   if @exit is not none or @has_overflowed() { 0s } else { max(deadline - Clock.monotonic(), 0s) }
 }

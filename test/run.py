@@ -322,6 +322,26 @@ def a_process_whose_tracker_was_killed_is_not_overlapped():
     check_survivor_is_waited_for("cat <&8 > /dev/null & kill -KILL $PPID; wait")
 
 
+@case
+def the_beats_lost_to_a_survivor_are_missed_with_no_verdict():
+    # The third run's command exits, and leaves a process that reads `gate` until it's closed here.
+    script = """
+      echo >> runs
+      if [ $(wc -l < runs) = 3 ]; then exec 8< gate; cat <&8 > /dev/null & kill -KILL $PPID; fi
+      echo 1
+    """
+    os.mkfifo("gate")
+    gate = os.open("gate", os.O_RDWR)
+    with tote("--every 200ms", script):
+        wait_for(lambda: "couldn't be stopped" in read("log"))
+        missed = len(missed_beats())
+        wait_for(lambda: len(missed_beats()) >= missed + 5)
+        since = read("log").split("couldn't be stopped")[1]
+        assert not re.search(r"replacing|skipping|waiting \(", since), since
+        os.close(gate)
+        wait_for(lambda: read("runs").count("\n") > 3)
+
+
 top = os.getcwd()
 for function in cases:
     os.chdir(tempfile.mkdtemp(dir=top))
