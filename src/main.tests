@@ -633,3 +633,74 @@ test "an attempt fails if it can't be given a lifeline, and the beat goes on" {
     expect Exec.calls.size == 1 and page().total == "$1"
   })
 }
+
+const quick_run = prints("$1", 100ms)
+
+fn hangs(count: Size) -> List<Script> { List.filled(count, stalls()) }
+
+fn start_fast_tote(options: Str = "") -> HostProcess {
+  start_command("--every 1s --out out {options} sum")
+}
+
+// Watches a tote that has just been started, and returns when each run was launched, in tenths of a
+// second. It ends 50 ms after `time`.
+fn watch_launches(time: Duration) -> List<Duration> {
+  var launches = List<Duration>()
+  for tick in 0..=time / 100ms {
+    wait(if tick == 0 { 50ms } else { 100ms })
+    launches.grow_to(Exec.calls.size, 100ms * tick)
+  }
+
+  launches
+}
+
+test "a hang at the cap times out after twice --stale-after" {
+  with_sum([quick_run, quick_run][..] + hangs(3) + [prints("$6", 100ms)], () => {
+    tote = start_fast_tote()
+    expect watch_launches(10.1s) == [0s, 1s, 2s, 3s, 4s, 10s]
+    expect page() is Page { total: some("$6"), stale: false, .. }
+    wait(1s)
+    expect Exec.calls.size == 7 and missed_beats(tote.stderr()) == [5, 6, 7, 8, 9]
+    expect replaced_beats(tote.stderr()) == [3, 4]
+    expect tote.stderr().ends_with("tote: the attempt timed out after 6s\n")
+  })
+}
+
+fn replaced_beats(log: Str) -> List<Int> {
+  log.lines()
+    .filter(line => line.contains("replacing"))
+    .filter_map(line => line.trim_prefix("tote: beat ").cut(':').0.to_int())
+}
+
+test "the limit at the cap doubles when it's reached, and a total puts it back" {
+  with_sum([quick_run, quick_run][..] + hangs(4) + [quick_run] + hangs(3) + [quick_run], () => {
+    tote = start_fast_tote()
+    expect watch_launches(31s) == [0s, 1s, 2s, 3s, 4s, 10s, 22s, 23s, 24s, 25s, 31s]
+    expect tote.stderr().lines().filter_map(line => line.cut_text("timed out after ").1)
+      == ["6s", "12s", "6s"]
+  })
+}
+
+test "a failure renews the replacements, and leaves the limit at the cap as it was" {
+  with_sum(
+    [quick_run, quick_run][..] + hangs(3) + [fails_after(100ms)] + hangs(3) + [quick_run],
+    () => {
+      _ = start_fast_tote()
+      expect watch_launches(25s) == [0s, 1s, 2s, 3s, 4s, 10s, 11s, 12s, 13s, 25s]
+    },
+  )
+}
+
+test "--timeout takes the place of the limit at the cap, and never doubles" {
+  with_sum([quick_run, quick_run][..] + hangs(4) + [quick_run], () => {
+    _ = start_fast_tote("--timeout 9.2s")
+    expect watch_launches(23s) == [0s, 1s, 2s, 3s, 4s, 13.2s, 22.4s, 23s]
+  })
+}
+
+test "with --max-replacements 0, there's no limit at the cap" {
+  with_sum([quick_run, quick_run][..] + hangs(4) + [quick_run], () => {
+    _ = start_fast_tote("--max-replacements 0")
+    expect watch_launches(100s) == [0s, 1s, 2s] and Exec.signals.is_empty()
+  })
+}

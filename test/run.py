@@ -342,6 +342,17 @@ def the_beats_lost_to_a_survivor_are_missed_with_no_verdict():
         wait_for(lambda: read("runs").count("\n") > 3)
 
 
+@case
+def the_board_recovers_from_an_outage_that_hangs_every_run():
+    with tote("--every 200ms", "[ -e outage ] && exec sleep 60; cat total 2> /dev/null || echo 1"):
+        wait_for(lambda: board().get("total"))
+        Path("outage").touch()
+        wait_for(lambda: "no replacements left" in read("log"))
+        Path("total").write_text("2")
+        os.remove("outage")
+        wait_for(lambda: board()["total"] == "2" and not board()["stale"])
+
+
 top = os.getcwd()
 for function in cases:
     os.chdir(tempfile.mkdtemp(dir=top))
