@@ -704,3 +704,29 @@ test "with --max-replacements 0, there's no limit at the cap" {
     expect watch_launches(100s) == [0s, 1s, 2s] and Exec.signals.is_empty()
   })
 }
+
+// What a run does before the command settles down.
+type Mishap = hangs(ignores_signals: Bool) | ends(Run)
+
+type Mishaps = List<Mishap> where it.size <= 6
+
+test "whatever came before, a command that succeeds in a fixed time is published in the end" (
+  mishaps: Mishaps,
+  halves: Halves,
+) {
+  earlier = mishaps.map(mishap => match mishap {
+    :hangs(ignores_signals) => stalls(ignores_signals)
+    :ends(run) => run.script(0)
+  })
+
+  with_sum(earlier + [prints("settled", 0.5s * halves)], () => {
+    _ = start_fast_tote()
+    wait(1s)
+    for _ in 0..60 {
+      if page().total == "settled" { break }
+      wait(10s)
+    }
+
+    expect page().total == "settled"
+  })
+}
