@@ -1,7 +1,6 @@
 # Notes
 
 ## Open questions
-- **What ends an attempt that hangs once the cap is reached?** SPEC.md caps consecutive replacements, and doesn't say. We take the cap at its word: that attempt is left to run while the board goes stale. An operator who would rather give up on it sets `--timeout`, which has no default.
 - **Should the board wait for a process that can't be killed?** We take "only one attempt runs at once" at its word, so it goes stale until that process ends. The alternative is to give up on it after a while, and let two run.
 - **Are two close starts after a pause a burst?** If tote is paused just as it launches a beat, that process starts late, and the next beat may follow within half a period. We allow that, since the first total is dated from before the pause. The alternative is to miss the second beat.
 - **Should output have a limit by default?** SPEC.md gives none, so without `--max-output` a command that prints forever can use up the machine's memory.
@@ -16,6 +15,7 @@
 4. The beat never drifts from the original start time, and a stall is never followed by a burst of launches.
 5. A slow command isn't starved: attempts are never replaced more times in a row than the cap.
 6. Every beat is either launched or reported as missed.
+7. With the default options, a hung attempt that can be killed never freezes the board for good, and a command that always succeeds within some fixed time is published in the end.
 
 ## Other rules
 - Beats count from 0, which is launched at once. The counts on the board start again with each run of tote.
@@ -24,6 +24,7 @@
 - A process that outlives the command has `--grace` to finish. Then it's killed, and the attempt fails.
 - A process that can't be killed, as under sudo or on a dead mount, is reported and waited for, even past `--timeout`, and the beats meanwhile are missed. tote sees it by a pipe that it inherits as descriptor 4, so one that has closed that is given up on within about 10 s.
 - An attempt that succeeds or fails renews the allowance of replacements, unless it was already being replaced. One that times out neither uses nor renews it.
+- Reaching the limit at the cap is a timeout like any other, and its line in the log gives the limit.
 - With no success among the last 20 attempts, an attempt is replaced once it's as old as `--stale-after`.
 - Beats and ages ignore changes to the date, and count the time that the machine is suspended. tote catches up within a second of waking.
 - A total is marked stale when tote stops. The next tote keeps it on the board, as stale, until it has a new one.

@@ -15,10 +15,8 @@ It runs until it gets Ctrl-C, SIGTERM or SIGHUP. It exits with 2 for a wrong com
 | `--stale-after DURATION` | The age at which a total is stale | three beats |
 | `--max-replacements N` | How many attempts in a row may be replaced | 2 |
 | `--grace DURATION` | The time from SIGTERM to SIGKILL | a quarter beat, up to 1s |
-| `--timeout DURATION` | Give up on an attempt that runs this long, even at the cap | none |
+| `--timeout DURATION` | Give up on any attempt that runs this long | none, but for the limit at the cap |
 | `--max-output BYTES` | Fail an attempt that prints more than this | none |
-
-For a show that nobody is minding, set `--timeout`. Without it, an attempt that hangs at the cap is left to run.
 
 ## The board
 
@@ -46,6 +44,8 @@ Each decision and each missed beat is reported on standard error:
 
     tote: beat 2: replacing (running for 2s; about 1.99s to go, or 10ms to start over)
     tote: missed beats 7 to 9
+
+An attempt that's launched with no replacements left has a time limit instead. That starts at twice `--stale-after`, and doubles each time an attempt reaches it, with no ceiling, so a slow command still gets through. Only a new total puts it back. So **recovery from an outage can take about as long as the outage did.** With `--timeout`, only that applies, and it never doubles. With `--max-replacements 0` there's no such limit, and without `--timeout` a hang is then left to run.
 
 ## What's proved
 

@@ -12,7 +12,6 @@ pub data Recipe {
   arguments: List<Text>,
   // How long an attempt has to clean up, between SIGTERM and SIGKILL.
   grace: Duration,
-  timeout: Duration,
   max_output_bytes: Size?,
 }
 
@@ -58,7 +57,7 @@ pub fn Slot.new(take recipe: Recipe, lock: io.Lock) -> Slot {
 }
 
 // A start that fails comes back from `outcome`, like any other failure.
-pub fn Slot.start(edit self) {
+pub fn Slot.start(edit self, time_limit: Duration) {
   // Two attempts never run at once.
   proved require not @is_busy
   claim @is_busy
@@ -75,10 +74,15 @@ pub fn Slot.start(edit self) {
       and start.extra_fds.has(writer.id())
   }
 
+  // The attempt is stopped at its limit, and the schedule is told of the same one.
+  claim children.Children<Bool>.add called
+  claim before children.Children<Bool>.add(_, _, _, timeout) { timeout == time_limit }
+  claim any Clock.monotonic returned now { @deadline == now + time_limit }
+
   started = @spawn()
   stop = exec.StopOptions { grace: @recipe.grace }
-  @deadline = Clock.monotonic() + @recipe.timeout
-  if not @processes.add(only_child, started, @recipe.timeout, stop) {
+  @deadline = Clock.monotonic() + time_limit
+  if not @processes.add(only_child, started, time_limit, stop) {
     panic("an attempt is still running")
   }
 

@@ -22,7 +22,7 @@ data Options {
   stale_after: Lifetime?,  // the age at which a total is stale (default: three beats)
   max_replacements: Size = 2,  // how many attempts in a row may be replaced
   grace: Grace?,  // the time from SIGTERM to SIGKILL (default: a quarter beat, up to 1s)
-  timeout: Timeout?,  // give up on an attempt that runs this long, even at the cap
+  timeout: Timeout?,  // give up on any attempt that runs this long (default: only at the cap)
   max_output: Size?,  // fail an attempt that prints more bytes than this
   command: cli.Setting,  // the program that prints the total
   arguments: cli.Rest,
@@ -75,13 +75,13 @@ claim before Schedule.new(period, rules) {
     period == options.period
       and rules.lifetime == lifetime_for(options)
       and rules.max_replacements == options.max_replacements
+      and rules.timeout == options.timeout
   }
 }
 
 claim before Slot.new(recipe, _) {
   any cli.read<Options>(_, _, _, _, _) returned options {
     recipe.grace == (options.grace else min(options.period / 4, 1s))
-      and recipe.timeout == (options.timeout else forever)
       and recipe.max_output_bytes == options.max_output
   }
 }
@@ -106,7 +106,7 @@ fn serve(folder: Path, options: Options, recipe: Recipe) -> u8 {
   var board = Board.new(lifetime)
   if earlier is some(page) { board.inherit(page, watch.now()) }
 
-  rules = Rules { lifetime, max_replacements: options.max_replacements }
+  rules = Rules { lifetime, max_replacements: options.max_replacements, timeout: options.timeout }
   var runner = Runner.new(watch, Schedule.new(options.period, rules), slot)
   with Display = Draft.new(board), Outbox = Backlog.new() {
     log.while_writing(() => {
@@ -126,7 +126,6 @@ fn main() -> u8 {
     arguments: options.arguments.texts(),
     // By default, even an attempt that ignores SIGTERM is gone before its beat closes.
     grace: options.grace else min(options.period / 4, 1s),
-    timeout: options.timeout else forever,
     max_output_bytes: options.max_output,
   }
 

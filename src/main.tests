@@ -196,12 +196,14 @@ test "a slow command's beats are held or skipped, and the missed ones are report
   })
 }
 
-test "at the cap, a stall is left to run while the total goes stale" {
+test "at the cap, a stall is left to run up to its limit while the total goes stale" {
   with_sum([prints("$1", 1s), stalls()], () => {
     tote = start_tote("--max-replacements 3")
-    wait(107s)
-    expect Exec.calls.size == 5 and tote.stderr().count("no replacements left") == 6
-    expect page() is Page { total: some("$1"), stale: true, beats_launched: 5, beats_missed: 6, .. }
+    wait(99s)
+    expect Exec.calls.size == 5 and tote.stderr().count("no replacements left") == 5
+    expect page() is Page { total: some("$1"), stale: true, beats_launched: 5, beats_missed: 5, .. }
+    wait(8s)
+    expect Exec.calls.size == 6 and tote.stderr().count("replacing") == 3
   })
 }
 
@@ -368,11 +370,11 @@ test "by default, a total is stale after three beats" {
 }
 
 test "the cap is two replacements by default, and can be none" {
-  (options, cap) = each(("", 2), ("--max-replacements 0", 0))
+  (options, cap, timeouts) = each(("", 2, 1), ("--max-replacements 0", 0, 0))
   with_sum([prints("$1", 1s), stalls()], () => {
     tote = start_tote(options)
     wait(2m)
-    expect tote.stderr().count("replacing") == cap and Exec.calls.size == cap + 2
+    expect tote.stderr().count("replacing") == cap and Exec.calls.size == cap + timeouts + 2
   })
 }
 
@@ -387,7 +389,7 @@ test "by default, the grace period is a quarter beat, up to 1s" {
   })
 }
 
-test "by default, an attempt has no time limit" {
+test "by default, an attempt has no time limit until the cap is reached" {
   with_sum([prints("$1", 23h)], () => {
     _ = start_command("--every 24h --out out sum")
     wait(23h + 1m)
@@ -427,39 +429,58 @@ fn missed_beats(log: Str) -> List<Int> {
   log.lines().filter_map(line => line.strip_prefix("tote: missed beat ")?.to_int())
 }
 
-// Watches tote from outside, every half second, and checks the six rules in NOTES.md. It doesn't
-// judge whether a replacement or a skip was wise.
-fn check_rules(first_runs: [Run], cap: Cap) {
+// Watches tote from outside, every half second, and checks the first six rules in NOTES.md and the
+// limit at the cap. It doesn't judge whether a replacement or a skip was wise.
+fn check_rules(first_runs: [Run], cap: Cap, lifetime: Duration) {
   runs = first_runs + List.filled(10, Run { halves: 60, succeeds: true, ignores_signals: false })
   with_sum(List.filled_by(runs.size, number => runs[number].script(number)), () => {
     start = Clock.now()
-    tote = start_tote("--stale-after 15s --max-replacements {cap}")
-    var launches = List<Duration>(), ends_at: Duration? = none, is_replaced = false
-    var replaced = 0, in_a_row = 0, shown: Int? = none
+    tote = start_tote("--stale-after {lifetime} --max-replacements {cap}")
+    var launches = List<Duration>(), ends_at: Duration? = none, is_cut_off = false
+    var stops = 0, in_a_row = 0, shown: Int? = none
+    var limit = lifetime * 2, times_out_at: Duration? = none
     wait(250ms)
     for tick in 0..=190 {
       now = 0.5s * tick
       latest = launches.size - 1
-      if Exec.signals.count(signal => signal is :term) > replaced {
-        replaced += 1
+      is_stopped = Exec.signals.count(signal => signal is :term) > stops
+      if times_out_at == now {
+        expect is_stopped
+        limit *= 2
+      } else if is_stopped {
         in_a_row += 1
         expect in_a_row <= cap and now % 10s == 0s
-        is_replaced = true
+      }
+
+      if is_stopped {
+        stops += 1
+        is_cut_off = true
         ends_at =
           ends_at.map(end => min(end, if runs[latest].ignores_signals { now + 1s } else { now }))
       }
 
       if ends_at is some(end) and end <= now {
-        if not is_replaced { in_a_row = 0 }
-        if not is_replaced and runs[latest].succeeds { shown = latest }
+        if not is_cut_off { in_a_row = 0 }
+        if not is_cut_off and runs[latest].succeeds {
+          shown = latest
+          limit = lifetime * 2
+        }
+
         ends_at = none
-        is_replaced = false
+        is_cut_off = false
       }
 
       // A beat is launched as soon as the last attempt is gone, unless it has been given up.
       beats = launches.map(at => at / 10s) + missed_beats(tote.stderr())
       if ends_at is none and now % 10s < 5s and not beats.has(now / 10s) {
-        ends_at = now + 0.5s * runs[launches.size].halves
+        length = 0.5s * runs[launches.size].halves
+        ends_at = now + length
+        times_out_at = if 0 < cap and in_a_row == cap and length > limit {
+          now + limit
+        } else {
+          none
+        }
+
         launches.push(now)
       }
 
@@ -472,7 +493,7 @@ fn check_rules(first_runs: [Run], cap: Cap) {
       expect board.total == shown.map(number => "${number}")
         and board.beats_launched == launches.size
       expect board.beats_missed == missed_beats(tote.stderr()).size
-      expect board.stale == (shown.map(number => now - launches[number] >= 15s) else true)
+      expect board.stale == (shown.map(number => now - launches[number] >= lifetime) else true)
       if shown is some(number) {
         expect board.began_at is some(began)
           and (began - start).round_down(0.5s) == launches[number]
@@ -484,13 +505,13 @@ fn check_rules(first_runs: [Run], cap: Cap) {
 }
 
 test "whatever the command does, tote keeps its rules" (runs: Runs, cap: Cap) {
-  check_rules(runs, cap)
+  check_rules(runs, cap, each(15s, 6s))
 }
 
 test "tote keeps its rules through stalls that reach the cap" {
   quick = Run { halves: 2, succeeds: true, ignores_signals: false }
   slow = Run { halves: 34, succeeds: each(true, false), ignores_signals: each(true, false) }
-  check_rules([quick, slow, slow, slow, quick, slow], each(0..=2))
+  check_rules([quick, slow, slow, slow, quick, slow], each(0..=2), each(15s, 4s))
 }
 
 test "Ctrl-C and a hangup also mark the total as stale" {

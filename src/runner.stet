@@ -107,13 +107,17 @@ fn Runner.keep_beat(edit self, now: Elapsed) {
   claim Schedule.act called
   claim before Schedule.act(_, _, time_left) { Slot.time_left returned time_left }
 
+  // An attempt is given the time limit that the schedule has for it.
+  claim before Slot.start(_, limit) { limit == (old @schedule).time_limit() }
+  claim @schedule.cap_limit == old @schedule.cap_limit
+
   // An attempt is stopped for each replacement that's counted toward the cap, and at no other time.
   claim Slot.stop.calls.size == @schedule.replacements - old @schedule.replacements
 
   @expire(now)
   match @schedule.act(now, @slot.time_left()) {
     :nothing => {}
-    :launch => @slot.start()
+    :launch => @slot.start(@schedule.time_limit())
     :overrun(overrun) => {
       if overrun.verdict is :replace { @slot.stop() }
       report.overrun(overrun)
@@ -156,6 +160,13 @@ fn Runner.finish(edit self, outcome: Outcome) {
       old @schedule.replacements
     }
 
+  // The limit at the cap goes by how the attempt really ended.
+  claim Schedule.finish.calls.size == 1
+  claim before Schedule.finish(_, _, ending) {
+    (ending is :succeeded) == (outcome is :total(_))
+      and (ending is :timed_out) == (outcome is :timed_out)
+  }
+
   now = @watch.elapsed()
   match outcome {
     :total(text) => {
@@ -167,9 +178,10 @@ fn Runner.finish(edit self, outcome: Outcome) {
       @schedule.finish(now, :failed)
     }
     :timed_out => {
-      log.line("the attempt timed out")
-      @schedule.finish(now, :cut_off)
+      limit: LogLine = if @schedule.has_cap_limit() { " after {@schedule.cap_limit}" } else { "" }
+      log.line("the attempt timed out{limit}")
+      @schedule.finish(now, :timed_out)
     }
-    :replaced => @schedule.finish(now, :cut_off)
+    :replaced => @schedule.finish(now, :replaced)
   }
 }

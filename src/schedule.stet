@@ -3,13 +3,12 @@ import ./beats { Beats, Elapsed, Period, Span }
 import ./board { Lifetime }
 import ./history { Forecast, History, favors_restart }
 
-pub data Rules { lifetime: Lifetime, max_replacements: Size }
+pub data Rules { lifetime: Lifetime, max_replacements: Size, timeout: Duration? = none }
 
 // An attempt that's being replaced is `stopping` until all of it is gone.
 pub type Attempt = absent | running | stopping
 
-// `cut_off` means that the attempt was replaced or timed out.
-pub type Ending = succeeded | failed | cut_off
+pub type Ending = succeeded | failed | replaced | timed_out
 
 // What to do about an attempt that's still running on a beat.
 // - `wait`: hold the beat, and launch it if the attempt ends before the beat closes.
@@ -34,6 +33,8 @@ pub type Schedule {
   pub readonly attempt: Attempt = :absent,
   // How many attempts have been replaced since one last ended by itself.
   pub readonly replacements: Size = 0,
+  // The time limit for an attempt that's launched with no replacements left.
+  pub readonly cap_limit: Duration,
   // The latest beat that had a verdict, so that none has two.
   judged: Size? = none,
   history: History = History.new(),
@@ -50,14 +51,33 @@ pub type Schedule {
 
 pub fn Schedule.new(period: Period, rules: Rules) -> Schedule {
   claim result.rules == rules and result.beats.period == period and result.beats.next == 0
+  claim result.cap_limit == rules.lifetime * 2
 
-  Schedule { rules, beats: Beats.new(period) }
+  Schedule { rules, beats: Beats.new(period), cap_limit: rules.lifetime * 2 }
+}
+
+// How long an attempt that's launched now may run.
+pub fn Schedule.time_limit(self) -> Duration {
+  claim if @rules.timeout is some(timeout) {
+    result == timeout
+  } else if @rules.max_replacements > 0 and @replacements == @rules.max_replacements {
+    result == @cap_limit
+  } else {
+    result == forever
+  }
+
+  if @has_cap_limit() { @cap_limit } else { @rules.timeout else forever }
+}
+
+// An attempt that's launched with this limit can't be replaced, so it stays true until that ends.
+pub fn Schedule.has_cap_limit(self) -> Bool {
+  @rules.timeout is none and 0 < @rules.max_replacements <= @replacements
 }
 
 // Returns the beats that have closed without a launch. Call it before `act`.
 pub fn Schedule.expire(edit self, now: Elapsed) -> Span? {
   claim @replacements == old @replacements and @attempt == old @attempt
-  claim @beats.last_launch == old @beats.last_launch
+  claim @beats.last_launch == old @beats.last_launch and @cap_limit == old @cap_limit
 
   @beats.expire(now)
 }
@@ -92,6 +112,7 @@ pub fn Schedule.act(edit self, now: Elapsed, time_left: Duration) -> Action {
 
   // Each replacement counts toward the cap.
   claim @replacements == old @replacements + if replaces { 1 } else { 0 }
+  claim @cap_limit == old @cap_limit
 
   if not @beats.is_open(now) { return :nothing }
   match @attempt {
@@ -123,7 +144,21 @@ pub fn Schedule.finish(edit self, now: Elapsed, ending: Ending) {
   require @attempt is not :absent
   claim @attempt is :absent and @beats == old @beats
   claim @replacements
-    == if old @attempt is :stopping or ending is :cut_off { old @replacements } else { 0 }
+    == if old @attempt is :running and ending is :succeeded | :failed {
+      0
+    } else {
+      old @replacements
+    }
+
+  // The limit at the cap doubles each time that it's reached, and only a total puts it back.
+  claim @cap_limit
+    == if ending is :succeeded {
+      @rules.lifetime * 2
+    } else if ending is :timed_out and (old self).has_cap_limit() {
+      old @cap_limit * 2
+    } else {
+      old @cap_limit
+    }
 
   // The estimates learn how long the attempt really ran.
   claim before History.record(_, length, gave_total) {
@@ -132,9 +167,12 @@ pub fn Schedule.finish(edit self, now: Elapsed, ending: Ending) {
       and gave_total == (ending is :succeeded)
   }
 
+  if ending is :succeeded { @cap_limit = @rules.lifetime * 2 }
+  if ending is :timed_out and @has_cap_limit() { @cap_limit *= 2 }
+
   // A replaced attempt can still fail as it stops, as by printing too much. If that renewed the
   // allowance, such a command could be replaced forever.
-  if @attempt is :running and ending is not :cut_off { @replacements = 0 }
+  if @attempt is :running and ending is :succeeded | :failed { @replacements = 0 }
   @history.record(now - @began(), ending is :succeeded)
   @attempt = :absent
 }

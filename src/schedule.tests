@@ -24,7 +24,7 @@ fn play(
     if end is some((at, ending)) and at <= now {
       schedule.finish(now, ending)
       end = none
-      if ending is not :cut_off { in_a_row = 0 }
+      if ending is not :replaced { in_a_row = 0 }
     }
 
     if schedule.expire(now) is some(span) {
@@ -43,7 +43,7 @@ fn play(
         trace.verdicts.push(overrun.verdict)
         if overrun.verdict is :skip { trace.missed.push(overrun.beat) }
         if overrun.verdict is :replace {
-          end = (now + stop_time, Ending.cut_off)
+          end = (now + stop_time, Ending.replaced)
           in_a_row += 1
           expect in_a_row <= cap
         }
