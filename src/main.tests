@@ -751,3 +751,15 @@ test "whatever came before, a command that succeeds in a fixed time is published
     expect page().total == "settled"
   })
 }
+
+test "a command that's always slow gets through, once the limit at the cap has doubled enough" {
+  // A real process takes a few milliseconds to go, which makes the next launch that much late.
+  slow = Script { ..prints("$1", 20.2s), ignores_signals: each(false, true) }
+  with_sum([slow], () => {
+    tote = start_fast_tote("--grace 5ms")
+    expect watch_launches(44.1s) == [0s, 3s, 6s, 12s, 24s] and page().total is none
+    expect replaced_beats(tote.stderr()) == [3, 6]
+    wait(100ms)
+    expect page() is Page { total: some("$1"), stale: true, age_ms: some(20_200..=20_220), .. }
+  })
+}
