@@ -124,3 +124,34 @@ test "every beat is launched or reported, once, whatever stalls" (
     == List.filled_by(30, beat => beat)
   expect trace.launches.all(at => at - at.round_down(10s) < 5s)
 }
+
+type Lag = Int where 0 <= it <= 100_000
+type Lifespan = Int where 1 <= it <= 80
+
+// The beat on which a first attempt that hangs is replaced.
+fn first_replacement(lifetime: Lifetime, launch_lag: Duration, look_lag: Duration) -> Int {
+  var schedule = Schedule.new(10s, Rules { lifetime, max_replacements: 1 })
+  expect schedule.act(launch_lag, forever) is :launch
+  var beat = 0
+  while schedule.replacements == 0 {
+    beat += 1
+    _ = schedule.expire(10s * beat + look_lag)
+    _ = schedule.act(10s * beat + look_lag, forever)
+  }
+
+  beat
+}
+
+test "with nothing to go on, a small lag doesn't change which beat replaces a hang" (
+  halves: Lifespan,
+  launch_micros: Lag,
+  look_micros: Lag,
+) {
+  lifetime = 0.5s * halves
+  expect 10s * first_replacement(lifetime, 1us * launch_micros, 1us * look_micros)
+    == lifetime.round_up(10s)
+}
+
+test "an attempt that was held up, and launched late, is still given all of --stale-after" {
+  expect first_replacement(30s, each(101ms, 4s), 0s) == 4
+}
