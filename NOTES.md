@@ -25,7 +25,7 @@
 - A process that can't be killed, as under sudo or on a dead mount, is reported and waited for, even past `--timeout`, and the beats meanwhile are missed. tote sees it by a pipe that it inherits as descriptor 4, so one that has closed that is given up on within about 10 s.
 - An attempt that succeeds or fails renews the allowance of replacements, unless it was already being replaced. One that times out neither uses nor renews it.
 - Reaching the limit at the cap is a timeout like any other, and its line in the log gives the limit.
-- With no success among the last 20 attempts, an attempt is replaced once it's as old as `--stale-after`.
+- With no success among the last 20 attempts, an attempt is replaced on the first beat when it's as old as `--stale-after`. If it was launched within a tenth of a beat and 100 ms of its own beat, it counts from that beat, for this alone.
 - Beats and ages ignore changes to the date, and count the time that the machine is suspended. tote catches up within a second of waking.
 - A total is marked stale when tote stops. The next tote keeps it on the board, as stale, until it has a new one.
 - tote won't start if the command can't be found, if board.json holds anything but a board, or if another tote still has the folder after 2 s.

@@ -62,7 +62,13 @@ fn History.cost_of_waiting(self, age: Elapsed, extra: Duration) -> Duration {
 }
 
 // Whether starting over should give a fresh total sooner than waiting for an attempt of this age.
-pub fn favors_restart(forecast: Forecast?, age: Elapsed, lifetime: Lifetime) -> Bool {
+// `lag` is the moment that it took to launch, after its beat.
+pub fn favors_restart(
+  forecast: Forecast?,
+  age: Elapsed,
+  lifetime: Lifetime,
+  lag: Duration = 0s,
+) -> Bool {
   // An attempt isn't thrown away if it should give a fresh total as soon as a new one would.
   claim if forecast is some(known) and age + known.waiting < lifetime {
     result == (known.restarting is some(time) and time < known.waiting)
@@ -73,10 +79,11 @@ pub fn favors_restart(forecast: Forecast?, age: Elapsed, lifetime: Lifetime) -> 
     result == (known.restarting is some(time) and time < max(known.waiting, lifetime))
   }
 
-  // With nothing to go on, an attempt is kept for as long as its total could still be fresh.
-  claim if forecast is none { result == (age >= lifetime) }
+  // With nothing to go on, an attempt is kept for as long as its total could still be fresh. The
+  // lag counts, or one that's just short of a lifetime of whole beats would get a whole beat more.
+  claim if forecast is none { result == (age + lag >= lifetime) }
 
-  Forecast { waiting, restarting } = forecast else return age >= lifetime
+  Forecast { waiting, restarting } = forecast else return age + lag >= lifetime
   time = restarting else return false
 
   // A total's age counts from when its run began, so the quicker one may be stale when it arrives.

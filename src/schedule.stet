@@ -182,6 +182,15 @@ pub fn Schedule.began(self) -> Elapsed {
   @beats.last_launch else panic("nothing has been launched")
 }
 
+// How long after its beat the latest attempt began, if that was prompt. One that was held up for
+// longer has no lag, so that it isn't replaced early.
+fn Schedule.lag(self) -> Duration {
+  claim 0s <= result <= min(@beats.period / 10, 100ms)
+
+  lateness = @began() - @began().round_down(@beats.period)
+  if lateness <= min(@beats.period / 10, 100ms) { lateness } else { 0s }
+}
+
 fn Schedule.judge(self, now: Elapsed, time_left: Duration) -> Overrun {
   claim result.beat == @beats.next
   claim @beats.last_launch is some(began) and result.age == now - began
@@ -189,11 +198,11 @@ fn Schedule.judge(self, now: Elapsed, time_left: Duration) -> Overrun {
 
   // An attempt is replaced exactly when starting over is better and the cap allows it.
   claim (result.verdict is :replace)
-    == (favors_restart(result.forecast, result.age, @rules.lifetime)
+    == (favors_restart(result.forecast, result.age, @rules.lifetime, @lag())
       and @replacements < @rules.max_replacements)
 
   claim result.is_capped
-    == (favors_restart(result.forecast, result.age, @rules.lifetime)
+    == (favors_restart(result.forecast, result.age, @rules.lifetime, @lag())
       and result.verdict is not :replace)
 
   // Otherwise its beat is given up only if it's expected to outlast that beat.
@@ -206,7 +215,7 @@ fn Schedule.judge(self, now: Elapsed, time_left: Duration) -> Overrun {
 
   age: Elapsed = now - @began()
   forecast = @history.forecast(age, @beats.period)
-  should_restart = favors_restart(forecast, age, @rules.lifetime)
+  should_restart = favors_restart(forecast, age, @rules.lifetime, @lag())
   is_capped = should_restart and @replacements >= @rules.max_replacements
 
   // With no forecast the beat is held, since that costs nothing.
