@@ -763,3 +763,22 @@ test "a command that's always slow gets through, once the limit at the cap has d
     expect page() is Page { total: some("$1"), stale: true, age_ms: some(20_200..=20_220), .. }
   })
 }
+
+fn prints_letters(count: Size) -> Script { Script { steps: [:stdout("a".repeat(count))] } }
+
+test "by default, a run may print 1048576 bytes and no more" {
+  with_sum([prints_letters(1_048_576), prints_letters(1_048_577)], () => {
+    tote = start_tote()
+    wait(11s)
+    expect tote.stderr() == "tote: the attempt failed: it printed too much\n"
+    expect page().total?.size == 1_048_576
+  })
+}
+
+test "--max-output can be set higher than its default" {
+  with_sum([prints_letters(1_048_577)], () => {
+    tote = start_tote("--max-output 2000000")
+    wait(1s)
+    expect page().total?.size == 1_048_577 and tote.stderr() == ""
+  })
+}
