@@ -33,6 +33,8 @@ pub type Slot {
   // Whether an attempt has been started and not yet seen to end.
   pub readonly is_busy: ProofOnly<Bool> = proof_only(false),
 }
+  // However much the command prints, only one byte too many is kept.
+  claim @recipe.max_output_bytes is some(limit) and @output.size <= limit + 1
 
 // There's only ever one child, so its key means nothing.
 const only_child = true
