@@ -3,7 +3,6 @@
 ## Open questions
 - **Should the board wait for a process that can't be killed?** We take "only one attempt runs at once" at its word, so it goes stale until that process ends. The alternative is to give up on it after a while, and let two run.
 - **Are two close starts after a pause a burst?** If tote is paused just as it launches a beat, that process starts late, and the next beat may follow within half a period. We allow that, since the first total is dated from before the pause. The alternative is to miss the second beat.
-- **Should output have a limit by default?** SPEC.md gives none, so without `--max-output` a command that prints forever can use up the machine's memory.
 - **What if the folder or board.lock is deleted during a show?** tote carries on, can't publish until the folder is back, and no longer keeps a second tote out. It could instead exit, or make and lock the folder again.
 - **How does waiting differ from skipping?** We take "wait" to mean that the beat is held, and launched late when the attempt ends, and "skip" to mean that the beat is given up.
 - **How old is stale, and how high is the cap?** SPEC.md gives no numbers. Both are options, which default to three beats and to two replacements.
@@ -19,7 +18,7 @@
 
 ## Other rules
 - Beats count from 0, which is launched at once. The counts on the board start again with each run of tote.
-- A total is the command's standard output, less the whitespace around it. The command has no input, and shares tote's standard error.
+- A total is the command's standard output, less the whitespace around it, though that counts toward `--max-output`. The command has no input, and shares tote's standard error.
 - An attempt fails if it exits with anything but 0, prints nothing, prints what isn't UTF-8, or asks for the terminal. The last total stays up, and there's no retry before the next beat.
 - A process that outlives the command has `--grace` to finish. Then it's killed, and the attempt fails.
 - A process that can't be killed, as under sudo or on a dead mount, is reported and waited for, even past `--timeout`, and the beats meanwhile are missed. tote sees it by a pipe that it inherits as descriptor 4, so one that has closed that is given up on within about 10 s.

@@ -16,7 +16,7 @@ It runs until it gets Ctrl-C, SIGTERM or SIGHUP. It exits with 2 for a wrong com
 | `--max-replacements N` | How many attempts in a row may be replaced | 2 |
 | `--grace DURATION` | The time from SIGTERM to SIGKILL | a quarter beat, up to 1s |
 | `--timeout DURATION` | Give up on any attempt that runs this long | none, but for the limit at the cap |
-| `--max-output BYTES` | Fail an attempt that prints more than this | none |
+| `--max-output BYTES` | Fail an attempt that prints more than this | 1048576 |
 
 ## The board
 

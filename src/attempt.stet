@@ -12,7 +12,7 @@ pub data Recipe {
   arguments: List<Text>,
   // How long an attempt has to clean up, between SIGTERM and SIGKILL.
   grace: Duration,
-  max_output_bytes: Size?,
+  max_output_bytes: Size,
 }
 
 pub type Outcome = total(Text) | failed(LogLine) | replaced | timed_out
@@ -34,7 +34,7 @@ pub type Slot {
   pub readonly is_busy: ProofOnly<Bool> = proof_only(false),
 }
   // However much the command prints, only one byte too many is kept.
-  claim @recipe.max_output_bytes is some(limit) and @output.size <= limit + 1
+  claim @output.size <= @recipe.max_output_bytes + 1
 
 // There's only ever one child, so its key means nothing.
 const only_child = true
@@ -150,6 +150,11 @@ pub fn Slot.outcome(edit self) -> Outcome? {
     last Slot.find_exit returned some(run) and run.status is :exited(0) and run.complete
   }
 
+  // Output that was cut short at the limit is never taken for a total.
+  claim before outcome_of(status, _, output) {
+    status is not :exited(_) or output.size <= (old self).recipe.max_output_bytes
+  }
+
   // An exit is passed on as it was reported, unless there was too much output, and is only held
   // back for a process that's still there.
   claim before outcome_of(status, is_complete, _) {
@@ -193,7 +198,7 @@ fn Slot.find_exit(edit self) -> exec.RunResult? {
 
     match event {
       :output(_, bytes) => if not @has_overflowed() {
-        @output.extend(bytes)
+        @output.extend(bytes.first_items(@recipe.max_output_bytes + 1 - @output.size))
         if @has_overflowed() { @stop() }
       }
       :exited(_, run) => {
@@ -224,7 +229,10 @@ fn is_held_open(pipe: net.Conn) -> Bool {
 pub fn Slot.shut_down(edit self) { @processes.stop_all() }
 
 fn Slot.has_overflowed(self) -> Bool {
-  @recipe.max_output_bytes is some(limit) and @output.size > limit
+  // Output of exactly the limit is accepted.
+  claim result == (@output.size == @recipe.max_output_bytes + 1)
+
+  @output.size > @recipe.max_output_bytes
 }
 
 fn outcome_of(status: exec.ExitStatus, is_complete: Bool, output: [u8]) -> Outcome {

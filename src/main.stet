@@ -23,7 +23,7 @@ data Options {
   max_replacements: Size = 2,  // how many attempts in a row may be replaced
   grace: Grace?,  // the time from SIGTERM to SIGKILL (default: a quarter beat, up to 1s)
   timeout: Timeout?,  // give up on any attempt that runs this long (default: only at the cap)
-  max_output: Size?,  // fail an attempt that prints more bytes than this
+  max_output: Size = 1_048_576,  // fail an attempt that prints more bytes than this
   command: cli.Setting,  // the program that prints the total
   arguments: cli.Rest,
 }

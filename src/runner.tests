@@ -17,7 +17,7 @@ with Display = Draft.new(Board.new(3m)), Outbox = Backlog.new()
 // Runs a quick command once a minute, for as long as `scene` lasts.
 fn while_running(scene: concurrent fn()) {
   Exec.register("sum", Script { steps: [:stdout("$1")] })
-  recipe = Recipe { program: "sum", arguments: [], grace: 1s, max_output_bytes: none }
+  recipe = Recipe { program: "sum", arguments: [], grace: 1s, max_output_bytes: 100 }
 
   slot = Slot.new(recipe, io.lock("board.lock"))
   schedule = Schedule.new(1m, Rules { lifetime: 3m, max_replacements: 2 })

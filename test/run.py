@@ -236,13 +236,15 @@ def a_second_tote_is_refused():
 
 @case
 def a_command_that_prints_forever_is_stopped():
-    with tote("--every 1m --max-output 1000000", "yes"):
-        wait_for(lambda: "printed too much" in read("log"))
+    for option in ["", "--max-output 1000000"]:
+        Path("log").write_text("")
+        with tote(f"--every 1m {option}", "yes"):
+            wait_for(lambda: "printed too much" in read("log"))
 
 
 @case
 def a_large_total_is_published_whole():
-    with tote("--every 1m", "head -c 20000000 /dev/zero | tr '\\0' 7"):
+    with tote("--every 1m --max-output 20000000", "head -c 20000000 /dev/zero | tr '\\0' 7"):
         assert wait_for(lambda: board().get("total")) == "7" * 20_000_000
 
 
