@@ -782,3 +782,16 @@ test "--max-output can be set higher than its default" {
     expect page().total?.size == 1_048_577 and tote.stderr() == ""
   })
 }
+
+test "an attempt that times out, and prints too much as it stops, has still timed out" {
+  protests = Script {
+    steps: [:sleep(6.1s), :stdout("interrupted"), :sleep(24h)],
+    ignores_signals: true,
+  }
+
+  with_sum([quick_run, quick_run][..] + hangs(2) + [protests, stalls(), quick_run], () => {
+    tote = start_fast_tote("--max-output 3 --grace 200ms")
+    expect watch_launches(22.2s) == [0s, 1s, 2s, 3s, 4s, 10.2s, 22.2s]
+    expect replaced_beats(tote.stderr()) == [3, 4]
+  })
+}
