@@ -150,6 +150,11 @@ pub fn Slot.outcome(edit self) -> Outcome? {
     last Slot.find_exit returned some(run) and run.status is :exited(0) and run.complete
   }
 
+  // An attempt that reached its time limit has timed out, whatever it did as it stopped.
+  claim if result is some(outcome) {
+    last Slot.find_exit returned some(run) and (outcome is :timed_out) == (run.status is :timed_out)
+  }
+
   // Output that was cut short at the limit is never taken for a total.
   claim before outcome_of(status, _, output) {
     status is not :exited(_) or output.size <= (old self).recipe.max_output_bytes
