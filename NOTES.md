@@ -22,7 +22,7 @@
 - An attempt fails if it exits with anything but 0, prints nothing, prints what isn't UTF-8, or asks for the terminal. The last total stays up, and there's no retry before the next beat.
 - A process that outlives the command has `--grace` to finish. Then it's killed, and the attempt fails.
 - A process that can't be killed, as under sudo or on a dead mount, is reported and waited for, even past `--timeout`, and the beats meanwhile are missed. tote sees it by a pipe that it inherits as descriptor 4, so one that has closed that is given up on within about 10 s.
-- An attempt that succeeds or fails renews the allowance of replacements, unless it was already being replaced. One that times out neither uses nor renews it.
+- An attempt that succeeds or fails renews the allowance of replacements, unless it was already being replaced. One that times out neither uses nor renews it, even if it prints too much as it stops.
 - Reaching the limit at the cap is a timeout like any other, and its line in the log gives the limit.
 - With no success among the last 20 attempts, an attempt is replaced on the first beat when it's as old as `--stale-after`. If it was launched within a tenth of a beat and 100 ms of its own beat, it counts from that beat, for this alone.
 - Beats and ages ignore changes to the date, and count the time that the machine is suspended. tote catches up within a second of waking.

@@ -185,7 +185,8 @@ pub fn Slot.outcome(edit self) -> Outcome? {
   @lifeline = none
   @exit = none
   @is_busy = proof_only(false)
-  status: exec.ExitStatus = if @has_overflowed() { :too_large } else { run.status }
+  is_too_large = @has_overflowed() and run.status is not :timed_out
+  status: exec.ExitStatus = if is_too_large { :too_large } else { run.status }
   outcome_of(status, run.complete, replace(edit @output, []))
 }
 

@@ -795,3 +795,12 @@ test "an attempt that times out, and prints too much as it stops, has still time
     expect replaced_beats(tote.stderr()) == [3, 4]
   })
 }
+
+test "an attempt that prints too much, and reaches its time limit as it stops, has still failed" {
+  floods = Script { steps: [:sleep(1s), :stdout("too much"), :sleep(24h)], ignores_signals: true }
+  with_sum([floods], () => {
+    tote = start_tote("--max-output 3 --timeout 1.5s")
+    wait(3s)
+    expect tote.stderr() == "tote: the attempt failed: it printed too much\n"
+  })
+}
