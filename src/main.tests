@@ -1,10 +1,11 @@
 // These tests run the real main on a simulated machine. The scripts in test/ use real processes.
 import exec { Script }
+import io
 import json
 import sim
 import server/scenarios {
   CommandResult, HostProcess, becomes_true, consistently, main_host, move_clock, read_file,
-  run_command, set_disk_fault, start_command, wait, write_file,
+  remove_file, run_command, set_disk_fault, start_command, wait, write_file,
 }
 import unix { SignalKind }
 import ./board { Page }
@@ -802,5 +803,53 @@ test "an attempt that prints too much, and reaches its time limit as it stops, h
     tote = start_tote("--max-output 3 --timeout 1.5s")
     wait(3s)
     expect tote.stderr() == "tote: the attempt failed: it printed too much\n"
+  })
+}
+
+const relocked = "tote: board.lock was deleted or replaced, so out has been locked again\n"
+const evicted = "tote: another tote has taken over out, so this one is stopping\n"
+
+fn remove_folder() {
+  main_host().run_function(() => io.remove_tree("out") catch e { panic("can't remove it: {e}") })
+}
+
+// A second tote, whose command is `rival`, and prints that.
+fn start_rival() -> HostProcess {
+  Exec.register("rival", prints("rival", 100ms))
+  start_command("--every 1s --out out rival")
+}
+
+fn launches_of_sum() -> Int { Exec.calls.count(words => words[0] == "sum") }
+
+test "a folder that's removed is made and locked again" {
+  with_sum([quick_run], () => {
+    tote = start_fast_tote()
+    wait(2.5s)
+    remove_folder()
+    wait(1s)
+    expect page()
+      is Page { total: some("$1"), stale: false, beats_launched: 4, beats_missed: 0, .. }
+    wait(500ms)
+    expect start_rival().wait_for_exit(3s) == 1
+    expect tote.stderr() == relocked and tote.exit_code() is none
+  })
+}
+
+test "a tote that finds another in its folder launches and writes nothing more" {
+  with_sum([quick_run], () => {
+    first = start_fast_tote()
+    wait(2.5s)
+    first.signal(:stop)
+    remove_file("out/board.lock")
+    second = start_rival()
+    wait(each(1.2s, 1.6s, 5s))
+    first.signal(:cont)
+    for _ in 0..300 {
+      wait(10ms)
+      expect page().total == "rival"
+    }
+
+    expect first.exit_code() == 1 and first.stderr().count(evicted) == 1 and launches_of_sum() == 3
+    expect second.exit_code() is none and second.stderr() == ""
   })
 }

@@ -355,6 +355,32 @@ def the_board_recovers_from_an_outage_that_hangs_every_run():
         wait_for(lambda: board()["total"] == "2" and not board()["stale"])
 
 
+@case
+def a_folder_that_is_removed_is_made_and_locked_again():
+    with tote("--every 1m", "echo 1") as first:
+        wait_for(lambda: board().get("total"))
+        os.rename("out", "gone")  # Unlike a removal file by file, this can't race with a save.
+        shutil.rmtree("gone", ignore_errors=True)
+        wait_for(lambda: board().get("total") == "1")
+        with tote("--every 1m", "touch second") as second:
+            assert second.wait(20) == 1
+        assert read("log").count("locked again") == 1 and first.poll() is None
+
+
+@case
+def a_tote_that_finds_another_in_its_folder_stops_its_attempt_and_exits():
+    with tote("--every 1m", "echo $$ > pid; exec sleep 60") as first:
+        pid = wait_for(lambda: board() and read("pid"))
+        first.send_signal(signal.SIGSTOP)
+        os.remove("out/board.lock")
+        with tote("--every 1m", "echo second") as second:
+            wait_for(lambda: board()["total"] == "second")
+            first.send_signal(signal.SIGCONT)
+            assert first.wait(20) == 1 and not is_alive(pid) and "another tote" in read("log")
+            wait_for(lambda: board()["total"] == "second" and not board()["stale"])
+            assert second.poll() is None
+
+
 top = os.getcwd()
 for function in cases:
     os.chdir(tempfile.mkdtemp(dir=top))
