@@ -853,3 +853,46 @@ test "a tote that finds another in its folder launches and writes nothing more" 
     expect second.exit_code() is none and second.stderr() == ""
   })
 }
+
+type Loss = lock_deleted | lock_replaced | folder_removed
+type Tenths = Int where 0 <= it <= 30
+
+fn Loss.cause(self) {
+  if self is :folder_removed { remove_folder() } else { remove_file("out/board.lock") }
+  if self is :lock_replaced { write_file("out/board.lock", "") }
+}
+
+test "however the lock is lost, and whenever a rival comes, one tote is left with the folder" (
+  loss: Loss,
+  lost_at: Tenths,
+  rival_after: Tenths,
+  has_long_beat: Bool,
+  is_running: Bool,
+) {
+  with_sum([if is_running { prints("$1", 1h) } else { quick_run }], () => {
+    period = if has_long_beat { 1m } else { 300ms }
+    first = start_command("--every {period} --stale-after 1h --out out sum")
+    wait(100ms * lost_at + 50ms)
+    loss.cause()
+    launched = launches_of_sum()
+    delay = 50ms * rival_after
+    wait(delay)
+    second = start_rival()
+
+    // Within a second, the first has either got the folder back or given it up.
+    wait(max(1s - delay, 0s))
+    is_evicted = first.stderr().contains(evicted)
+    expect is_evicted != first.stderr().contains(relocked)
+    wait(3s)
+    if is_evicted {
+      expect first.exit_code() == 1 and launches_of_sum() == launched and delay < 1s
+      expect Exec.signals.has(:term) or not is_running
+      expect second.exit_code() is none
+        and page() is Page { total: some("rival"), stale: false, .. }
+    } else {
+      expect first.exit_code() is none and first.stderr().count(relocked) == 1
+      expect second.exit_code() == 1 and Exec.calls.size == launches_of_sum()
+      expect page().total == if is_running { none } else { some("$1") }
+    }
+  })
+}
