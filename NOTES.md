@@ -3,7 +3,6 @@
 ## Open questions
 - **Should the board wait for a process that can't be killed?** We take "only one attempt runs at once" at its word, so it goes stale until that process ends. The alternative is to give up on it after a while, and let two run.
 - **Are two close starts after a pause a burst?** If tote is paused just as it launches a beat, that process starts late, and the next beat may follow within half a period. We allow that, since the first total is dated from before the pause. The alternative is to miss the second beat.
-- **What if the folder or board.lock is deleted during a show?** tote carries on, can't publish until the folder is back, and no longer keeps a second tote out. It could instead exit, or make and lock the folder again.
 - **How does waiting differ from skipping?** We take "wait" to mean that the beat is held, and launched late when the attempt ends, and "skip" to mean that the beat is given up.
 - **How old is stale, and how high is the cap?** SPEC.md gives no numbers. Both are options, which default to three beats and to two replacements.
 
@@ -15,6 +14,7 @@
 5. A slow command isn't starved: attempts are never replaced more times in a row than the cap.
 6. Every beat is either launched or reported as missed.
 7. With the default options, a hung attempt that can be killed never freezes the board for good, and a command that always succeeds within some fixed time is published in the end.
+8. A tote that has found another in its folder launches and writes nothing more.
 
 ## Other rules
 - Beats count from 0, which is launched at once. The counts on the board start again with each run of tote.
@@ -27,8 +27,11 @@
 - With no success among the last 20 attempts, an attempt is replaced on the first beat when it's as old as `--stale-after`. If it was launched within a tenth of a beat and 100 ms of its own beat, it counts from that beat, for this alone.
 - Beats and ages ignore changes to the date, and count the time that the machine is suspended. tote catches up within a second of waking.
 - A total is marked stale when tote stops. The next tote keeps it on the board, as stale, until it has a new one.
-- tote won't start if the command can't be found, if board.json holds anything but a board, or if another tote still has the folder after 2 s.
+- tote won't start if the command can't be found, if board.json holds anything but a board, if board.lock isn't a file, or if another tote still has the folder after 2 s.
 - Nor will it start if the command's program is inside the `--out` folder, or if board.json is a link that leads out of it.
+- Whatever holds a new board.lock is taken for another tote, at once. One that has come and gone leaves the folder free, and its board is written over.
+- A tote that gets a signal before it has exited ends by that signal, even if it has found another in its folder.
+- A folder that's made again isn't synced, so a power cut just afterward can lose it and its board.
 - A disk that's slow to sync doesn't delay a beat. One that's slow to write or rename can, and those beats are reported as missed.
 - A save that fails is reported once, and tried again at least every second.
 - If nobody reads standard error, up to 1 MiB of the log is held back. Further lines are dropped, and counted. When tote stops, a reader that's behind has a second to catch up.

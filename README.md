@@ -6,7 +6,7 @@ Build it with `stet release -o out/tote`, and try it on a command that stalls ab
 
     out/tote --every 2s --out /tmp/telethon sh -c '[ $(shuf -i 1-4 -n 1) = 1 ] && sleep 60; date +%s'
 
-It runs until it gets Ctrl-C, SIGTERM or SIGHUP. It exits with 2 for a wrong command line, and with 1 if it can't start. All that follows the command's name goes to the command.
+It runs until it gets Ctrl-C, SIGTERM or SIGHUP. It exits with 2 for a wrong command line, and with 1 if it can't start or another tote takes over its folder. All that follows the command's name goes to the command.
 
 | Option | Meaning | Default |
 |-|-|-|
@@ -29,6 +29,17 @@ board.json is replaced atomically when there's a new total, when that goes stale
 The age counts from when the total's run began. `age_ms` and `stale` are as of `written_at`. If tote is killed or paused, or can't write to the disk, the file stops changing, so a display should also treat the total as stale once `stale_at` has passed:
 
     jq -r 'if .stale or now >= (.stale_at[:19] + "Z" | fromdate) then "\(.total // "-") (stale)" else .total end' /tmp/telethon/board.json
+
+## If the lock is deleted
+
+board.lock keeps a second tote out of the folder. tote checks it twice a second, and before each launch and each save. If it has been deleted or replaced, tote makes and locks the folder again, says so once, and carries on with its total, age and counts. If the folder can't be made or locked, it keeps the beat and keeps trying, and saves nothing meanwhile. If another tote has the folder by then, the first says so, stops its attempt, writes nothing more there, and exits with 1.
+
+**Some overlap is still possible.** A second tote that starts before the first has noticed gets the folder, and launches at once. Then:
+
+- The first's attempt can run beside the second's until the first notices, which takes up to a second, and then for `--grace`. It's longer if the first is paused, or is held up by its disk.
+- A launch or a save that had just passed its check can still go ahead. So the board can show the first's page once more, until the second's next save, within a second.
+
+An attempt that was running when the lock was lost doesn't hold the new one. So if tote is killed during it, the next tote doesn't wait for it to go.
 
 ## When an attempt overruns
 

@@ -1,10 +1,10 @@
 // One run of the refresh command, as a process, and whether it came to a total.
 import children
 import exec
-import io
 import net { Net }
 import system
 import tasks
+import ./lease { Lease }
 import ./log
 
 pub data Recipe {
@@ -20,7 +20,6 @@ pub type Outcome = total(Text) | failed(LogLine) | replaced | timed_out
 // Holds the attempt that's running, if there is one.
 pub type Slot {
   recipe: Recipe,
-  lock: net.Conn,
   processes: children.Children<Bool>,
   output: List<u8> = [],
   // When the latest attempt times out.
@@ -44,18 +43,11 @@ fn Recipe.command(self) -> Command { exec.any_program(@program, @arguments) }
 // Fails if the program can't be found or run.
 pub fn Recipe.check(self) { exec.check_exists(@command()) }
 
-// Each attempt holds a copy of `lock`. So if this program is killed, the next can't launch an
-// attempt until the last one's processes are gone.
-pub fn Slot.new(take recipe: Recipe, lock: io.Lock) -> Slot {
-  claim if succeeds { not result.is_busy }
-
-  handle = match Exec.from_file(lock.file, 0) {
-    :ok(opened) => opened
-    :failed(cause) => fail cause
-  }
+pub fn Slot.new(take recipe: Recipe) -> Slot {
+  claim not result.is_busy
 
   // The command isn't sent any input, so it needs no room to queue it.
-  Slot { recipe, lock: handle, processes: children.Children<Bool>.new(0) }
+  Slot { recipe, processes: children.Children<Bool>.new(0) }
 }
 
 // A start that fails comes back from `outcome`, like any other failure.
@@ -63,7 +55,8 @@ pub fn Slot.start(edit self, time_limit: Duration) {
   // Two attempts never run at once.
   proved require not @is_busy
   claim @is_busy
-  claim exec.start.calls.size == if Exec.pipe returned :failed(_) { 0 } else { 1 }
+  claim exec.start.calls.size
+    == if Lease.share failed _ or Exec.pipe returned :failed(_) { 0 } else { 1 }
   claim if last Exec.pipe returned :ok(reader, _) {
     @lifeline is some(kept) and kept.id() == reader.id()
   }
@@ -71,7 +64,8 @@ pub fn Slot.start(edit self, time_limit: Duration) {
   // The attempt is tracked with all that it starts, and holds the lock until they're gone.
   claim before exec.start(_, start) {
     start.group is :tree(_)
-      and start.extra_fds.has((old self).lock.id())
+      and last Lease.share returned lock
+      and start.extra_fds.has(lock.id())
       and last Exec.pipe returned :ok(_, writer)
       and start.extra_fds.has(writer.id())
   }
@@ -92,6 +86,9 @@ pub fn Slot.start(edit self, time_limit: Duration) {
 }
 
 fn Slot.spawn(edit self) -> exec.StartResult {
+  // Each attempt holds a copy of the lock. So if this program is killed, the next can't launch an
+  // attempt until the last one's processes are gone.
+  lock = Lease.share() catch cause { return :failed(cause) }
   (reader, writer) = match Exec.pipe() {
     :ok(near, far) => (near, far)
     :failed(cause) => return :failed(cause)
@@ -103,7 +100,7 @@ fn Slot.spawn(edit self) -> exec.StartResult {
     output: :pipe,
     error: :inherit,
     group: :tree(@recipe.grace),
-    extra_fds: [@lock.id(), writer.id()],
+    extra_fds: [lock.id(), writer.id()],
   }
 
   @lifeline = reader

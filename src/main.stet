@@ -6,9 +6,11 @@ import exec
 import io
 import sockets
 import tasks
+import unix { FileControl }
 import ./attempt { Recipe, Slot }
 import ./beats { Period }
 import ./board { Board, Lifetime }
+import ./lease { FolderLock, Lease }
 import ./log { Backlog, Outbox }
 import ./publisher { Display, Draft }
 import ./runner { Runner }
@@ -42,15 +44,21 @@ Options is cli.Cli {
 type Timeout = Duration where it > 0s
 type Grace = Duration where it >= 0s
 
-// This gives the attempt of a tote that has just been killed time to go.
-const lock_wait = 2s
-
 // A total only reaches the board by way of the functions whose claims say how it's dated.
 claim never uses Display.show except [Runner.finish]
 claim never uses Board.show except [Draft.show]
 
 // The board is only written by an atomic save of a whole page.
-claim never uses files except [files.read, io.make_folders, io.lock, exec.start, publisher.save]
+claim never uses files except [
+  files.read,
+  io.make_folders,
+  lease.open_lock_file,
+  io.File.lock,
+  FileControl.flock,
+  exec.start,
+  publisher.save,
+]
+
 claim never uses publisher.save except [publisher.keep_current, publisher.sign_off]
 
 // There's only one way to start an attempt, and only one to replace it.
@@ -61,7 +69,10 @@ claim never uses Slot.stop except [Runner.keep_beat, Slot.find_exit]
 // The start time is taken once, and there's only one count of beats and of replacements.
 claim before Stopwatch.start { not Stopwatch.start called }
 claim before Schedule.new(_, _) { not Schedule.new called }
-claim before Slot.new(_, _) { not Slot.new called and io.lock returned _ }
+claim before Slot.new(_) { not Slot.new called and FolderLock.acquire returned _ }
+
+// The lock is only waited for at the start, so a tote that has lost it can't start afresh.
+claim before FolderLock.acquire(_) { not FolderLock.acquire called }
 
 spec fn lifetime_for(options: Options) -> Duration { options.stale_after else options.period * 3 }
 
@@ -79,7 +90,7 @@ claim before Schedule.new(period, rules) {
   }
 }
 
-claim before Slot.new(recipe, _) {
+claim before Slot.new(recipe) {
   any cli.read<Options>(_, _, _, _, _) returned options {
     recipe.grace == (options.grace else min(options.period / 4, 1s))
       and recipe.max_output_bytes == options.max_output
@@ -91,14 +102,11 @@ fn serve(folder: Path, options: Options, recipe: Recipe) -> u8 {
     return io.report(1, "tote: can't run {options.command.text()}: {e}")
   }
 
-  io.make_folders(folder)
-
-  // The system releases the lock however this process ends, so it's never left stale.
-  lock = io.lock("{folder}/board.lock", lock_wait) catch io.Error { reason: :busy, .. } {
+  lock = FolderLock.acquire(folder) catch io.Error { reason: :busy, .. } {
     return io.report(1, "tote: another tote, or its attempt, is using {folder.display()}")
   }
 
-  slot = Slot.new(recipe, lock)
+  slot = Slot.new(recipe)
   file: Path = "{folder}/board.json"
   earlier = publisher.load(file)
   watch = Stopwatch.start()
@@ -108,15 +116,15 @@ fn serve(folder: Path, options: Options, recipe: Recipe) -> u8 {
 
   rules = Rules { lifetime, max_replacements: options.max_replacements, timeout: options.timeout }
   var runner = Runner.new(watch, Schedule.new(options.period, rules), slot)
-  with Display = Draft.new(board), Outbox = Backlog.new() {
+  with Display = Draft.new(board), Outbox = Backlog.new(), Lease = lock {
     log.while_writing(() => {
       tasks.cancel_when(() => runner.run(), () => publisher.keep_current(file, watch))
       publisher.sign_off(file, watch)
       runner.shut_down()
     })
-  }
 
-  0
+    if Lease.is_lost() { 1 } else { 0 }
+  }
 }
 
 fn main() -> u8 {

@@ -896,3 +896,81 @@ test "however the lock is lost, and whenever a rival comes, one tote is left wit
     }
   })
 }
+
+test "the total keeps its age when the folder is made again" {
+  with_sum([prints("$1", 1s)], () => {
+    _ = start_tote()
+    wait(4.5s)
+    before = page()
+    remove_folder()
+    wait(1s)
+    expect page() is Page { total: some("$1"), stale: false, age_ms: some(4500..=5500), .. }
+    expect page().began_at is some(began)
+      and (began - (before.began_at else began - 1h)).abs() < 1ms
+  })
+}
+
+test "while the folder can't be made or locked, tote keeps the beat and keeps trying" {
+  obstacle = each("out", "out/board.lock/file")
+  with_sum([quick_run], () => {
+    tote = start_fast_tote()
+    wait(2.2s)
+    remove_folder()
+    write_file(obstacle, "in the way")
+    wait(5s)
+    expect Exec.calls.size == 8 and read_file("out/board.json") is none
+    expect tote.stderr().starts_with("tote: can't publish") and tote.stderr().lines().size == 1
+    remove_folder()
+    wait(1s)
+    expect page() is Page { stale: false, beats_launched: 9, beats_missed: 0, .. }
+    expect tote.stderr().ends_with("{relocked}tote: publishing again\n")
+  })
+}
+
+test "a tote that's stopped just after it loses the lock only signs off if the folder is free" {
+  has_rival = each(false, true)
+  with_sum([quick_run], () => {
+    first = start_tote()
+    wait(2.2s)
+    first.signal(:stop)
+    remove_folder()
+    if has_rival { _ = start_rival() }
+    wait(200ms)
+    first.signal(:term)
+    first.signal(:cont)
+    expect first.wait_for_exit(100ms) == 143
+    expect page().total == (if has_rival { "rival" } else { "$1" }) and page().stale != has_rival
+  })
+}
+
+test "a save that's waiting for the disk is dropped once another tote is found" {
+  with_sum([quick_run], () => {
+    first = start_tote()
+    wait(2.5s)
+    saved = read_file("out/board.json")
+    set_disk_fault(:slow(8s))
+    wait(1.2s)
+    remove_file("out/board.lock")
+    _rival_lock = main_host().run_function(() => io.lock("out/board.lock") catch e { panic("{e}") })
+    wait(1s)
+    expect first.stderr() == evicted
+    expect first.wait_for_exit(1m) == 1 and read_file("out/board.json") == saved
+  })
+}
+
+test "tote's own tasks don't take each other for a rival" {
+  with_sum([quick_run], () => {
+    tote = simulate(only: [], () => {
+      started = start_fast_tote()
+      wait(1.9s)
+      started.signal(:stop)
+      remove_folder()
+      wait(1.1s)
+      started.signal(:cont)
+      wait(2s)
+      started
+    })
+
+    expect tote.exit_code() is none and tote.stderr().count(relocked) == 1 and not page().stale
+  })
+}

@@ -5,6 +5,7 @@ import json
 import tasks
 import ./beats { Elapsed }
 import ./board { Board, Counts, Page, Total }
+import ./lease
 import ./log
 import ./stopwatch { Stopwatch }
 
@@ -56,7 +57,8 @@ pub fn load(file: Path) -> Page? {
   json.decode<Page>(saved) catch e { fail error.other("{file.display()} isn't a tote board: {e}") }
 }
 
-// Saves the Display whenever it changes or goes stale, until the task is canceled.
+// Saves the Display whenever it changes or goes stale, until the task is canceled or another tote
+// has the folder.
 pub fn keep_current(file: Path, watch: Stopwatch) {
   // Each save is of the latest board, as of a new reading of the clock.
   claim before save(_, page) { last Board.page returned made and made == page }
@@ -93,12 +95,24 @@ pub fn keep_current(file: Path, watch: Stopwatch) {
     after save returned _ { Stopwatch.elapsed called }
   }
 
+  // Nothing is saved without a lock that has been renewed since the last sleep.
+  claim before save(_, _) {
+    last lease.renew returned :held and after wait_for_change returned _ { lease.renew called }
+  }
+
   var was_stale = true, is_failing = false
   while not tasks.is_canceled() {
+    standing = lease.renew()
     board = Display.collect()
     now = watch.now()
     page = board.page(now)
-    if save(file, page) is some(cause) {
+    failure = match standing {
+      :held => save(file, page)
+      :unavailable(cause) => some(cause)
+      :lost => return
+    }
+
+    if failure is some(cause) {
       if tasks.is_canceled() { return }
       if not is_failing { log.line("can't publish, but will keep trying: {cause}") }
 
@@ -121,8 +135,9 @@ fn wait_for_change(time: Duration) { _ = changed.wait_until(time, () => Display.
 
 // Saves the Display with its total marked as stale, since nobody will be there to mark it later.
 pub fn sign_off(file: Path, watch: Stopwatch) {
-  claim save called
-  claim before save(_, page) { page.stale }
+  claim (save called) == (lease.renew returned :held)
+  claim lease.renew called
+  claim before save(_, page) { last lease.renew returned :held and page.stale }
 
   // Otherwise it's the latest board, as of a new reading of the clock.
   claim before save(_, page) { last Board.page returned made and made == page }
@@ -135,12 +150,17 @@ pub fn sign_off(file: Path, watch: Stopwatch) {
       and read == now
   }
 
+  standing = tasks.uncanceled(5s, () => lease.renew())
   var board = Display.collect()
   now = watch.now()
   board.retire(now.elapsed)
-  if tasks.uncanceled(5s, () => save(file, board.page(now))) is some(cause) {
-    log.line("can't mark the total as stale: {cause}")
+  failure = match standing {
+    :held => tasks.uncanceled(5s, () => save(file, board.page(now)))
+    :unavailable(cause) => some(cause)
+    :lost => return
   }
+
+  if failure is some(cause) { log.line("can't mark the total as stale: {cause}") }
 }
 
 // Returns the error, if there was one.

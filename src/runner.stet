@@ -4,6 +4,7 @@ import ./attempt { Outcome, Slot }
 import ./beats { Beats, Elapsed, has_closed }
 import ./board { Counts }
 import ./history { History }
+import ./lease
 import ./log
 import ./publisher { Display }
 import ./report
@@ -11,7 +12,8 @@ import ./schedule { Schedule }
 import ./stopwatch { Stopwatch }
 
 // A sleep doesn't count the time that the machine is suspended, so a long one could outlast a beat.
-const longest_sleep = 1s
+// A lost lock also has to be noticed within a second, even while the publisher waits for the disk.
+const longest_sleep = 500ms
 
 pub type Runner { watch: Stopwatch, schedule: Schedule, slot: Slot }
   // The schedule never takes an attempt for gone while its processes may be running.
@@ -28,7 +30,7 @@ spec fn was_counted(beats: Beats) -> Bool {
   Display.count(Counts { launched: beats.launched, missed: beats.missed }) called
 }
 
-// Launches attempts until the task is canceled.
+// Launches attempts until the task is canceled, or another tote has the folder.
 pub fn Runner.run(edit self) {
   // Each beat is judged by a fresh reading of the clock, and each outcome is passed on as it came.
   claim before Runner.keep_beat(_, now) { last Stopwatch.elapsed returned read and read == now }
@@ -41,6 +43,18 @@ pub fn Runner.run(edit self) {
   }
 
   claim after Slot.outcome returned some(_) { Runner.finish called }
+
+  // Nothing is launched until the lock has been renewed since the last sleep, or if it's lost.
+  claim before Runner.keep_beat(_, _) {
+    last lease.renew returned standing
+      and standing is not :lost
+      and after Slot.wait returned _ { lease.renew called }
+  }
+
+  // The clock is read after that, since a slow disk would put the reading out of date.
+  claim before Runner.keep_beat(_, _) {
+    after lease.renew returned _ { Stopwatch.elapsed called }
+  }
 
   // That would stop an attempt without counting it toward the cap.
   claim never uses Slot.shut_down
@@ -62,7 +76,7 @@ pub fn Runner.run(edit self) {
 
   claim was_counted(@schedule.beats)
 
-  while not tasks.is_canceled() {
+  while lease.renew() is not :lost and not tasks.is_canceled() {
     now = @watch.elapsed()
     @keep_beat(now)
 

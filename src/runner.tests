@@ -1,11 +1,11 @@
 // These tests run the event loop by itself, since a scene in main.tests can't be suspended.
 import exec { Exec, FakeExec, FakeStreams, Script, Scripts }
-import io
 import net { Net }
 import system { FakeDisk }
 import unix { FakeProcess, Process }
 import ./attempt { Recipe }
 import ./board { Board }
+import ./lease { FolderLock, Lease }
 import ./log { Backlog, Outbox }
 import ./publisher { Draft }
 import ./schedule { Rules }
@@ -19,10 +19,10 @@ fn while_running(scene: concurrent fn()) {
   Exec.register("sum", Script { steps: [:stdout("$1")] })
   recipe = Recipe { program: "sum", arguments: [], grace: 1s, max_output_bytes: 100 }
 
-  slot = Slot.new(recipe, io.lock("board.lock"))
+  slot = Slot.new(recipe)
   schedule = Schedule.new(1m, Rules { lifetime: 3m, max_replacements: 2 })
   var runner = Runner.new(Stopwatch.start(), schedule, slot)
-  tasks.cancel_when(() => runner.run(), scene)
+  with Lease = FolderLock.acquire("out") { tasks.cancel_when(() => runner.run(), scene) }
 }
 
 test "after a suspend, the next beat is launched on time" {

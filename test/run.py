@@ -381,6 +381,28 @@ def a_tote_that_finds_another_in_its_folder_stops_its_attempt_and_exits():
             assert second.poll() is None
 
 
+@case
+def a_lock_that_is_put_back_is_not_taken_for_another_tote():
+    # The attempt still has the first lock open.
+    with tote("--every 1m", "touch ran; exec sleep 60") as process:
+        wait_for(lambda: Path("ran").exists())
+        os.rename("out/board.lock", "first.lock")
+        wait_for(lambda: "locked again" in read("log"))
+        os.rename("first.lock", "out/board.lock")
+        wait_for(lambda: read("log").count("locked again") == 2)
+        assert process.poll() is None
+
+
+@case
+def later_attempts_hold_the_new_lock():
+    script = "if [ /proc/self/fd/3 -ef out/board.lock ] && [ -e removed ]; then echo new; else echo old; fi"
+    with tote("--every 100ms", script):
+        wait_for(lambda: board().get("total"))
+        os.remove("out/board.lock")
+        Path("removed").touch()
+        wait_for(lambda: board()["total"] == "new")
+
+
 top = os.getcwd()
 for function in cases:
     os.chdir(tempfile.mkdtemp(dir=top))
