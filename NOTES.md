@@ -1,10 +1,7 @@
 # Notes
 
 ## Open questions
-- **Should the board wait for a process that can't be killed?** We take "only one attempt runs at once" at its word, so it goes stale until that process ends. The alternative is to give up on it after a while, and let two run.
-- **Are two close starts after a pause a burst?** If tote is paused just as it launches a beat, that process starts late, and the next beat may follow within half a period. We allow that, since the first total is dated from before the pause. The alternative is to miss the second beat.
-- **How does waiting differ from skipping?** We take "wait" to mean that the beat is held, and launched late when the attempt ends, and "skip" to mean that the beat is given up.
-- **How old is stale, and how high is the cap?** SPEC.md gives no numbers. Both are options, which default to three beats and to two replacements.
+- **May a prompt launch count from its beat?** With no success to go on, an attempt is replaced once it's as old as `--stale-after`. On the third beat it's just short of that, by the milliseconds that it took to launch, yet the owner's example of a 20.2 s command has it replaced there. So we count it from its beat if it was launched within a tenth of a beat and 100 ms of that. Those two numbers are ours. The alternative is to go by its exact age, and replace it a beat later.
 
 ## Rules that must always hold
 1. The board never shows half a total, or one from an attempt that failed or was cut off.
@@ -18,13 +15,16 @@
 
 ## Other rules
 - Beats count from 0, which is launched at once. The counts on the board start again with each run of tote.
+- To wait is to hold the beat, and launch it late when the attempt ends. To skip is to give the beat up.
+- If tote is paused just as it launches a beat, that process starts late, and the next beat may follow within half a period. That isn't a burst, since the first total is dated from before the pause.
+- By default, a total is stale after three beats, and the cap is two replacements.
 - A total is the command's standard output, less the whitespace around it, though that counts toward `--max-output`. The command has no input, and shares tote's standard error.
 - An attempt fails if it exits with anything but 0, prints nothing, prints what isn't UTF-8, or asks for the terminal. The last total stays up, and there's no retry before the next beat.
 - A process that outlives the command has `--grace` to finish. Then it's killed, and the attempt fails.
-- A process that can't be killed, as under sudo or on a dead mount, is reported and waited for, even past `--timeout`, and the beats meanwhile are missed. tote sees it by a pipe that it inherits as descriptor 4, so one that has closed that is given up on within about 10 s.
+- A process that can't be killed, as under sudo or on a dead mount, is reported and waited for, even past a time limit. The beats meanwhile are missed, and get no verdict. tote sees it by a pipe that it inherits as descriptor 4, so one that has closed that is given up on within about 10 s.
 - An attempt that succeeds or fails renews the allowance of replacements, unless it was already being replaced. One that times out neither uses nor renews it, even if it prints too much as it stops.
 - Reaching the limit at the cap is a timeout like any other, and its line in the log gives the limit.
-- With no success among the last 20 attempts, an attempt is replaced on the first beat when it's as old as `--stale-after`. If it was launched within a tenth of a beat and 100 ms of its own beat, it counts from that beat, for this alone.
+- With no success among the last 20 attempts, an attempt is replaced on the first beat when it's as old as `--stale-after`. For this alone, a prompt launch counts from its beat.
 - Beats and ages ignore changes to the date, and count the time that the machine is suspended. tote catches up within a second of waking.
 - A total is marked stale when tote stops. The next tote keeps it on the board, as stale, until it has a new one.
 - tote won't start if the command can't be found, if board.json holds anything but a board, if board.lock isn't a file, or if another tote still has the folder after 2 s.

@@ -64,12 +64,16 @@ The numbers are those of the rules in NOTES.md. The proofs run from the parsed o
 
 1. **Whole totals.** Output counts as a total only if it's complete, it's UTF-8 that isn't blank, and the command exited with 0. Each total is handed to the board, and nothing else is, apart from the one that's kept across a restart. The board is only written by an atomic save of a whole page. Gathering the output's pieces, and writing a page as JSON, are only tested.
 2. **Honest ages.** A total is dated from the reading of the clock on which its own attempt was launched. A page calls it fresh only if that was less than `--stale-after` before. Its `age_ms` is that time, rounded up, and `began_at` agrees. Each save is of the latest board and a new reading of the clock, and tote never asks to sleep past the time when a fresh page goes stale. A total that's kept across a restart is stale, and no younger than its page said. That a save comes promptly after a change, every second, and when tote stops, is only tested.
-3. **One at a time.** No attempt is started until the last has been reported as ended, and a pipe that its processes inherit has closed. Each is started as a process tree, after the folder has been locked. That a tree's processes are all gone by then, and that the lock keeps another tote out, are up to the library and the system, and only tested. Both have an exception: a process that can't be killed and has closed that pipe, and a board.lock that has been deleted.
+3. **One at a time.** No attempt is started until the last has been reported as ended, and a pipe that its processes inherit has closed. Each is started as a process tree, after the folder has been locked. That a tree's processes are all gone by then, and that the lock keeps another tote out, are up to the library and the system, and only tested. Both have an exception: a process that can't be killed and has closed that pipe, and the overlap after board.lock is deleted.
 4. **A fixed beat.** The start time is taken once. Whenever tote looks at the clock, it launches a beat exactly if that's in the first half of its period, hasn't been launched or given up, and the last attempt is gone. It never asks to sleep past the next beat. Two launches are always more than half a period apart, by those readings. A pause between a reading and the process's start can bring two real starts closer, so real times are only tested.
 5. **The cap.** Replacements never exceed `--max-replacements`, and their count only starts again when an attempt that wasn't replaced succeeds or fails. That it defaults to 2 is only tested.
 6. **Every beat is accounted for.** Each beat that has closed, up to when the event loop stops, is counted once, as launched or as missed. A process is started for each that's launched, unless the system refuses, and a line is queued for the log for those that are missed. The line's words, and its being written, are only tested.
+7. **Recovery.** Each attempt is started with `--timeout` as its limit if that's set, or else with the limit at the cap if the cap is above 0 and used up, or else with none. The limit at the cap starts at twice `--stale-after`, doubles with each timeout under it, goes back with each total, and otherwise stays as it is. That an attempt is really stopped at its limit, and that the board then recovers, are only tested.
+8. **Giving way.** The lock is checked after each sleep, before anything is launched or saved. A save only begins if that check found it held, and a launch only if it found no other tote. Once a check has found another, so does every later one. Telling that board.lock has changed, doing so within a second, dropping a save that's under way, and the exit code are only tested.
 
-The estimates are told each attempt's length, and whether it gave a total. Given the estimates and the time that the attempt has left, the choice to replace, wait or skip is the one described above, by the `--stale-after` and the cap on the command line. The estimates' arithmetic is only tested, against a model that replays the past runs. The time left is only tested too.
+No more of an attempt's output is kept than one byte over `--max-output`, and output that's over it never counts as a total. That it defaults to 1048576 is only tested.
+
+The estimates are told each attempt's length, and whether it gave a total. Given the estimates and the time that the attempt has left, the choice to replace, wait or skip is the one described above, by the `--stale-after` and the cap on the command line. The estimates' arithmetic is only tested, against a model that replays the past runs. An attempt has no time left once it's known to have exited or printed too much, and then gets no verdict. With no success to go on, an attempt is replaced once it's as old as `--stale-after`, less an allowance for its launch that's never over a tenth of a beat or 100 ms. The exact allowance is only tested.
 
 ## What's checked at run time
 
@@ -77,9 +81,9 @@ tote panics, and exits, if the clock goes back to before the latest launch, if a
 
 ## What's only tested
 
-Besides what's named above, the parsing of the command line, signals, timeouts, the limit on output, and catching up after a suspend are only tested.
+Besides what's named above, the parsing of the command line, signals, stopping an attempt that prints too much, and catching up after a suspend are only tested.
 
-- src/main.tests runs the whole program with simulated time, disk faults and kills. One of its tests watches tote from outside while it runs generated commands, and checks all six rules.
+- src/main.tests runs the whole program with simulated time, disk faults and kills. One of its tests watches tote from outside while it runs generated commands, and checks the first six rules and the limit at the cap. Others draw what goes wrong before a command settles down, and how and when the lock is lost.
 - src/log.tests stops the log at any time, with a reader that's behind.
 - src/runner.tests suspends the machine under the event loop.
 - test/run.py uses real processes and signals. It checks 120 real start times against the original beat, through overruns and a pause, and fails if they drift by 10 ms. It makes a process unkillable by having kill(2) fail, and doesn't try sudo or a dead mount.
