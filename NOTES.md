@@ -1,7 +1,7 @@
 # Notes
 
 ## Open questions
-- **May a prompt launch count from its beat?** With no success to go on, an attempt is replaced once it's as old as `--stale-after`. On the third beat it's just short of that, by the milliseconds that it took to launch, yet the owner's example of a 20.2 s command has it replaced there. So we count it from its beat if it was launched within a tenth of a beat and 100 ms of that. Those two numbers are ours. The alternative is to go by its exact age, and replace it a beat later.
+None.
 
 ## Rules that must always hold
 1. The board never shows half a total, or one from an attempt that failed or was cut off.
@@ -12,6 +12,8 @@
 6. Every beat is either launched or reported as missed.
 7. With the default options, a hung attempt that can be killed never freezes the board for good, and a command that always succeeds within some fixed time is published in the end.
 8. A tote that has found another in its folder launches and writes nothing more.
+9. With `--amount`, every newly published total is an amount, and the board's amount never falls, or rises by more than `--max-rise`, unless it was confirmed or approved.
+10. Holding, confirming or approving never makes a total look younger than it is.
 
 ## Other rules
 - Beats count from 0, which is launched at once. The counts on the board start again with each run of tote.
@@ -24,7 +26,7 @@
 - A process that can't be killed, as under sudo or on a dead mount, is reported and waited for, even past a time limit. The beats meanwhile are missed, and get no verdict. tote sees it by a pipe that it inherits as descriptor 4, so one that has closed that is given up on within about 10 s.
 - An attempt that succeeds or fails renews the allowance of replacements, unless it was already being replaced. One that times out neither uses nor renews it, even if it prints too much as it stops.
 - Reaching the limit at the cap is a timeout like any other, and its line in the log gives the limit.
-- With no success among the last 20 attempts, an attempt is replaced on the first beat when it's as old as `--stale-after`. For this alone, a prompt launch counts from its beat.
+- With no success among the last 20 attempts, an attempt is replaced on the first beat when it's as old as `--stale-after`. For this alone, a launch counts from its beat if it came within both a tenth of a beat and 100 ms of it.
 - Beats and ages ignore changes to the date, and count the time that the machine is suspended. tote catches up within a second of waking.
 - A total is marked stale when tote stops. The next tote keeps it on the board, as stale, until it has a new one.
 - tote won't start if the command can't be found, if board.json holds anything but a board, if board.lock isn't a file, or if another tote still has the folder after 2 s.
@@ -35,3 +37,10 @@
 - A disk that's slow to sync doesn't delay a beat. One that's slow to write or rename can, and those beats are reported as missed.
 - A save that fails is reported once, and tried again at least every second.
 - If nobody reads standard error, up to 1 MiB of the log is held back. Further lines are dropped, and counted. When tote stops, a reader that's behind has a second to catch up.
+- Leading zeros count toward an amount's 13 digits. `--max-rise` is written as any amount is, and may be 0.
+- Output that isn't an amount is a failure like any other: it renews the replacements, and leaves the limit at the cap as it was. The log doesn't repeat that output.
+- The run that reaches `--confirm` is logged as confirmed, and not as held. So with `--confirm 1`, each fall or jump is logged as confirmed.
+- A held amount that gives way to another is still the same hold, so that isn't logged as dropped.
+- The amount of a total that's kept across a restart is read from its text, whatever `amount_cents` said.
+- SIGUSR1 is dealt with before any run that tote hasn't yet seen to end, as after a pause. One that comes while tote is waiting for the folder finds nothing held, and one that comes while it's stopping is ignored.
+- Each amount is compared with the last that was published, even if that hasn't been saved yet. So when saves are slow or failing, board.json can rise by several steps of `--max-rise` at once.
