@@ -1,5 +1,6 @@
 // The total on display, and the JSON page that says how old it is.
 import json { Json }
+import ./amount { Cents, cents_of }
 import ./beats { Elapsed }
 
 pub type Lifetime = Duration where it > 0s
@@ -12,13 +13,19 @@ pub data Total { text: Text, began: Duration, stale_at: Duration }
 
 pub data Counts { launched: Size = 0, missed: Size = 0 }
 
+// What became of a run's output.
+pub type Ruling = published | not_an_amount
+
 pub type Board {
   pub readonly lifetime: Lifetime,
+  pub readonly needs_amount: Bool,
   pub readonly total: Total? = none,
   pub counts: Counts = Counts {},
 }
   claim if @total is some(total) { total.stale_at <= total.began + @lifetime }
-  claim every method { @lifetime == old @lifetime }
+  claim every method {
+    @lifetime == old @lifetime and @needs_amount == old @needs_amount
+  }
 
 // What board.json holds. The optional fields are null until there's a total.
 pub data Page {
@@ -30,6 +37,7 @@ pub data Page {
   written_at: Moment,
   beats_launched: Size,
   beats_missed: Size,
+  amount_cents: Cents? = none,
 }
 
 pub Page is Json {
@@ -37,13 +45,36 @@ pub Page is Json {
   is_saved = true
 }
 
-pub fn Board.new(lifetime: Lifetime) -> Board {
+pub fn Board.new(lifetime: Lifetime, needs_amount: Bool = false) -> Board {
   claim result.lifetime == lifetime and result.total is none
+  claim result.needs_amount == needs_amount
 
-  Board { lifetime }
+  Board { lifetime, needs_amount }
 }
 
-pub fn Board.show(edit self, take text: Text, began: Elapsed) {
+// The board's amount. It's read from the total's text, so one that's kept across a restart counts.
+pub fn Board.cents(self) -> Cents? {
+  if @needs_amount and @total is some(total) { cents_of(total.text) } else { none }
+}
+
+// Takes in the output of a run that succeeded.
+pub fn Board.offer(edit self, text: Str, began: Elapsed) -> Ruling {
+  claim (result is :not_an_amount) == (@needs_amount and cents_of(text) is none)
+  claim if result is :published {
+    @total is some(total)
+      and total.text == text
+      and total.began == began
+      and total.stale_at == began + @lifetime
+  } else {
+    @total == old @total
+  }
+
+  if @needs_amount and cents_of(text) is none { return :not_an_amount }
+  @show(text, began)
+  :published
+}
+
+fn Board.show(edit self, take text: Text, began: Elapsed) {
   claim @total == Total { text: old text, began, stale_at: began + @lifetime }
 
   @total = Total { text, began, stale_at: began + @lifetime }
@@ -123,6 +154,7 @@ pub fn Board.page(self, now: Instant) -> Page {
   }
 
   claim result.beats_launched == @counts.launched and result.beats_missed == @counts.missed
+  claim result.amount_cents == @cents()
 
   blank = Page {
     stale: true,
@@ -140,6 +172,7 @@ pub fn Board.page(self, now: Instant) -> Page {
     age_ms: age.micros().ceil_div(1000),
     began_at: now.date - age,
     stale_at: now.date + (total.stale_at - now.elapsed),
+    amount_cents: @cents(),
   }
 }
 

@@ -26,6 +26,7 @@ data Options {
   grace: Grace?,  // the time from SIGTERM to SIGKILL (default: a quarter beat, up to 1s)
   timeout: Timeout?,  // give up on any attempt that runs this long (default: only at the cap)
   max_output: Size = 1_048_576,  // fail an attempt that prints more bytes than this
+  amount: Bool,  // fail an attempt unless it prints an amount, such as $1,200.50
   command: cli.Setting,  // the program that prints the total
   arguments: cli.Rest,
 }
@@ -45,8 +46,9 @@ type Timeout = Duration where it > 0s
 type Grace = Duration where it >= 0s
 
 // A total only reaches the board by way of the functions whose claims say how it's dated.
-claim never uses Display.show except [Runner.finish]
-claim never uses Board.show except [Draft.show]
+claim never uses Display.offer except [Runner.finish]
+claim never uses Board.offer except [Draft.offer]
+claim never uses Board.show except [Board.offer]
 
 // The board is only written by an atomic save of a whole page.
 claim never uses files except [
@@ -77,8 +79,10 @@ claim before FolderLock.acquire(_) { not FolderLock.acquire called }
 spec fn lifetime_for(options: Options) -> Duration { options.stale_after else options.period * 3 }
 
 // The board, the schedule and the attempts all go by the command line, and README.md's defaults.
-claim before Board.new(lifetime) {
-  any cli.read<Options>(_, _, _, _, _) returned options { lifetime == lifetime_for(options) }
+claim before Board.new(lifetime, needs_amount) {
+  any cli.read<Options>(_, _, _, _, _) returned options {
+    lifetime == lifetime_for(options) and needs_amount == options.amount
+  }
 }
 
 claim before Schedule.new(period, rules) {
@@ -111,7 +115,7 @@ fn serve(folder: Path, options: Options, recipe: Recipe) -> u8 {
   earlier = publisher.load(file)
   watch = Stopwatch.start()
   lifetime = options.stale_after else options.period * 3
-  var board = Board.new(lifetime)
+  var board = Board.new(lifetime, options.amount)
   if earlier is some(page) { board.inherit(page, watch.now()) }
 
   rules = Rules { lifetime, max_replacements: options.max_replacements, timeout: options.timeout }

@@ -974,3 +974,67 @@ test "tote's own tasks don't take each other for a rival" {
     expect tote.exit_code() is none and tote.stderr().count(relocked) == 1 and not page().stale
   })
 }
+
+fn printing(totals: [Str]) -> List<Script> { totals.map(total => prints(total, 100ms)) }
+
+// Watches a fast tote that has just been started, and returns its page 50 ms after each quick run.
+fn watch_pages(runs: Size) -> List<Page> {
+  var pages = List<Page>()
+  for run in 0..runs {
+    wait(if run == 0 { 150ms } else { 1s })
+    pages.push(page())
+  }
+
+  pages
+}
+
+const not_an_amount = "tote: the attempt failed: its output is not an amount\n"
+
+test "with --amount, an amount is published as printed, and anything else fails" {
+  amounts = ["$1,200", "1200.5", "£0", "€007", "9,999,999,999,999.99"]
+  others = [
+    "<html>502</html>", "null", "-5", "$ 5", "1,20", "1234,567", "1.200", "5.", ".5", "1e3",
+    "10000000000000", "5\n6",
+  ]
+
+  with_sum(printing(amounts) + printing(others), () => {
+    tote = start_fast_tote("--amount")
+    pages = watch_pages(17)
+    expect pages[..5].map(shown => shown.amount_cents else -1)
+      == [120_000, 120_050, 0, 700, 999_999_999_999_999]
+    for run, shown in pages { expect shown.total == amounts[min(run, 4)] }
+    expect tote.stderr().count(not_an_amount) == 12
+  })
+}
+
+test "without --amount, any text is a total, and none has an amount" {
+  totals = ["$500", "$0", "null"]
+  with_sum(printing(totals), () => {
+    tote = start_fast_tote()
+    for run, shown in watch_pages(3) {
+      expect shown.total == totals[run] and shown.amount_cents is none
+    }
+
+    expect tote.stderr() == ""
+  })
+}
+
+test "output that isn't an amount doesn't pass for a quick total" {
+  with_sum([prints("oops", 1s), prints("$2", 12s)], () => {
+    tote = start_tote("--amount")
+    wait(22.1s)
+    expect tote.stderr().contains("no recent success to go on") and page().total == "$2"
+  })
+}
+
+// Two outages that reach the cap, with one run between them, at 22 s.
+fn between_outages(total: Str) -> List<Script> {
+  printing(["$500", "$500"]) + hangs(4) + printing([total]) + hangs(3) + printing(["$400"])
+}
+
+test "output that isn't an amount renews the replacements, and leaves the limit at the cap" {
+  with_sum(between_outages("oops"), () => {
+    _ = start_fast_tote("--amount")
+    expect watch_launches(49s) == [0s, 1s, 2s, 3s, 4s, 10s, 22s, 23s, 24s, 25s, 49s]
+  })
+}

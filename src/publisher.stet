@@ -4,7 +4,7 @@ import io
 import json
 import tasks
 import ./beats { Elapsed }
-import ./board { Board, Counts, Page, Total }
+import ./board { Board, Counts, Page, Ruling }
 import ./lease
 import ./log
 import ./stopwatch { Stopwatch }
@@ -15,7 +15,7 @@ const heartbeat = 1s
 
 const changed = tasks.Notify.new()
 
-pub shared port Display = Draft { show, count, collect, has_changed }
+pub shared port Display = Draft { offer, count, collect, has_changed }
 
 // The board as it should be. Changes that come during a save are all covered by the next one.
 pub type Draft { board: Board, is_collected: Bool = false }
@@ -23,13 +23,17 @@ pub type Draft { board: Board, is_collected: Bool = false }
 
 pub fn Draft.new(take board: Board) -> Draft { Draft { board } }
 
-fn Draft.show(edit self, take text: Text, began: Elapsed) {
-  claim @board.total == Total { text: old text, began, stale_at: began + @board.lifetime }
-  claim @board.lifetime == old @board.lifetime and not @is_collected
+fn Draft.offer(edit self, text: Str, began: Elapsed) -> Ruling {
+  claim Board.offer.calls.size == 1 and not @is_collected
+  claim before Board.offer(board, offered, dated) {
+    board == old @board and offered == text and dated == began
+  }
 
-  @board.show(text, began)
+  claim last Board.offer(left, _, _) returned ruling and left == @board and ruling == result
+
   @is_collected = false
   changed.wake_all()
+  @board.offer(text, began)
 }
 
 fn Draft.count(edit self, counts: Counts) {

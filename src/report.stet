@@ -1,5 +1,6 @@
-// The log's lines about beats.
+// The log's lines about beats and amounts.
 import ./beats { Span }
+import ./board { Ruling }
 import ./history { Forecast }
 import ./log
 import ./schedule { Overrun, Verdict }
@@ -39,3 +40,10 @@ fn outlook(forecast: Forecast?) -> LogLine {
 }
 
 fn rounded(time: Duration) -> Duration { time.round_down(1ms) }
+
+pub fn ruling(made: Ruling) {
+  match made {
+    :published => {}
+    :not_an_amount => log.line("the attempt failed: its output is not an amount")
+  }
+}

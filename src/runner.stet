@@ -153,18 +153,23 @@ fn Runner.show_counts(self) {
   Display.count(Counts { launched: @schedule.beats.launched, missed: @schedule.beats.missed })
 }
 
+// Whether a call so far has offered the board a total that it didn't refuse.
+spec fn has_done_its_job() -> Bool {
+  any Display.offer returned ruling { ruling is not :not_an_amount }
+}
+
 fn Runner.finish(edit self, outcome: Outcome) {
   proved require not @slot.is_busy
 
-  // Every total goes to the board, and nothing else does. It's dated from its own launch.
-  claim Display.show.calls.size == if outcome is :total(_) { 1 } else { 0 }
-  claim before Display.show(text, began) {
+  // Every total is offered to the board, and nothing else is. It's dated from its own launch.
+  claim Display.offer.calls.size == if outcome is :total(_) { 1 } else { 0 }
+  claim before Display.offer(text, began) {
     outcome is :total(total) and text == total and (old @schedule).beats.last_launch == began
   }
 
   // Only a total counts as one in the estimates.
   claim History.record.calls.size == 1
-  claim before History.record(_, _, gave_total) { gave_total == (outcome is :total(_)) }
+  claim before History.record(_, _, gave_total) { gave_total == has_done_its_job() }
 
   // The allowance is renewed by an attempt that succeeds or fails by itself, and by no other.
   claim @schedule.replacements
@@ -177,15 +182,16 @@ fn Runner.finish(edit self, outcome: Outcome) {
   // The limit at the cap goes by how the attempt really ended.
   claim Schedule.finish.calls.size == 1
   claim before Schedule.finish(_, _, ending) {
-    (ending is :succeeded) == (outcome is :total(_))
+    (ending is :succeeded) == has_done_its_job()
       and (ending is :timed_out) == (outcome is :timed_out)
   }
 
   now = @watch.elapsed()
   match outcome {
     :total(text) => {
-      Display.show(text, @schedule.began())
-      @schedule.finish(now, :succeeded)
+      ruling = Display.offer(text, @schedule.began())
+      report.ruling(ruling)
+      @schedule.finish(now, if ruling is :not_an_amount { :failed } else { :succeeded })
     }
     :failed(reason) => {
       log.line("the attempt failed: {reason}")
