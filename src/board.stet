@@ -1,7 +1,8 @@
 // The total on display, and the JSON page that says how old it is.
 import json { Json }
-import ./amount { Cents, cents_of }
+import ./amount { Amount, Cents, cents_of }
 import ./beats { Elapsed }
+import ./hold { Doubt, Hold, Policy, RunCount, follows }
 
 pub type Lifetime = Duration where it > 0s
 
@@ -13,19 +14,24 @@ pub data Total { text: Text, began: Duration, stale_at: Duration }
 
 pub data Counts { launched: Size = 0, missed: Size = 0 }
 
-// What became of a run's output.
-pub type Ruling = published | not_an_amount
+// What became of a run's output. `shown` is the total that was on the board before it.
+pub type Ruling =
+  | published(dropped: Amount?)
+  | held(hold: Hold, shown: Text, doubt: Doubt, needed: RunCount)
+  | confirmed(amount: Amount, shown: Text)
+  | not_an_amount
 
 pub type Board {
   pub readonly lifetime: Lifetime,
-  pub readonly needs_amount: Bool,
+  // With none, any text is a total.
+  pub readonly policy: Policy?,
   pub readonly total: Total? = none,
+  pub readonly held: Hold? = none,
   pub counts: Counts = Counts {},
 }
   claim if @total is some(total) { total.stale_at <= total.began + @lifetime }
-  claim every method {
-    @lifetime == old @lifetime and @needs_amount == old @needs_amount
-  }
+  claim if @held is not none { @policy is not none and @total is not none }
+  claim every method { @lifetime == old @lifetime and @policy == old @policy }
 
 // What board.json holds. The optional fields are null until there's a total.
 pub data Page {
@@ -38,6 +44,8 @@ pub data Page {
   beats_launched: Size,
   beats_missed: Size,
   amount_cents: Cents? = none,
+  held: Text? = none,
+  held_runs: Size = 0,
 }
 
 pub Page is Json {
@@ -45,45 +53,100 @@ pub Page is Json {
   is_saved = true
 }
 
-pub fn Board.new(lifetime: Lifetime, needs_amount: Bool = false) -> Board {
+pub fn Board.new(lifetime: Lifetime, policy: Policy? = none) -> Board {
   claim result.lifetime == lifetime and result.total is none
-  claim result.needs_amount == needs_amount
+  claim result.policy == policy and result.held is none
 
-  Board { lifetime, needs_amount }
+  Board { lifetime, policy }
 }
 
 // The board's amount. It's read from the total's text, so one that's kept across a restart counts.
 pub fn Board.cents(self) -> Cents? {
-  if @needs_amount and @total is some(total) { cents_of(total.text) } else { none }
+  if @policy is not none and @total is some(total) { cents_of(total.text) } else { none }
+}
+
+// Whether the total is this text, and is as old as a run that began then.
+pub spec fn Board.shows(self, text: Str, began: Elapsed) -> Bool {
+  @total is some(total)
+    and total.text == text
+    and total.began == began
+    and total.stale_at == began + @lifetime
 }
 
 // Takes in the output of a run that succeeded.
 pub fn Board.offer(edit self, text: Str, began: Elapsed) -> Ruling {
-  claim (result is :not_an_amount) == (@needs_amount and cents_of(text) is none)
-  claim if result is :published {
-    @total is some(total)
-      and total.text == text
-      and total.began == began
-      and total.stale_at == began + @lifetime
-  } else {
-    @total == old @total
+  // Only an amount that doesn't follow the board's is doubted.
+  claim (result is :not_an_amount) == (@policy is not none and cents_of(text) is none)
+  claim (result is :held(..) | :confirmed(..))
+    == (@policy is some(policy)
+      and cents_of(text) is some(next)
+      and (old self).cents() is some(earlier)
+      and not follows(next, earlier, policy.max_rise))
+
+  // It's held until enough runs have each followed the one before.
+  claim if result is :held(..) | :confirmed(..)
+      and @policy is some(policy)
+      and cents_of(text) is some(next) {
+    agreed = if old @held is some(hold) and follows(next, hold.amount.cents, policy.max_rise) {
+      hold.runs
+    } else {
+      0
+    }
+
+    if agreed + 1 >= policy.confirm { result is :confirmed(..) } else { @held?.runs == agreed + 1 }
   }
 
-  if @needs_amount and cents_of(text) is none { return :not_an_amount }
+  // Whether it's held or published, it keeps the date of its own run.
+  claim match result {
+    :published(_) | :confirmed(..) => @shows(text, began) and @held is none
+    :held(hold, _, _, _) =>
+      @held == hold and hold.amount.text == text and hold.began == began and @total == old @total
+    :not_an_amount => @total == old @total and @held == old @held
+  }
+
+  // What viewers rely on: a new total is an amount, and only a confirmed one falls or jumps.
+  claim if @policy is not none and @total != old @total { @cents() is not none }
+  claim if (old self).cents() is some(earlier) and result is not :confirmed(..) {
+    @cents() is some(latest) and 0 <= latest - earlier <= (@policy?.max_rise else latest)
+  }
+
+  if @policy is some(policy) {
+    offered = Amount.read(text) else return :not_an_amount
+    if @cents() is some(earlier) and policy.doubt(offered.cents, earlier) is some(doubt) {
+      shown = @shown()
+      runs = policy.count(offered.cents, @held)
+      if runs >= policy.confirm {
+        @show(text, began)
+        return :confirmed(offered, shown)
+      }
+
+      hold = Hold { amount: offered, began, runs }
+      @held = hold
+      return :held(hold, shown, doubt, policy.confirm)
+    }
+  }
+
+  dropped = @held?.amount
   @show(text, began)
-  :published
+  :published(dropped)
+}
+
+fn Board.shown(self) -> Text {
+  @total?.text else panic("an amount is only doubted beside a total")
 }
 
 fn Board.show(edit self, take text: Text, began: Elapsed) {
-  claim @total == Total { text: old text, began, stale_at: began + @lifetime }
+  claim @total == Total { text: old text, began, stale_at: began + @lifetime } and @held is none
 
   @total = Total { text, began, stale_at: began + @lifetime }
+  @held = none
 }
 
 // Keeps an earlier run's total on display. It's marked as stale, because only the date says how old
 // it is, and the date may have been set since.
 pub fn Board.inherit(edit self, page: Page, now: Instant) {
   claim @total == old @total or (@total is some(total) and total.stale_at <= now.elapsed)
+  claim @held == old @held
 
   // Any total that tote wrote is kept, and is no younger than its page said, by either measure.
   claim if page is Page {
@@ -111,13 +174,16 @@ pub fn Board.inherit(edit self, page: Page, now: Instant) {
   @total = Total { text, began, stale_at: min(began + lasted, now.elapsed) }
 }
 
-// Marks the total as stale ahead of its time, for when nobody will be there to do it later.
+// Marks the total as stale ahead of its time and drops any hold, for when nobody will be there to
+// do it later.
 pub fn Board.retire(edit self, now: Elapsed) {
+  claim @held is none
   claim if @total is some(total) { total.stale_at <= now }
   claim @total?.began == (old @total)?.began
   claim @total?.text == (old @total)?.text and @counts == old @counts
 
   if edit @total is some(total) { total.stale_at = min(total.stale_at, now) }
+  @held = none
 }
 
 // Returns none if there's no total, or it's stale already.
@@ -155,6 +221,7 @@ pub fn Board.page(self, now: Instant) -> Page {
 
   claim result.beats_launched == @counts.launched and result.beats_missed == @counts.missed
   claim result.amount_cents == @cents()
+  claim result.held == @held?.amount.text and result.held_runs == (@held?.runs else 0)
 
   blank = Page {
     stale: true,
@@ -173,6 +240,8 @@ pub fn Board.page(self, now: Instant) -> Page {
     began_at: now.date - age,
     stale_at: now.date + (total.stale_at - now.elapsed),
     amount_cents: @cents(),
+    held: @held?.amount.text,
+    held_runs: @held?.runs else 0,
   }
 }
 

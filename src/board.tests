@@ -12,7 +12,7 @@ test "a board with no total is stale" {
   expect Board.new(15s).page(at(0s)).encode()
     == `{"total":null,"stale":true,"age_ms":null,"began_at":null,"stale_at":null,`
       + `"written_at":"1970-01-01T00:00:00.000Z","beats_launched":0,"beats_missed":0,`
-      + `"amount_cents":null}`
+      + `"amount_cents":null,"held":null,"held_runs":0}`
       + "\n"
 }
 
@@ -22,7 +22,7 @@ test "the age counts from when the run began" {
   expect board.page(at(14s)).encode()
     == `{"total":"$1,200","stale":false,"age_ms":4000,"began_at":"1970-01-01T00:00:10.000Z",`
       + `"stale_at":"1970-01-01T00:00:25.000Z","written_at":"1970-01-01T00:00:14.000Z",`
-      + `"beats_launched":2,"beats_missed":1,"amount_cents":null}`
+      + `"beats_launched":2,"beats_missed":1,"amount_cents":null,"held":null,"held_runs":0}`
       + "\n"
 }
 

@@ -7,9 +7,11 @@ import io
 import sockets
 import tasks
 import unix { FileControl }
+import ./amount { Amount }
 import ./attempt { Recipe, Slot }
 import ./beats { Period }
 import ./board { Board, Lifetime }
+import ./hold { Policy, RunCount }
 import ./lease { FolderLock, Lease }
 import ./log { Backlog, Outbox }
 import ./publisher { Display, Draft }
@@ -26,10 +28,14 @@ data Options {
   grace: Grace?,  // the time from SIGTERM to SIGKILL (default: a quarter beat, up to 1s)
   timeout: Timeout?,  // give up on any attempt that runs this long (default: only at the cap)
   max_output: Size = 1_048_576,  // fail an attempt that prints more bytes than this
-  amount: Bool,  // fail an attempt unless it prints an amount, such as $1,200.50
+  amount: Bool,  // only accept an amount, such as $1,200.50, and hold one that falls
+  max_rise: Amount?,  // hold an amount that rises by more than this (default: no limit)
+  confirm: RunCount?,  // publish a held amount once this many runs agree (default: 3)
   command: cli.Setting,  // the program that prints the total
   arguments: cli.Rest,
 }
+  where amount or max_rise is none, "--max-rise needs --amount",
+    amount or confirm is none, "--confirm needs --amount"
 
 Options is cli.Cli {
   period as "--every DURATION"
@@ -38,6 +44,7 @@ Options is cli.Cli {
   grace as "--grace DURATION"
   timeout as "--timeout DURATION"
   max_output as "--max-output BYTES"
+  max_rise as "--max-rise AMOUNT"
   command as "COMMAND"
   arguments as "ARGUMENT"
 }
@@ -79,9 +86,13 @@ claim before FolderLock.acquire(_) { not FolderLock.acquire called }
 spec fn lifetime_for(options: Options) -> Duration { options.stale_after else options.period * 3 }
 
 // The board, the schedule and the attempts all go by the command line, and README.md's defaults.
-claim before Board.new(lifetime, needs_amount) {
+claim before Board.new(lifetime, policy) {
   any cli.read<Options>(_, _, _, _, _) returned options {
-    lifetime == lifetime_for(options) and needs_amount == options.amount
+    lifetime == lifetime_for(options)
+      and (policy is not none) == options.amount
+      and if policy is some(given) {
+        given.max_rise == options.max_rise?.cents and given.confirm == (options.confirm else 3)
+      }
   }
 }
 
@@ -115,7 +126,8 @@ fn serve(folder: Path, options: Options, recipe: Recipe) -> u8 {
   earlier = publisher.load(file)
   watch = Stopwatch.start()
   lifetime = options.stale_after else options.period * 3
-  var board = Board.new(lifetime, options.amount)
+  policy = Policy { max_rise: options.max_rise?.cents, confirm: options.confirm else 3 }
+  var board = Board.new(lifetime, if options.amount { policy } else { none })
   if earlier is some(page) { board.inherit(page, watch.now()) }
 
   rules = Rules { lifetime, max_replacements: options.max_replacements, timeout: options.timeout }

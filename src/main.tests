@@ -998,11 +998,14 @@ test "with --amount, an amount is published as printed, and anything else fails"
   ]
 
   with_sum(printing(amounts) + printing(others), () => {
-    tote = start_fast_tote("--amount")
+    tote = start_fast_tote("--amount --confirm 1")
     pages = watch_pages(17)
     expect pages[..5].map(shown => shown.amount_cents else -1)
       == [120_000, 120_050, 0, 700, 999_999_999_999_999]
-    for run, shown in pages { expect shown.total == amounts[min(run, 4)] }
+    for run, shown in pages {
+      expect shown.total == amounts[min(run, 4)] and shown.held is none
+    }
+
     expect tote.stderr().count(not_an_amount) == 12
   })
 }
@@ -1036,5 +1039,158 @@ test "output that isn't an amount renews the replacements, and leaves the limit 
   with_sum(between_outages("oops"), () => {
     _ = start_fast_tote("--amount")
     expect watch_launches(49s) == [0s, 1s, 2s, 3s, 4s, 10s, 22s, 23s, 24s, 25s, 49s]
+  })
+}
+
+test "--max-rise and --confirm need --amount, and a good value" {
+  options = each(
+    "--amount --confirm 0",
+    "--amount --confirm 1.5",
+    "--amount --max-rise lots",
+    "--amount --max-rise -5",
+    "--confirm 3",
+    "--max-rise 5",
+  )
+
+  with_sum([quick_run], () => {
+    expect start_fast_tote(options).wait_for_exit(1s) == 2 and Exec.calls.is_empty()
+  })
+}
+
+fn counts_of(pages: [Page]) -> List<Int> { pages.map(shown => shown.held_runs) }
+
+fn totals_of(pages: [Page]) -> List<Text> { pages.map(shown => copy shown.total else "") }
+
+test "a fall is held, and dropped when the next run recovers" {
+  with_sum(printing(["$500", "$0", "500.00"]), () => {
+    tote = start_fast_tote("--amount")
+    pages = watch_pages(3)
+    expect totals_of(pages) == ["$500", "$500", "500.00"] and counts_of(pages) == [0, 1, 0]
+    expect pages[1] is Page { held: some("$0"), age_ms: some(1090..=1120), .. }
+    expect pages[2] is Page { held: none, age_ms: some(100..=120), .. }
+    expect tote.stderr().lines()
+      == ["tote: held $0, which fell from $500 (1 of 3)", "tote: dropped the hold on $0"]
+  })
+}
+
+test "a fall is confirmed by three runs, whatever fails between them" {
+  with_sum(
+    printing(["$500", "$400"]) + [fails_after(100ms)] + printing(["oops", "$410", "$420"]),
+    () => {
+      tote = start_fast_tote("--amount")
+      pages = watch_pages(6)
+      expect counts_of(pages) == [0, 1, 1, 1, 2, 0]
+      expect pages.map(shown => shown.stale) == [false, false, false, true, true, false]
+      expect pages[5] is Page { total: some("$420"), age_ms: some(100..=120), .. }
+      expect tote.stderr().lines().last_items(2) == [
+        "tote: held $410, which fell from $500 (2 of 3)",
+        "tote: confirmed $420 in place of $500",
+      ]
+    },
+  )
+}
+
+test "an amount that doesn't follow the held one starts the count again" {
+  with_sum(printing(["$500", "$400", "$410", "$0", "$0", "$600", "$0"]), () => {
+    _ = start_fast_tote("--amount")
+    pages = watch_pages(7)
+    expect counts_of(pages) == [0, 1, 2, 1, 2, 0, 1]
+    expect totals_of(pages) == ["$500", "$500", "$500", "$500", "$500", "$600", "$600"]
+  })
+}
+
+const rises: List<Str> = ["$500", "$1,500", "$2,500.01", "$9,000", "$9,000", "$10,000"]
+
+test "a rise of more than --max-rise is held" {
+  with_sum(printing(rises), () => {
+    tote = start_fast_tote("--amount --max-rise 1,000")
+    pages = watch_pages(6)
+    expect counts_of(pages) == [0, 0, 1, 1, 2, 0]
+    expect totals_of(pages) == ["$500", "$1,500", "$1,500", "$1,500", "$1,500", "$10,000"]
+    expect tote.stderr().starts_with("tote: held $2,500.01, which jumped from $1,500 (1 of 3)\n")
+  })
+}
+
+test "by default, there's no limit on a rise" {
+  with_sum(printing(rises), () => {
+    tote = start_fast_tote("--amount")
+    for run, shown in watch_pages(6) { expect shown.total == rises[run] }
+    expect tote.stderr() == ""
+  })
+}
+
+test "a held run puts back the limit at the cap, and its hold outlasts an outage" {
+  with_sum(between_outages("$400"), () => {
+    _ = start_fast_tote("--amount")
+    expect watch_launches(32s) == [0s, 1s, 2s, 3s, 4s, 10s, 22s, 23s, 24s, 25s, 31s, 32s]
+    expect page() is Page { total: some("$500"), held_runs: 2, .. }
+    wait(100ms)
+    expect page() is Page { total: some("$400"), held: none, .. }
+  })
+}
+
+// Starts a tote whose runs all print $400, on a board of $500.
+fn check_kept_amount_counts() {
+  _ = start_fast_tote("--amount")
+  pages = watch_pages(3)
+  expect counts_of(pages) == [1, 2, 0] and totals_of(pages) == ["$500", "$500", "$400"]
+  expect pages[..2].all(shown => shown.stale and shown.amount_cents == 50_000)
+}
+
+test "a restart keeps the board's amount, and never the hold" {
+  signal = each(SignalKind.term, SignalKind.kill)
+  with_sum(printing(["$500", "$400"]), () => {
+    first = start_fast_tote("--amount")
+    expect watch_pages(2)[1].held == "$400"
+    first.signal(signal)
+    wait(100ms)
+    if signal is :term {
+      expect page() is Page { total: some("$500"), stale: true, held: none, held_runs: 0, .. }
+      expect first.stderr().ends_with("tote: dropped the hold on $400\n")
+    }
+
+    check_kept_amount_counts()
+  })
+}
+
+// A board as tote wrote it before there were amounts.
+fn write_old_board(total: Str) {
+  write_file(
+    "out/board.json",
+    `{"total":`
+      + json.quote(total)
+      + `,"stale":false,"age_ms":804,`
+      + `"began_at":"2020-01-07T19:23:54.022956Z","stale_at":"2020-01-07T19:24:00.022956Z",`
+      + `"written_at":"2020-01-07T19:23:54.826880Z","beats_launched":3,"beats_missed":1}`,
+  )
+}
+
+test "the amount on a board from before --amount counts too" {
+  with_sum(printing(["$400"]), () => {
+    write_old_board("$500")
+    check_kept_amount_counts()
+  })
+}
+
+test "a kept total that isn't an amount is shown, and holds nothing back" {
+  with_sum(printing(["$400"]), () => {
+    write_old_board("hello")
+    _ = start_fast_tote("--amount --max-rise 0")
+    wait(50ms)
+    expect page() is Page { total: some("hello"), stale: true, amount_cents: none, .. }
+    wait(100ms)
+    expect page() is Page { total: some("$400"), amount_cents: some(40_000), .. }
+  })
+}
+
+test "a hold survives a lost lock that's regained" {
+  with_sum(printing(["$500", "$400"]), () => {
+    _ = start_tote("--amount")
+    wait(11s)
+    each(Loss.all).cause()
+    wait(1s)
+    expect page() is Page { total: some("$500"), held: some("$400"), held_runs: 1, .. }
+    wait(9s)
+    expect page().held_runs == 2
   })
 }

@@ -7,6 +7,7 @@ import ./beats { Elapsed }
 import ./board { Board, Counts, Page, Ruling }
 import ./lease
 import ./log
+import ./report
 import ./stopwatch { Stopwatch }
 
 // The page is saved at least this often. That keeps its age current, retries a save that failed,
@@ -38,6 +39,7 @@ fn Draft.offer(edit self, text: Str, began: Elapsed) -> Ruling {
 
 fn Draft.count(edit self, counts: Counts) {
   claim @board.counts == counts and @board.total == old @board.total
+  claim @board.held == old @board.held
 
   if counts == @board.counts { return }
   @board.counts = counts
@@ -138,10 +140,12 @@ pub fn keep_current(file: Path, watch: Stopwatch) {
 fn wait_for_change(time: Duration) { _ = changed.wait_until(time, () => Display.has_changed()) }
 
 // Saves the Display with its total marked as stale, since nobody will be there to mark it later.
+// Any hold is dropped.
 pub fn sign_off(file: Path, watch: Stopwatch) {
   claim (save called) == (lease.renew returned :held)
   claim lease.renew called
   claim before save(_, page) { last lease.renew returned :held and page.stale }
+  claim before save(_, page) { page.held is none and page.held_runs == 0 }
 
   // Otherwise it's the latest board, as of a new reading of the clock.
   claim before save(_, page) { last Board.page returned made and made == page }
@@ -157,6 +161,7 @@ pub fn sign_off(file: Path, watch: Stopwatch) {
   standing = tasks.uncanceled(5s, () => lease.renew())
   var board = Display.collect()
   now = watch.now()
+  if board.held is some(hold) { report.dropped(hold.amount) }
   board.retire(now.elapsed)
   failure = match standing {
     :held => tasks.uncanceled(5s, () => save(file, board.page(now)))

@@ -1,4 +1,6 @@
 // The log's lines about beats and amounts.
+import system { unquoted_line }
+import ./amount { Amount }
 import ./beats { Span }
 import ./board { Ruling }
 import ./history { Forecast }
@@ -43,7 +45,15 @@ fn rounded(time: Duration) -> Duration { time.round_down(1ms) }
 
 pub fn ruling(made: Ruling) {
   match made {
-    :published => {}
+    :published(ended) => if ended is some(held) { dropped(held) }
+    :held(hold, shown, doubt, needed) => {
+      change: LogLine = "which {doubt.name} from {unquoted_line(shown)}"
+      log.line("held {unquoted_line(hold.amount.text)}, {change} ({hold.runs} of {needed})")
+    }
+    :confirmed(latest, shown) =>
+      log.line("confirmed {unquoted_line(latest.text)} in place of {unquoted_line(shown)}")
     :not_an_amount => log.line("the attempt failed: its output is not an amount")
   }
 }
+
+pub fn dropped(held: Amount) { log.line("dropped the hold on {unquoted_line(held.text)}") }

@@ -153,7 +153,7 @@ fn Runner.show_counts(self) {
   Display.count(Counts { launched: @schedule.beats.launched, missed: @schedule.beats.missed })
 }
 
-// Whether a call so far has offered the board a total that it didn't refuse.
+// Whether a call so far has offered the board a total that it didn't refuse. A held one counts.
 spec fn has_done_its_job() -> Bool {
   any Display.offer returned ruling { ruling is not :not_an_amount }
 }
