@@ -21,6 +21,8 @@ pub type Ruling =
   | confirmed(amount: Amount, shown: Text)
   | not_an_amount
 
+pub data Approval { amount: Amount, shown: Text }
+
 pub type Board {
   pub readonly lifetime: Lifetime,
   // With none, any text is a total.
@@ -129,6 +131,21 @@ pub fn Board.offer(edit self, text: Str, began: Elapsed) -> Ruling {
   dropped = @held?.amount
   @show(text, began)
   :published(dropped)
+}
+
+// Publishes the held amount. Returns none if there isn't one.
+pub fn Board.approve(edit self) -> Approval? {
+  claim result?.amount == (old @held)?.amount and @held is none
+  claim if old @held is some(hold) {
+    @shows(hold.amount.text, hold.began) and @cents() == hold.amount.cents
+  } else {
+    @total == old @total
+  }
+
+  hold = try @held
+  shown = @shown()
+  @show(hold.amount.text, hold.began)
+  Approval { amount: hold.amount, shown }
 }
 
 fn Board.shown(self) -> Text {

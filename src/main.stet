@@ -4,10 +4,11 @@
 import cli
 import exec
 import io
-import sockets
+import sockets { SignalQueue }
 import tasks
 import unix { FileControl }
 import ./amount { Amount }
+import ./approval
 import ./attempt { Recipe, Slot }
 import ./beats { Period }
 import ./board { Board, Lifetime }
@@ -55,7 +56,9 @@ type Grace = Duration where it >= 0s
 // A total only reaches the board by way of the functions whose claims say how it's dated.
 claim never uses Display.offer except [Runner.finish]
 claim never uses Board.offer except [Draft.offer]
-claim never uses Board.show except [Board.offer]
+claim never uses Display.approve except [approval.answer]
+claim never uses Board.approve except [Draft.approve]
+claim never uses Board.show except [Board.offer, Board.approve]
 
 // The board is only written by an atomic save of a whole page.
 claim never uses files except [
@@ -112,7 +115,7 @@ claim before Slot.new(recipe) {
   }
 }
 
-fn serve(folder: Path, options: Options, recipe: Recipe) -> u8 {
+fn serve(folder: Path, options: Options, recipe: Recipe, signals: SignalQueue) -> u8 {
   recipe.check() catch e {
     return io.report(1, "tote: can't run {options.command.text()}: {e}")
   }
@@ -134,7 +137,12 @@ fn serve(folder: Path, options: Options, recipe: Recipe) -> u8 {
   var runner = Runner.new(watch, Schedule.new(options.period, rules), slot)
   with Display = Draft.new(board), Outbox = Backlog.new(), Lease = lock {
     log.while_writing(() => {
-      tasks.cancel_when(() => runner.run(), () => publisher.keep_current(file, watch))
+      _ = tasks.race(
+        () => runner.run(signals),
+        () => publisher.keep_current(file, watch),
+        () => approval.keep_answering(signals),
+      )
+
       publisher.sign_off(file, watch)
       runner.shut_down()
     })
@@ -153,9 +161,12 @@ fn main() -> u8 {
     max_output_bytes: options.max_output,
   }
 
-  // A signal cancels the work, which then needs long enough to stop the attempt.
-  (exit_code, received) = sockets.until_signal([:int, :term, :hup], recipe.grace + 10s, () => {
-    serve(options.out.path(), options, recipe) catch e { io.report(1, "tote: {e}") }
+  // SIGUSR1 is caught for the whole run, or it would kill a tote that's starting or stopping.
+  (exit_code, received) = sockets.receive_signals([:usr1], signals => {
+    // These cancel the work, which then needs long enough to stop the attempt.
+    sockets.until_signal([:int, :term, :hup], recipe.grace + 10s, () => {
+      serve(options.out.path(), options, recipe, signals) catch e { io.report(1, "tote: {e}") }
+    })
   })
 
   if received is some(signal) { Signals.exit_with_signal(signal) }

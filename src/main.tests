@@ -1194,3 +1194,82 @@ test "a hold survives a lost lock that's regained" {
     expect page().held_runs == 2
   })
 }
+
+const nothing_held = "tote: got SIGUSR1, but nothing is held\n"
+
+test "SIGUSR1 publishes the held amount at once, as old as its own run" {
+  approved_at = each(2.5s, 5s)
+  with_sum(printing(["$500", "$400"]) + [prints("$450", 10.2s)], () => {
+    tote = start_fast_tote("--amount --max-replacements 0")
+    wait(500ms)
+    tote.signal(:usr1)
+    wait(650ms)
+    expect tote.stderr().starts_with(nothing_held) and page().held == "$400"
+    wait(approved_at - 1.15s)
+    tote.signal(:usr1)
+    wait(20ms)
+    expect page() is Page { total: some("$400"), held: none, held_runs: 0, .. }
+    expect page().age_ms is some(age) and (age - (approved_at - 1s).ms()).abs() < 20
+    expect tote.stderr().contains("tote: approved $400 in place of $500\n")
+    for tick in approved_at / 100ms..122 {
+      expect page().total == "$400" and page().stale == (tick >= 40)
+      wait(100ms)
+    }
+
+    expect page().total == "$450" and Exec.signals.is_empty()
+  })
+}
+
+test "without --amount, SIGUSR1 is only logged" {
+  with_sum([quick_run], () => {
+    tote = start_fast_tote()
+    wait(500ms)
+    tote.signal(:usr1)
+    wait(2s)
+    expect tote.exit_code() is none and tote.stderr() == nothing_held and Exec.calls.size == 3
+  })
+}
+
+test "an approval leaves the beat and the limit at the cap alone" {
+  with_sum(printing(["$500", "$400"]) + hangs(1), () => {
+    tote = start_fast_tote("--amount")
+    wait(11s)
+    tote.signal(:usr1)
+    expect watch_launches(35s)[6..] == [22s - 11s, 46s - 11s] and page().total == "$400"
+  })
+}
+
+test "SIGUSR1 approves nothing while tote is stopping, or waiting for the folder" {
+  with_sum(
+    printing(["$500", "$400"]) + [stalls(ignores_signals: true)] + printing(["$400"]),
+    () => {
+      first = start_fast_tote("--amount --grace 1s")
+      wait(2.5s)
+      first.signal(:term)
+      next = start_fast_tote("--amount")
+      wait(500ms)
+      first.signal(:usr1)
+      next.signal(:usr1)
+      expect first.wait_for_exit(1s) == 143 and not first.stderr().contains("approved")
+      wait(900ms)
+      expect next.stderr().starts_with(nothing_held)
+      expect page() is Page { total: some("$500"), held_runs: 1, .. }
+    },
+  )
+}
+
+test "a signal that comes during a pause doesn't approve a run that ends after it" {
+  with_sum(printing(["$500", "$400", "$0"]), () => {
+    simulate(only: [], () => {
+      tote = start_fast_tote("--amount")
+      wait(2.05s)
+      tote.signal(:stop)
+      tote.signal(:usr1)
+      wait(300ms)
+      tote.signal(:cont)
+      wait(100ms)
+    })
+
+    expect page() is Page { total: some("$400"), held: some("$0"), held_runs: 1, .. }
+  })
+}

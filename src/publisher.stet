@@ -4,7 +4,7 @@ import io
 import json
 import tasks
 import ./beats { Elapsed }
-import ./board { Board, Counts, Page, Ruling }
+import ./board { Approval, Board, Counts, Page, Ruling }
 import ./lease
 import ./log
 import ./report
@@ -16,7 +16,7 @@ const heartbeat = 1s
 
 const changed = tasks.Notify.new()
 
-pub shared port Display = Draft { offer, count, collect, has_changed }
+pub shared port Display = Draft { offer, approve, count, collect, has_changed }
 
 // The board as it should be. Changes that come during a save are all covered by the next one.
 pub type Draft { board: Board, is_collected: Bool = false }
@@ -35,6 +35,17 @@ fn Draft.offer(edit self, text: Str, began: Elapsed) -> Ruling {
   @is_collected = false
   changed.wake_all()
   @board.offer(text, began)
+}
+
+fn Draft.approve(edit self) -> Approval? {
+  claim Board.approve.calls.size == 1 and (result is none or not @is_collected)
+  claim before Board.approve(board) { board == old @board }
+  claim last Board.approve(left) returned approval and left == @board and approval == result
+
+  approval = try @board.approve()
+  @is_collected = false
+  changed.wake_all()
+  approval
 }
 
 fn Draft.count(edit self, counts: Counts) {

@@ -2,7 +2,7 @@
 import system { unquoted_line }
 import ./amount { Amount }
 import ./beats { Span }
-import ./board { Ruling }
+import ./board { Approval, Ruling }
 import ./history { Forecast }
 import ./log
 import ./schedule { Overrun, Verdict }
@@ -54,6 +54,11 @@ pub fn ruling(made: Ruling) {
       log.line("confirmed {unquoted_line(latest.text)} in place of {unquoted_line(shown)}")
     :not_an_amount => log.line("the attempt failed: its output is not an amount")
   }
+}
+
+pub fn approval(given: Approval?) {
+  Approval { amount: held, shown } = given else return log.line("got SIGUSR1, but nothing is held")
+  log.line("approved {unquoted_line(held.text)} in place of {unquoted_line(shown)}")
 }
 
 pub fn dropped(held: Amount) { log.line("dropped the hold on {unquoted_line(held.text)}") }

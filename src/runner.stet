@@ -1,5 +1,7 @@
 // The event loop. It waits for the next beat and for the attempt at the same time.
+import sockets { SignalQueue }
 import tasks
+import ./approval
 import ./attempt { Outcome, Slot }
 import ./beats { Beats, Elapsed, has_closed }
 import ./board { Counts }
@@ -31,7 +33,7 @@ spec fn was_counted(beats: Beats) -> Bool {
 }
 
 // Launches attempts until the task is canceled, or another tote has the folder.
-pub fn Runner.run(edit self) {
+pub fn Runner.run(edit self, signals: SignalQueue) {
   // Each beat is judged by a fresh reading of the clock, and each outcome is passed on as it came.
   claim before Runner.keep_beat(_, now) { last Stopwatch.elapsed returned read and read == now }
   claim before Runner.expire(_, _) {
@@ -43,6 +45,11 @@ pub fn Runner.run(edit self) {
   }
 
   claim after Slot.outcome returned some(_) { Runner.finish called }
+
+  // A signal that's waiting is answered first, or it could approve an amount that nobody has seen.
+  claim before Runner.finish(_, _) {
+    after Slot.wait returned _ { approval.answer called }
+  }
 
   // Nothing is launched until the lock has been renewed since the last sleep, or if it's lost.
   claim before Runner.keep_beat(_, _) {
@@ -83,7 +90,10 @@ pub fn Runner.run(edit self) {
     // This counts from `now`, or a beat that has opened since then would be slept through.
     wake_at = now + min(@schedule.beats.time_to_change(now), longest_sleep)
     @slot.wait(wake_at - @watch.elapsed())
-    if @slot.outcome() is some(outcome) { @finish(outcome) }
+    if @slot.outcome() is some(outcome) {
+      _ = approval.answer(signals, 0s)
+      @finish(outcome)
+    }
   }
 
   // The signal may have come during a pause, whose beats are still to be reported.

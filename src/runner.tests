@@ -1,6 +1,7 @@
 // These tests run the event loop by itself, since a scene in main.tests can't be suspended.
 import exec { Exec, FakeExec, FakeStreams, Script, Scripts }
 import net { Net }
+import sockets
 import system { FakeDisk }
 import unix { FakeProcess, Process }
 import ./attempt { Recipe }
@@ -13,6 +14,7 @@ import ./schedule { Rules }
 with Exec, Scripts = FakeExec.new(), Net = FakeStreams.new(), Process = FakeProcess.new()
 with Fs, Disk, FileInfo, FileControl = FakeDisk.new()
 with Display = Draft.new(Board.new(3m)), Outbox = Backlog.new()
+with Signals = sockets.FakeSignals.new()
 
 // Runs a quick command once a minute, for as long as `scene` lasts.
 fn while_running(scene: concurrent fn()) {
@@ -22,7 +24,9 @@ fn while_running(scene: concurrent fn()) {
   slot = Slot.new(recipe)
   schedule = Schedule.new(1m, Rules { lifetime: 3m, max_replacements: 2 })
   var runner = Runner.new(Stopwatch.start(), schedule, slot)
-  with Lease = FolderLock.acquire("out") { tasks.cancel_when(() => runner.run(), scene) }
+  with Lease = FolderLock.acquire("out") {
+    sockets.receive_signals([:usr1], signals => tasks.cancel_when(() => runner.run(signals), scene))
+  }
 }
 
 test "after a suspend, the next beat is launched on time" {

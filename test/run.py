@@ -403,6 +403,46 @@ def later_attempts_hold_the_new_lock():
         wait_for(lambda: board()["total"] == "new")
 
 
+@case
+def a_held_amount_is_approved_during_an_attempt():
+    script = """
+      echo >> runs
+      case $(wc -l < runs) in 1) echo £500 ;; 2) echo £400 ;; *) echo $$ > pid; exec sleep 60 ;; esac
+    """
+    with tote("--every 100ms --amount --max-replacements 0", script) as process:
+        pid = wait_for(lambda: board().get("held") and read("pid"))
+        process.send_signal(signal.SIGUSR1)
+        wait_for(lambda: board()["amount_cents"] == 40000)
+        wait_for(lambda: "approved £400 in place of £500" in read("log"))
+        assert board()["held"] is None and is_alive(pid) and process.poll() is None
+
+
+@case
+def a_signal_during_a_pause_does_not_approve_a_run_that_ends_after_it():
+    # The signal races the run's end when tote wakes, so it's tried several times.
+    script = """
+      echo >> runs
+      case $(wc -l < runs) in
+        1) echo 500 ;;
+        2) echo 400 ;;
+        3) echo $$ > pid; until [ -e go ]; do sleep 0.01; done; echo 0 ;;
+        *) exec sleep 60 ;;
+      esac
+    """
+    for _ in range(6):
+        os.chdir(tempfile.mkdtemp(dir=top))
+        with tote("--every 50ms --amount --max-replacements 0", script) as process:
+            pid = wait_for(lambda: board().get("held") and read("pid"))
+            process.send_signal(signal.SIGSTOP)
+            os.waitpid(process.pid, os.WUNTRACED)
+            process.send_signal(signal.SIGUSR1)
+            Path("go").touch()
+            wait_for(lambda: not is_alive(pid))
+            process.send_signal(signal.SIGCONT)
+            wait_for(lambda: "0" in (board()["held"], board()["total"]))
+            assert wait_for(lambda: board()["total"] != "500") and board()["total"] == "400"
+
+
 top = os.getcwd()
 for function in cases:
     os.chdir(tempfile.mkdtemp(dir=top))
