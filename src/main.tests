@@ -1273,3 +1273,113 @@ test "a signal that comes during a pause doesn't approve a run that ends after i
     expect page() is Page { total: some("$400"), held: some("$0"), held_runs: 1, .. }
   })
 }
+
+// One beat: what its run does, and then what the producer does.
+data Turn { output: Output, then: Reaction }
+
+type Output = gives(Dollars) | garbles | errs | times_out
+type Reaction = watches | approves | restarts(is_killed: Bool)
+type Turns = List<Turn> where it.size <= 12
+type Dollars = Int where 0 <= it <= 5
+type Needed = Int where 1 <= it <= 4
+
+// The ticket's rules. An amount is kept with its beat, and `agreeing` has the held runs that agree.
+data Model {
+  max_rise: Dollars?,
+  confirm: Needed,
+  shown: (Int, Int)? = none,
+  agreeing: List<(Int, Int)> = [],
+}
+
+fn Model.follows(self, dollars: Int, earlier: Int) -> Bool {
+  0 <= dollars - earlier <= (@max_rise else 5)
+}
+
+fn Model.give(edit self, dollars: Int, beat: Int) {
+  if @agreeing.last() is some((held, _)) and not @follows(dollars, held) { @agreeing.clear() }
+  @agreeing.push((dollars, beat))
+  is_doubtful = @shown is some((earlier, _)) and not @follows(dollars, earlier)
+  if not is_doubtful or @agreeing.size == @confirm { @publish_latest() }
+}
+
+fn Model.publish_latest(edit self) {
+  @shown = @agreeing.pop() else @shown
+  @agreeing.clear()
+}
+
+fn Model.check(self, start: Moment) {
+  board = page()
+  expect board.total == @shown.map(((dollars, _)) => "${dollars}")
+  expect (board.amount_cents else -1) == (@shown.map(((dollars, _)) => dollars * 100) else -1)
+  expect board.began_at.map(began => (began - start) / 1s) == @shown.map(((_, beat)) => beat)
+  expect board.held == @agreeing.last().map(((dollars, _)) => "${dollars}")
+  expect board.held_runs == @agreeing.size
+}
+
+fn check_turns(turns: [Turn], max_rise: Dollars?, confirm: Needed) {
+  scripts = turns.map(turn => match turn.output {
+    :gives(dollars) => prints("${dollars}", 100ms)
+    :garbles => prints("null", 100ms)
+    :errs => Script { ..prints("$3", 100ms), code: 1 }
+    :times_out => stalls()
+  })
+
+  limit = max_rise.map(dollars => "--max-rise {dollars}") else ""
+  options = "--amount --timeout 200ms --confirm {confirm} {limit}"
+  with_sum(scripts, () => {
+    start = Clock.now()
+    var tote = start_fast_tote(options), model = Model { max_rise, confirm }
+    for beat, turn in turns {
+      wait(300ms)
+      if turn.output is :gives(dollars) { model.give(dollars, beat) }
+      model.check(start)
+
+      match turn.then {
+        :watches => {}
+        :approves => {
+          tote.signal(:usr1)
+          model.publish_latest()
+        }
+        :restarts(is_killed) => {
+          tote.signal(if is_killed { :kill } else { :term })
+          model.agreeing.clear()
+        }
+      }
+
+      wait(50ms)
+      if turn.then is not :restarts(true) { model.check(start) }
+      wait(start + 1s * (beat + 1) - Clock.now())
+      if turn.then is :restarts(_) { tote = start_fast_tote(options) }
+    }
+  })
+}
+
+test "whatever the runs and the producer do, the board keeps to the rules for amounts" (
+  turns: Turns,
+  max_rise: Dollars?,
+  confirm: Needed,
+) {
+  check_turns(turns, max_rise, confirm)
+}
+
+// Drawn turns seldom leave a hold alone for long enough to confirm it.
+test "whatever amounts come in a row, the board keeps to the rules for amounts" (
+  amounts: [Dollars; 8],
+  max_rise: Dollars?,
+  confirm: Needed,
+) {
+  turns = amounts.map(dollars => Turn { output: :gives(dollars), then: :watches })
+  check_turns(turns, max_rise, confirm)
+}
+
+test "a tote that gives way drops its hold" {
+  with_sum(printing(["$500", "$400"]), () => {
+    first = start_fast_tote("--amount")
+    wait(1.2s)
+    remove_file("out/board.lock")
+    _ = start_rival()
+    expect first.wait_for_exit(1s) == 1
+    expect first.stderr().ends_with("{evicted}tote: dropped the hold on $400\n")
+    expect page() is Page { total: some("rival"), held: none, .. }
+  })
+}
