@@ -64,6 +64,10 @@ pub fn Board.new(lifetime: Lifetime, policy: Policy? = none) -> Board {
 
 // The board's amount. It's read from the total's text, so one that's kept across a restart counts.
 pub fn Board.cents(self) -> Cents? {
+  // The claims below rely on this, so it's pinned here. A stale total has its amount too.
+  claim if @policy is none or @total is none { result is none }
+  claim if @policy is not none and @total is some(total) { result == cents_of(total.text) }
+
   if @policy is not none and @total is some(total) { cents_of(total.text) } else { none }
 }
 

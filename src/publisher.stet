@@ -20,7 +20,9 @@ pub shared port Display = Draft { offer, approve, count, collect, has_changed }
 
 // The board as it should be. Changes that come during a save are all covered by the next one.
 pub type Draft { board: Board, is_collected: Bool = false }
-  claim every method { @board.lifetime == old @board.lifetime }
+  claim every method {
+    @board.lifetime == old @board.lifetime and @board.policy == old @board.policy
+  }
 
 pub fn Draft.new(take board: Board) -> Draft { Draft { board } }
 

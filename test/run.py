@@ -443,6 +443,15 @@ def a_signal_during_a_pause_does_not_approve_a_run_that_ends_after_it():
             assert wait_for(lambda: board()["total"] != "500") and board()["total"] == "400"
 
 
+@case
+def the_longest_output_is_not_an_amount():
+    for filler in "7,":
+        Path("log").write_text("")
+        with tote("--every 1m --amount", f"head -c 1048576 /dev/zero | tr '\\0' {filler}"):
+            wait_for(lambda: "not an amount" in read("log"))
+            assert board().get("total") is None
+
+
 top = os.getcwd()
 for function in cases:
     os.chdir(tempfile.mkdtemp(dir=top))
