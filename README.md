@@ -17,18 +17,51 @@ It runs until it gets Ctrl-C, SIGTERM or SIGHUP. It exits with 2 for a wrong com
 | `--grace DURATION` | The time from SIGTERM to SIGKILL | a quarter beat, up to 1s |
 | `--timeout DURATION` | Give up on any attempt that runs this long | none, but for the limit at the cap |
 | `--max-output BYTES` | Fail an attempt that prints more than this | 1048576 |
+| `--amount` | Only accept an amount, and hold a doubtful one | any text is a total |
+| `--max-rise AMOUNT` | With `--amount`, hold a rise of more than this | no limit |
+| `--confirm N` | With `--amount`, how many runs have to agree on a held amount, at least 1 | 3 |
 
 ## The board
 
-board.json is replaced atomically when there's a new total, when that goes stale, and at least once a second.
+board.json is replaced atomically when there's a new total, when that goes stale, when a hold changes, and at least once a second.
 
     {"total":"$1,200","stale":false,"age_ms":804,"began_at":"2027-01-07T19:23:54.022956Z",
      "stale_at":"2027-01-07T19:24:00.022956Z","written_at":"2027-01-07T19:23:54.826880Z",
-     "beats_launched":3,"beats_missed":1}
+     "beats_launched":3,"beats_missed":1,"amount_cents":120000,"held":"$0","held_runs":1}
+
+`amount_cents` is the total in hundredths. It's null without `--amount`, or if the total is missing or isn't an amount. `held` is the held amount as it was printed, or null, and `held_runs` is how many runs agree on it, or 0.
 
 The age counts from when the total's run began. `age_ms` and `stale` are as of `written_at`. If tote is killed or paused, or can't write to the disk, the file stops changing, so a display should also treat the total as stale once `stale_at` has passed:
 
     jq -r 'if .stale or now >= (.stale_at[:19] + "Z" | fromdate) then "\(.total // "-") (stale)" else .total end' /tmp/telethon/board.json
+
+## Doubtful amounts
+
+With `--amount`, an attempt fails unless it prints an amount: an optional `$`, `£` or `€`, then 1 to 13 digits, plain or grouped in threes by commas, then optionally a point and one or two digits. Amounts are compared exactly, whatever their currency signs.
+
+One amount *follows* another if it's no lower, and is higher by at most `--max-rise`. An amount is published if it follows the board's, even a stale one or one kept across a restart, or if the board has none. Otherwise it's *held*, in place of any that was held before. If it follows that one, the count of agreeing runs goes up, and otherwise it starts at 1. An attempt that fails, times out or is replaced leaves the hold alone, and the total on the board goes on ageing. The log has each held run, and says how the hold ended:
+
+- **Confirmed:** the count reached `--confirm`, so the latest amount was published.
+- **Approved:** tote got SIGUSR1, so the held amount was published at once, as old as its own run.
+- **Dropped:** a later amount followed the board's, or tote stopped.
+
+For example:
+
+    tote: held $5,049,400, which jumped from $48,950 (1 of 3)
+    tote: dropped the hold on $5,049,400
+
+To see what's held, and then approve it:
+
+    jq '{total, held, held_runs}' /tmp/telethon/board.json
+    pkill -USR1 -x tote    # or, if several are running, kill -USR1 with this one's process id
+
+With nothing held, SIGUSR1 is only logged, and approves nothing later.
+
+Holding has its limits:
+
+- **A wrong amount that persists is confirmed.** By default, three runs that print `$0` put it on the air.
+- **Amounts that never agree wait for approval,** as when each run rises by more than `--max-rise`. The total goes stale meanwhile.
+- **Approval takes whatever is held when it arrives.** A run that ends after you looked may have changed that, so check the log's `approved` line.
 
 ## If the lock is deleted
 
@@ -56,24 +89,26 @@ Each decision and each missed beat is reported on standard error:
     tote: beat 2: replacing (running for 2s; about 1.99s to go, or 10ms to start over)
     tote: missed beats 7 to 9
 
-An attempt that's launched with no replacements left has a time limit instead. That starts at twice `--stale-after`, and doubles each time an attempt reaches it, with no ceiling, so a slow command still gets through. Only a new total puts it back. So **recovery from an outage can take about as long as the outage did.** With `--timeout`, only that applies, and it never doubles. With `--max-replacements 0` there's no such limit, and without `--timeout` a hang is then left to run.
+An attempt that's launched with no replacements left has a time limit instead. That starts at twice `--stale-after`, and doubles each time an attempt reaches it, with no ceiling, so a slow command still gets through. Only a new total or a held amount puts it back. So **recovery from an outage can take about as long as the outage did.** With `--timeout`, only that applies, and it never doubles. With `--max-replacements 0` there's no such limit, and without `--timeout` a hang is then left to run.
 
 ## What's proved
 
 The numbers are those of the rules in NOTES.md. The proofs run from the parsed options, the clock's readings and the reports about child processes, to the calls that start and stop a process, log a missed beat and save a page.
 
-1. **Whole totals.** Output counts as a total only if it's complete, it's UTF-8 that isn't blank, and the command exited with 0. Each total is handed to the board, and nothing else is, apart from the one that's kept across a restart. The board is only written by an atomic save of a whole page. Gathering the output's pieces, and writing a page as JSON, are only tested.
+1. **Whole totals.** Output counts as a total only if it's complete, it's UTF-8 that isn't blank, and the command exited with 0. Each total is offered to the board, and nothing else is, apart from the one that's kept across a restart. Without `--amount`, each is published. The board is only written by an atomic save of a whole page. Gathering the output's pieces, and writing a page as JSON, are only tested.
 2. **Honest ages.** A total is dated from the reading of the clock on which its own attempt was launched. A page calls it fresh only if that was less than `--stale-after` before. Its `age_ms` is that time, rounded up, and `began_at` agrees. Each save is of the latest board and a new reading of the clock, and tote never asks to sleep past the time when a fresh page goes stale. A total that's kept across a restart is stale, and no younger than its page said. That a save comes promptly after a change, every second, and when tote stops, is only tested.
 3. **One at a time.** No attempt is started until the last has been reported as ended, and a pipe that its processes inherit has closed. Each is started as a process tree, after the folder has been locked. That a tree's processes are all gone by then, and that the lock keeps another tote out, are up to the library and the system, and only tested. Both have an exception: a process that can't be killed and has closed that pipe, and the overlap after board.lock is deleted.
 4. **A fixed beat.** The start time is taken once. Whenever tote looks at the clock, it launches a beat exactly if that's in the first half of its period, hasn't been launched or given up, and the last attempt is gone. It never asks to sleep past the next beat. Two launches are always more than half a period apart, by those readings. A pause between a reading and the process's start can bring two real starts closer, so real times are only tested.
 5. **The cap.** Replacements never exceed `--max-replacements`, and their count only starts again when an attempt that wasn't replaced succeeds or fails. That it defaults to 2 is only tested.
 6. **Every beat is accounted for.** Each beat that has closed, up to when the event loop stops, is counted once, as launched or as missed. A process is started for each that's launched, unless the system refuses, and a line is queued for the log for those that are missed. The line's words, and its being written, are only tested.
-7. **Recovery.** Each attempt is started with `--timeout` as its limit if that's set, or else with the limit at the cap if the cap is above 0 and used up, or else with none. The limit at the cap starts at twice `--stale-after`, doubles with each timeout under it, goes back with each total, and otherwise stays as it is. That an attempt is really stopped at its limit, and that the board then recovers, are only tested.
+7. **Recovery.** Each attempt is started with `--timeout` as its limit if that's set, or else with the limit at the cap if the cap is above 0 and used up, or else with none. The limit at the cap starts at twice `--stale-after`, doubles with each timeout under it, goes back with each total or held amount, and otherwise stays as it is. That an attempt is really stopped at its limit, and that the board then recovers, are only tested.
 8. **Giving way.** The lock is checked after each sleep, before anything is launched or saved. A save only begins if that check found it held, and a launch only if it found no other tote. Once a check has found another, so does every later one. Telling that board.lock has changed, doing so within a second, dropping a save that's under way, and the exit code are only tested.
+9. **Amounts.** With `--amount`, every newly published total is an amount, and the board's amount never falls, or rises by more than `--max-rise`, unless it was confirmed or approved. An amount is published, held, counted and confirmed exactly as described above, by the options on the command line. Output that isn't an amount is a failure, and leaves the total and the hold alone. There's one approval for each signal that's read, and at no other time. A page has the board's amount, hold and count. A new board takes over no hold, and the page that's saved when tote stops has none. Which texts are amounts and what they're worth, that the signal is SIGUSR1 and is read promptly, and the log's lines are only tested.
+10. **Held amounts keep their age.** An amount that's confirmed or approved is dated from the launch of the run that printed it, and goes stale `--stale-after` from then. Holding one doesn't change the total on the board, or its age.
 
 No more of an attempt's output is kept than one byte over `--max-output`, and output that's over it never counts as a total. That it defaults to 1048576 is only tested.
 
-The estimates are told each attempt's length, and whether it gave a total. Given the estimates and the time that the attempt has left, the choice to replace, wait or skip is the one described above, by the `--stale-after` and the cap on the command line. The estimates' arithmetic is only tested, against a model that replays the past runs. An attempt has no time left once it's known to have exited or printed too much, and then gets no verdict. With no success to go on, an attempt is replaced once it's as old as `--stale-after`, less an allowance for its launch that's never over a tenth of a beat or 100 ms. The exact allowance is only tested.
+The estimates are told each attempt's length, and whether it gave a total, which a held amount counts as. Given the estimates and the time that the attempt has left, the choice to replace, wait or skip is the one described above, by the `--stale-after` and the cap on the command line. The estimates' arithmetic is only tested, against a model that replays the past runs. An attempt has no time left once it's known to have exited or printed too much, and then gets no verdict. With no success to go on, an attempt is replaced once it's as old as `--stale-after`, less an allowance for its launch that's never over a tenth of a beat or 100 ms. The exact allowance is only tested.
 
 ## What's checked at run time
 
@@ -83,7 +118,8 @@ tote panics, and exits, if the clock goes back to before the latest launch, if a
 
 Besides what's named above, the parsing of the command line, signals, stopping an attempt that prints too much, and catching up after a suspend are only tested.
 
-- src/main.tests runs the whole program with simulated time, disk faults and kills. One of its tests watches tote from outside while it runs generated commands, and checks the first six rules and the limit at the cap. Others draw what goes wrong before a command settles down, and how and when the lock is lost.
+- src/main.tests runs the whole program with simulated time, disk faults and kills. One of its tests watches tote from outside while it runs generated commands, and checks the first six rules and the limit at the cap. Others draw what goes wrong before a command settles down, and how and when the lock is lost. Two more compare the board with a model of the rules for amounts, through drawn runs, approvals and restarts.
+- src/amount.tests compares the reading of amounts with a model, on every pattern of up to nine digits, commas and points.
 - src/log.tests stops the log at any time, with a reader that's behind.
 - src/runner.tests suspends the machine under the event loop.
 - test/run.py uses real processes and signals. It checks 120 real start times against the original beat, through overruns and a pause, and fails if they drift by 10 ms. It makes a process unkillable by having kill(2) fail, and doesn't try sudo or a dead mount.
