@@ -35,8 +35,6 @@ data Options {
   command: cli.Setting,  // the program that prints the total
   arguments: cli.Rest,
 }
-  where amount or max_rise is none, "--max-rise needs --amount",
-    amount or confirm is none, "--confirm needs --amount"
 
 Options is cli.Cli {
   period as "--every DURATION"
@@ -153,6 +151,12 @@ fn serve(folder: Path, options: Options, recipe: Recipe, signals: SignalQueue) -
 
 fn main() -> u8 {
   options = cli.read<Options>("tote") catch e { return cli.report(e) }
+
+  // As a `where` on Options, this would stop `stet needs` from tracing the folder to --out.
+  if not options.amount and (options.max_rise is not none or options.confirm is not none) {
+    return cli.report(cli.invalid("tote", "--max-rise and --confirm need --amount"))
+  }
+
   recipe = Recipe {
     program: options.command.setting(),
     arguments: options.arguments.texts(),
