@@ -1,7 +1,7 @@
 # Notes
 
 ## Open questions
-None.
+- **Is a blank caption right for a stale total?** The caption's ticket asks for the board's total as it was printed, and doesn't mention stale ones. Bare text would pass an old total off as current, against rule 2. So the caption is blank while the total is stale, which includes after tote stops, and after a restart until there's a new total. Adding a mark such as "(stale)" would keep the rule too, but would put tote's own words on the air.
 
 ## Rules that must always hold
 1. The board never shows half a total, or one from an attempt that failed or was cut off.
@@ -14,6 +14,8 @@ None.
 8. A tote that has found another in its folder launches and writes nothing more.
 9. With `--amount`, every newly published total is an amount, and the board's amount never falls, or rises by more than `--max-rise`, unless it was confirmed or approved.
 10. Holding, confirming or approving never makes a total look younger than it is.
+11. The caption never shows a total that tote hasn't published, such as an amount that's still held.
+12. `--caption` changes nothing in board.json, and a caption that can't be written never stops that from being saved.
 
 ## Other rules
 - Beats count from 0, which is launched at once. The counts on the board start again with each run of tote.
@@ -44,3 +46,6 @@ None.
 - The amount of a total that's kept across a restart is read from its text, whatever `amount_cents` said.
 - SIGUSR1 is dealt with before any run that tote hasn't yet seen to end, as after a pause. One that comes while tote is waiting for the folder finds nothing held, and one that comes while it's stopping is ignored.
 - Each amount is compared with the last that was published, even if that hasn't been saved yet. So when saves are slow or failing, board.json can rise by several steps of `--max-rise` at once.
+- A total only reaches the caption once it has been saved in board.json. So while saves are slow or failing, the caption keeps the last saved total, and still goes blank when that goes stale.
+- caption.txt is written again twice a second, so anything else that's put in it soon goes. If it's a link, it counts as a file that can't be written.
+- caption.txt is only written under the lock. A tote that doesn't start, can't lock the folder again or has given way leaves it as it is.
