@@ -220,6 +220,18 @@ pub fn Board.time_to_stale(self, now: Elapsed) -> Duration? {
   if now < total.stale_at { total.stale_at - now } else { none }
 }
 
+// What caption.txt holds. Bare text can't mark a total as stale, so a stale one isn't shown.
+pub fn Board.caption(self, now: Elapsed) -> Text {
+  claim result == if @total is some(total) and now < total.stale_at { total.text } else { "" }
+
+  // What viewers rely on: they only see the board's total, from a run less than a lifetime ago.
+  claim result == ""
+    or (@total is some(total) and result == total.text and now < total.began + @lifetime)
+
+  total = @total else return ""
+  if now < total.stale_at { total.text } else { "" }
+}
+
 pub fn Board.page(self, now: Instant) -> Page {
   require if @total is some(total) { total.began <= now.elapsed }
   claim result.total == @total?.text

@@ -70,3 +70,14 @@ test "whatever page is inherited, it's stale and can be inherited again" (earlie
   board.inherit(earlier, at(1s))
   expect json.decode<Page>(board.page(at(2s)).encode()).stale
 }
+
+test "the caption is the total until that goes stale, and is otherwise blank" {
+  expect Board.new(15s).caption(0s) == ""
+  expect sample().caption(25s - 1us) == "$1,200" and sample().caption(25s) == ""
+}
+
+test "whatever page is inherited, the caption is blank" (earlier: Page) {
+  var board = Board.new(15s)
+  board.inherit(earlier, at(1s))
+  expect board.caption(1s) == ""
+}
