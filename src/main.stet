@@ -12,6 +12,7 @@ import ./approval
 import ./attempt { Recipe, Slot }
 import ./beats { Period }
 import ./board { Board, Lifetime }
+import ./caption { Saved, Snapshot }
 import ./hold { Policy, RunCount }
 import ./lease { FolderLock, Lease }
 import ./log { Backlog, Outbox }
@@ -32,6 +33,7 @@ data Options {
   amount: Bool,  // only accept an amount, such as $1,200.50, and hold one that falls
   max_rise: Amount?,  // hold an amount that rises by more than this (default: no limit)
   confirm: RunCount?,  // publish a held amount once this many runs agree (default: 3)
+  caption: Bool,  // also keep the total in caption.txt, as plain text, while it's fresh
   command: cli.Setting,  // the program that prints the total
   arguments: cli.Rest,
 }
@@ -58,7 +60,7 @@ claim never uses Display.approve except [approval.answer]
 claim never uses Board.approve except [Draft.approve]
 claim never uses Board.show except [Board.offer, Board.approve]
 
-// The board is only written by an atomic save of a whole page.
+// The board and the caption are only written by atomic saves of the whole file.
 claim never uses files except [
   files.read,
   io.make_folders,
@@ -67,6 +69,7 @@ claim never uses files except [
   FileControl.flock,
   exec.start,
   publisher.save,
+  caption.save,
 ]
 
 claim never uses publisher.save except [publisher.keep_current, publisher.sign_off]
@@ -133,12 +136,17 @@ fn serve(folder: Path, options: Options, recipe: Recipe, signals: SignalQueue) -
 
   rules = Rules { lifetime, max_replacements: options.max_replacements, timeout: options.timeout }
   var runner = Runner.new(watch, Schedule.new(options.period, rules), slot)
-  with Display = Draft.new(board), Outbox = Backlog.new(), Lease = lock {
+  with Display = Draft.new(board), Saved = Snapshot.new(), Outbox = Backlog.new(), Lease = lock {
     log.while_writing(() => {
       _ = tasks.race(
         () => runner.run(signals),
         () => publisher.keep_current(file, watch),
         () => approval.keep_answering(signals),
+        () => if options.caption {
+          caption.keep_current(folder, watch)
+        } else {
+          _ = tasks.sleep(forever)
+        },
       )
 
       publisher.sign_off(file, watch)

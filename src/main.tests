@@ -1383,3 +1383,122 @@ test "a tote that gives way drops its hold" {
     expect page() is Page { total: some("rival"), held: none, .. }
   })
 }
+
+fn on_air() -> Text? { read_file("out/caption.txt") }
+
+test "with --caption, caption.txt holds each total as it was printed" {
+  with_sum(printing(["$1,200", "$1,350"]), () => {
+    tote = start_fast_tote("--caption")
+    for total in ["$1,200", "$1,350"] {
+      wait(150ms)
+      expect on_air() == total and page().total == total
+      wait(350ms)
+      expect on_air() == total and page().total == total
+      wait(500ms)
+    }
+
+    expect tote.stderr() == ""
+  })
+}
+
+test "the caption is blank until there's a total, whatever a rehearsal left in it" {
+  with_sum([prints("$500", 700ms)], () => {
+    write_file("out/caption.txt", "rehearsal")
+    _ = start_fast_tote("--caption")
+    wait(20ms)
+    expect consistently(280ms, () => on_air() == "")
+    wait(600ms)
+    expect on_air() == "$500"
+  })
+}
+
+test "the caption has no quotes, escapes or newline of its own" {
+  with_sum(printing(["  £5 \"so far\"\nThank you!"]), () => {
+    _ = start_fast_tote("--caption")
+    wait(500ms)
+    expect on_air() == "£5 \"so far\"\nThank you!" and on_air()?.size == 23
+  })
+}
+
+test "a failed attempt leaves the caption alone" {
+  with_sum(
+    [prints("$500", 100ms), Script { ..prints("$9", 100ms), code: 1 }, prints("$600", 100ms)],
+    () => {
+      _ = start_fast_tote("--caption")
+      wait(1.5s)
+      expect on_air() == "$500"
+      wait(1s)
+      expect on_air() == "$600"
+    },
+  )
+}
+
+test "a held amount only reaches the caption once it's confirmed or approved" {
+  is_approved = each(false, true)
+  with_sum(printing(["$500", "$400", "$410"]), () => {
+    tote = start_fast_tote("--caption --amount --confirm 2")
+    wait(1.3s)
+    expect on_air() == "$500" and page().held == "$400"
+    wait(200ms)
+    if is_approved { tote.signal(:usr1) }
+    for time in [20ms, 180ms] {
+      wait(time)
+      expect on_air() == if is_approved { "$400" } else { "$500" }
+    }
+
+    wait(800ms)
+    expect on_air() == "$410"
+  })
+}
+
+test "a caption that's deleted is back within a second" {
+  with_sum(printing(["$500"]), () => {
+    _ = start_command("--every 5s --out out --caption sum")
+    wait(each(1.3s, 1.12s))
+    remove_file("out/caption.txt")
+    wait(900ms)
+    expect on_air() == "$500"
+  })
+}
+
+test "a caption that can't be written is reported once, and holds nothing up" {
+  with_sum(printing(["$500"]), () => {
+    write_file("out/caption.txt/file", "")
+    remove_file("out/caption.txt/file")
+    tote = start_fast_tote("--caption")
+    wait(2.4s)
+    expect page() is Page { total: some("$500"), beats_launched: 3, beats_missed: 0, .. }
+    expect tote.stderr().starts_with("tote: can't write caption.txt, but will keep trying: ")
+    expect tote.stderr().lines().size == 1
+    wait(100ms)
+    main_host().run_function(() => io.remove("out/caption.txt") catch e { panic("{e}") })
+    wait(1s)
+    expect on_air() == "$500" and tote.stderr().lines()[1..] == ["tote: writing caption.txt again"]
+  })
+}
+
+test "without --caption, caption.txt is neither made nor touched" {
+  before: Text? = each(none, some("mine"))
+  with_sum(printing(["$500"]), () => {
+    if before is some(text) { write_file("out/caption.txt", text) }
+    tote = start_fast_tote()
+    wait(500ms)
+    expect page().total == "$500" and on_air() == before
+    tote.signal(:term)
+    expect tote.wait_for_exit(1s) == 143 and on_air() == before
+  })
+}
+
+test "the caption is blank for as long as the total is stale" {
+  with_sum([prints("$1", 1s), prints("$2", 5s), prints("$3", 1s)], () => {
+    _ = start_tote("--caption --stale-after 4.2s")
+    wait(4.19s)
+    expect on_air() == "$1"
+    wait(30ms)
+
+    // The second total is stale when it arrives.
+    expect consistently(16s, () => on_air() == "") and page().total == "$2"
+    wait(1s)
+    expect on_air() == "$3"
+  })
+}

@@ -5,6 +5,7 @@ import json
 import tasks
 import ./beats { Elapsed }
 import ./board { Approval, Board, Counts, Page, Ruling }
+import ./caption { Saved }
 import ./lease
 import ./log
 import ./report
@@ -139,6 +140,7 @@ pub fn keep_current(file: Path, watch: Stopwatch) {
     } else {
       if is_failing { log.line("publishing again") }
       is_failing = false
+      Saved.record(board)
     }
 
     if page.stale and not was_stale { log.line("the total is stale") }
