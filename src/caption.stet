@@ -68,6 +68,17 @@ pub fn keep_current(folder: Path, watch: Stopwatch) {
 
 fn wait_for_change(time: Duration) { _ = changed.wait_until(time, () => Saved.has_new_total()) }
 
+// Blanks the caption, since nobody will be there to do it when the total goes stale.
+pub fn sign_off(folder: Path) {
+  failure = tasks.uncanceled(5s, () => match lease.renew() {
+    :held => save(folder, "")
+    :unavailable(cause) => some(cause)
+    :lost => none
+  })
+
+  if failure is some(cause) { log.line("can't blank caption.txt: {cause}") }
+}
+
 // Returns the error, if there was one.
 fn save(folder: Path, text: Str) -> io.Error? {
   // This way a link is refused. One that led to board.json would have it written over.

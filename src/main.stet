@@ -144,6 +144,7 @@ fn serve(folder: Path, options: Options, recipe: Recipe, signals: SignalQueue) -
         () => approval.keep_answering(signals),
         () => if options.caption {
           caption.keep_current(folder, watch)
+          caption.sign_off(folder)  // This is inside the race, so it doesn't wait for a slow sync.
         } else {
           _ = tasks.sleep(forever)
         },

@@ -1386,6 +1386,16 @@ test "a tote that gives way drops its hold" {
 
 fn on_air() -> Text? { read_file("out/caption.txt") }
 
+// `consistently` only looks every 0.4 s, which could miss a flash, and runs past its time.
+fn stays_on_air(text: Str, time: Duration) -> Bool {
+  for _ in 0..time / 10ms {
+    wait(10ms)
+    if on_air() != text { return false }
+  }
+
+  true
+}
+
 test "with --caption, caption.txt holds each total as it was printed" {
   with_sum(printing(["$1,200", "$1,350"]), () => {
     tote = start_fast_tote("--caption")
@@ -1406,7 +1416,7 @@ test "the caption is blank until there's a total, whatever a rehearsal left in i
     write_file("out/caption.txt", "rehearsal")
     _ = start_fast_tote("--caption")
     wait(20ms)
-    expect consistently(280ms, () => on_air() == "")
+    expect stays_on_air("", 280ms)
     wait(600ms)
     expect on_air() == "$500"
   })
@@ -1497,8 +1507,69 @@ test "the caption is blank for as long as the total is stale" {
     wait(30ms)
 
     // The second total is stale when it arrives.
-    expect consistently(16s, () => on_air() == "") and page().total == "$2"
+    expect stays_on_air("", 16s) and page().total == "$2"
     wait(1s)
     expect on_air() == "$3"
+  })
+}
+
+test "the caption goes blank as soon as tote is stopped, even if a save is waiting for the disk" {
+  signal = each(SignalKind.int, SignalKind.term, SignalKind.hup)
+  with_sum([quick_run], () => {
+    tote = start_tote("--caption")
+    wait(500ms)
+    set_disk_fault(:slow(1s))
+    wait(700ms)
+    expect on_air() == "$1"
+    tote.signal(signal)
+    wait(20ms)
+    expect on_air() == ""
+    _ = tote.wait_for_exit(10s)
+    expect on_air() == "" and page() is Page { total: some("$1"), stale: true, .. }
+    expect tote.stderr() == ""
+  })
+}
+
+test "a caption that can't be blanked doesn't stop the total from being marked as stale" {
+  with_sum([quick_run], () => {
+    write_file("out/caption.txt/file", "")
+    tote = start_tote("--caption")
+    wait(1s)
+    tote.signal(:term)
+    expect tote.wait_for_exit(1s) == 143 and page() is Page { total: some("$1"), stale: true, .. }
+    expect tote.stderr().count("can't blank caption.txt") == 1
+  })
+}
+
+test "a total that's kept across a restart stays off the caption" {
+  with_sum([quick_run, prints("$2", 2s)], () => {
+    first = start_tote("--caption")
+    wait(1s)
+    first.signal(:kill)
+    wait(100ms)
+    expect on_air() == "$1"
+    _ = start_tote("--caption")
+    wait(20ms)
+    expect stays_on_air("", 1.9s) and page().total == "$1"
+    wait(200ms)
+    expect on_air() == "$2"
+  })
+}
+
+test "a tote that's refused, or gives way, leaves the other's caption alone" {
+  with_sum([quick_run], () => {
+    Exec.register("rival", prints("rival", 100ms))
+    first = start_fast_tote("--caption")
+    wait(200ms)
+    refused = start_fast_tote("--caption")
+    expect stays_on_air("$1", 2.3s) and refused.exit_code() == 1
+
+    first.signal(:stop)
+    remove_file("out/board.lock")
+    _ = start_command("--every 1s --out out --caption rival")
+    wait(1.2s)
+    if each(false, true) { first.signal(:term) }
+    first.signal(:cont)
+    expect stays_on_air("rival", 2s) and first.exit_code() is not none
   })
 }
