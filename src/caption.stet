@@ -7,7 +7,10 @@ import ./lease
 import ./log
 import ./stopwatch { Stopwatch }
 
-// The file is written at least this often, so one that's deleted is back well within a second.
+const file_name = "caption.txt"
+const draft_name = ".caption.txt.new"
+
+// The file is checked at least this often, so one that's deleted is back well within a second.
 const heartbeat = 500ms
 
 const changed = tasks.Notify.new()
@@ -35,56 +38,100 @@ fn Snapshot.collect(edit self) -> Board? {
 
 fn Snapshot.has_new_total(self) -> Bool { @is_total_new }
 
-// Writes the caption whenever the saved total changes or goes stale, until the task is canceled or
-// another tote has the folder.
+// Writes the caption whenever the saved total changes or goes stale, until the task is canceled.
 pub fn keep_current(folder: Path, watch: Stopwatch) {
-  var is_failing = false
+  // `fresh_until` is when the total that's in the file goes stale.
+  var fresh_until = forever, is_failing = false
   while not tasks.is_canceled() {
-    standing = lease.renew()
     board = Saved.collect()
     now = watch.elapsed()
-    failure = match standing {
-      :held => save(folder, board?.caption(now) else "")
-      :unavailable(cause) => some(cause)
-      :lost => return
-    }
+    text = board?.caption(now) else ""
+    stale_at = now + (board?.time_to_stale(now) else forever)
+    {
+      tasks.cancel_when(
+        () => if text.is_empty() { blank(folder) } else { show(folder, text, stale_at, watch) },
+        () => blank_after(folder, fresh_until - now),
+      )
 
-    if failure is some(cause) {
+      if is_failing { log.line("writing caption.txt again") }
+      is_failing = false
+      fresh_until = stale_at
+    } catch e {
       if tasks.is_canceled() { return }
       if not is_failing {
-        log.line("can't write caption.txt, but will keep trying: {cause}")
+        log.line("can't write caption.txt, but will keep trying: {e}")
       }
 
       is_failing = true
-    } else {
-      if is_failing { log.line("writing caption.txt again") }
-      is_failing = false
     }
 
-    next_save = now + min(heartbeat, board?.time_to_stale(now) else heartbeat)
-    wait_for_change(next_save - watch.elapsed())
+    wait_for_change(min(now + heartbeat, fresh_until) - watch.elapsed())
+
+    // A blank may get through where a newer total hasn't, as on a full disk.
+    if watch.elapsed() >= fresh_until {
+      blank(folder) catch _ {}  // The next pass reports a file that can't be written.
+      fresh_until = forever
+    }
   }
 }
 
 fn wait_for_change(time: Duration) { _ = changed.wait_until(time, () => Saved.has_new_total()) }
 
-// Blanks the caption, since nobody will be there to do it when the total goes stale.
-pub fn sign_off(folder: Path) {
-  failure = tasks.uncanceled(5s, () => match lease.renew() {
-    :held => save(folder, "")
-    :unavailable(cause) => some(cause)
-    :lost => none
-  })
+// Takes the old total off the air on time, while the new one waits for the disk. It doesn't return
+// until it's canceled, so that the new one isn't given up.
+fn blank_after(folder: Path, time: Duration) {
+  if tasks.sleep(time) is :woke {
+    blank(folder) catch _ {}
+  }
 
-  if failure is some(cause) { log.line("can't blank caption.txt: {cause}") }
+  _ = tasks.sleep(forever)
 }
 
-// Returns the error, if there was one.
-fn save(folder: Path, text: Str) -> io.Error? {
-  // This way a link is refused. One that led to board.json would have it written over.
-  file = folder.inside("caption.txt") else panic("a folder that was locked has a name")
+// Blanks the caption, since nobody will be there to do it when the total goes stale.
+pub fn sign_off(folder: Path) {
+  tasks.uncanceled(5s, () => blank(folder)) catch e { log.line("can't blank caption.txt: {e}") }
+}
 
-  // This isn't synced, since a slow disk would then keep a total on the air after it went stale.
-  io.save(file, text, durable: false) catch e { return e }
-  none
+// A blank can't be garbled, so it doesn't wait for a sync.
+fn blank(folder: Path) {
+  if not renew_lock() { return }
+
+  // A Folder follows no link. One that led to board.json would have it written over.
+  out = io.Folder.open_to_edit(folder)
+  if not holds(out, "") { out.save(file_name, "", durable: false) }
+}
+
+// A total is synced under another name first, or a power cut could garble it.
+fn show(folder: Path, text: Str, stale_at: Duration, watch: Stopwatch) {
+  if not renew_lock() { return }
+  out = io.Folder.open_to_edit(folder)
+  if holds(out, text) { return }
+
+  discard_draft(out)
+  out.stage(file_name, text, at: draft_name)
+
+  // The lock may have been lost during the sync, or the total may have gone stale.
+  if not renew_lock() { return }
+  if watch.elapsed() >= stale_at { return discard_draft(out) }
+
+  out.rename(draft_name, file_name, durable: false) catch e {
+    discard_draft(out)
+    fail e
+  }
+}
+
+fn discard_draft(out: io.Folder) { out.remove(draft_name, durable: false) }
+
+// Returns false if another tote has the folder, and fails if it can't be locked for now.
+fn renew_lock() -> Bool {
+  match lease.renew() {
+    :held => true
+    :unavailable(cause) => fail cause
+    :lost => false
+  }
+}
+
+// A file that can't be read, for whatever reason, has to be written again.
+fn holds(out: io.Folder, text: Str) -> Bool {
+  (out.read(file_name, max_bytes: text.size) == text.bytes) catch _ { false }
 }

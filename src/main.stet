@@ -69,7 +69,8 @@ claim never uses files except [
   FileControl.flock,
   exec.start,
   publisher.save,
-  caption.save,
+  caption.show,
+  caption.blank,
 ]
 
 claim never uses publisher.save except [publisher.keep_current, publisher.sign_off]

@@ -1288,6 +1288,8 @@ data Model {
   max_rise: Dollars?,
   confirm: Needed,
   shown: (Int, Int)? = none,
+  // The total is stale if it's from before this beat, since tote was stopped.
+  first_beat: Int = 0,
   agreeing: List<(Int, Int)> = [],
 }
 
@@ -1316,7 +1318,13 @@ fn Model.check(self, start: Moment) {
   expect board.held_runs == @agreeing.size
 }
 
-fn check_turns(turns: [Turn], max_rise: Dollars?, confirm: Needed) {
+// The caption during this beat. A total lasts for three.
+fn Model.caption(self, beat: Int) -> Text {
+  (dollars, printed_on) = @shown else return ""
+  if printed_on >= max(@first_beat, beat - 2) { "${dollars}" } else { "" }
+}
+
+fn check_turns(turns: [Turn], max_rise: Dollars?, confirm: Needed, has_caption: Bool) {
   scripts = turns.map(turn => match turn.output {
     :gives(dollars) => prints("${dollars}", 100ms)
     :garbles => prints("null", 100ms)
@@ -1325,7 +1333,8 @@ fn check_turns(turns: [Turn], max_rise: Dollars?, confirm: Needed) {
   })
 
   limit = max_rise.map(dollars => "--max-rise {dollars}") else ""
-  options = "--amount --timeout 200ms --confirm {confirm} {limit}"
+  flag = if has_caption { "--caption" } else { "" }
+  options = "--amount --timeout 200ms --confirm {confirm} {limit} {flag}"
   with_sum(scripts, () => {
     start = Clock.now()
     var tote = start_fast_tote(options), model = Model { max_rise, confirm }
@@ -1333,6 +1342,7 @@ fn check_turns(turns: [Turn], max_rise: Dollars?, confirm: Needed) {
       wait(300ms)
       if turn.output is :gives(dollars) { model.give(dollars, beat) }
       model.check(start)
+      expect on_air() == if has_caption { some(model.caption(beat)) } else { none }
 
       match turn.then {
         :watches => {}
@@ -1343,11 +1353,16 @@ fn check_turns(turns: [Turn], max_rise: Dollars?, confirm: Needed) {
         :restarts(is_killed) => {
           tote.signal(if is_killed { :kill } else { :term })
           model.agreeing.clear()
+          model.first_beat = beat + 1
         }
       }
 
       wait(50ms)
-      if turn.then is not :restarts(true) { model.check(start) }
+      if turn.then is not :restarts(true) {
+        model.check(start)
+        if has_caption { expect on_air() == model.caption(beat) }
+      }
+
       wait(start + 1s * (beat + 1) - Clock.now())
       if turn.then is :restarts(_) { tote = start_fast_tote(options) }
     }
@@ -1359,7 +1374,7 @@ test "whatever the runs and the producer do, the board keeps to the rules for am
   max_rise: Dollars?,
   confirm: Needed,
 ) {
-  check_turns(turns, max_rise, confirm)
+  check_turns(turns, max_rise, confirm, has_caption: each(false, true))
 }
 
 // Drawn turns seldom leave a hold alone for long enough to confirm it.
@@ -1369,7 +1384,7 @@ test "whatever amounts come in a row, the board keeps to the rules for amounts" 
   confirm: Needed,
 ) {
   turns = amounts.map(dollars => Turn { output: :gives(dollars), then: :watches })
-  check_turns(turns, max_rise, confirm)
+  check_turns(turns, max_rise, confirm, has_caption: each(false, true))
 }
 
 test "a tote that gives way drops its hold" {
@@ -1571,5 +1586,145 @@ test "a tote that's refused, or gives way, leaves the other's caption alone" {
     if each(false, true) { first.signal(:term) }
     first.signal(:cont)
     expect stays_on_air("rival", 2s) and first.exit_code() is not none
+  })
+}
+
+test "while board.json can't be saved, the caption doesn't get ahead of it, and goes blank on time" {
+  with_sum(printing(["$1", "$2"]), () => {
+    _ = start_fast_tote("--caption")
+    wait(500ms)
+    remove_file("out/board.json")
+    write_file("out/board.json/file", "in the way")
+    expect stays_on_air("$1", 2.48s)
+    wait(40ms)
+    expect stays_on_air("", 1.5s)
+    main_host().run_function(() => io.remove_tree("out/board.json") catch e { panic("{e}") })
+    wait(600ms)
+    expect on_air() == "$2" and page().total == "$2"
+  })
+}
+
+test "while board.json waits for the disk, the caption still goes blank on time" {
+  with_sum([quick_run], () => {
+    _ = start_fast_tote("--caption")
+    wait(500ms)
+    set_disk_fault(:slow(8s))
+    expect stays_on_air("$1", 2.48s)
+    wait(40ms)
+    expect stays_on_air("", 3s) and Exec.calls.size == 7
+  })
+}
+
+// Run n begins after n seconds, and prints n.
+test "however slow the disk is, the caption is never stale, or ahead of board.json" (
+  sync_time: Tenths,
+  deleted_at: Tenths,
+) {
+  with_sum(List.filled_by(10, run => prints("{run}", 100ms)), () => {
+    start = Clock.now()
+    tote = start_fast_tote("--caption")
+    wait(500ms)
+    set_disk_fault(:slow(50ms * sync_time))
+    for tick in 0..160 {
+      before = Clock.now()
+      wait(50ms)
+
+      // A sync that held up the whole machine would delay the beat.
+      expect Clock.now() - before < 60ms
+      if tick == deleted_at * 2 { remove_file("out/caption.txt") }
+      if on_air()?.to_int() is some(run) {
+        expect Clock.now() - start < 1s * run + 3.02s
+        expect page().total?.to_int() is some(saved) and run <= saved
+      } else {
+        expect sync_time > 4 or on_air() is none
+      }
+    }
+
+    expect not tote.stderr().contains("caption") and Exec.calls.size == 9
+  })
+}
+
+test "if newer totals can't be written to the caption, the old one still goes when it's stale" {
+  with_sum(printing(["$1", "x".repeat(5000)]), () => {
+    tote = start_fast_tote("--caption")
+    wait(500ms)
+
+    // board.json has room for the long total, and then there's none for a second copy.
+    main_host().edit_disk(disk => { disk.free_bytes = 6000 })
+    expect stays_on_air("$1", 2.48s) and page().total?.size == 5000
+    wait(40ms)
+    expect stays_on_air("", 3s) and tote.stderr().count("can't write caption.txt") == 1
+  })
+}
+
+test "on a full disk, the caption still goes blank" {
+  with_sum(printing(["$1", "$2"]), () => {
+    tote = start_fast_tote("--caption")
+    wait(500ms)
+    main_host().edit_disk(disk => { disk.free_bytes = 0 })
+    expect stays_on_air("$1", 2.48s) and page().total == "$1"
+    wait(40ms)
+    expect on_air() == "" and not tote.stderr().contains("caption")
+  })
+}
+
+test "the caption comes back with the folder, however the lock was lost" {
+  with_sum([quick_run], () => {
+    tote = start_tote("--caption")
+    wait(1.2s)
+    each(Loss.all).cause()
+    wait(900ms)
+    expect on_air() == "$1" and tote.stderr() == relocked
+  })
+}
+
+// The pages that a tote saves, with their dates counted from its start.
+fn pages_with(options: Str) -> List<Page> {
+  start = Clock.now()
+  tote = start_fast_tote("--amount {options}")
+  pages = watch_pages(8)
+  tote.signal(:term)
+  expect tote.wait_for_exit(1s) == 143 and page() is Page { total: some("$700"), stale: true, .. }
+  remove_folder()
+  shift = start - Moment.epoch()
+  pages.map(shown => Page {
+    ..shown,
+    began_at: shown.began_at.map(date => date - shift),
+    stale_at: shown.stale_at.map(date => date - shift),
+    written_at: shown.written_at - shift,
+  })
+}
+
+test "--caption changes nothing in board.json, whether or not it can be written" {
+  runs = printing(["$500", "$400", "oops", "$0", "$0", "$600"]) + hangs(1) + printing(["$700"])
+  with_sum(runs + runs, () => {
+    plain = pages_with("")
+    if each(false, true) { write_file("out/caption.txt/file", "") }
+    expect pages_with("--caption") == plain
+  })
+}
+
+test "whatever fails, the caption is a whole total that's on the board, or blank" {
+  halves = Script { steps: [:stdout("$1,"), :sleep(500ms), :stdout("200")] }
+  with_sum([halves, prints("$5", 100ms)], () => {
+    simulate(() => {
+      tote = start_fast_tote("--caption --amount --confirm 1000")
+      for _ in 0..5 {
+        wait(300ms)
+        expect (on_air() else "") == "" or on_air() == page().total
+      }
+
+      tote.signal(:term)
+      _ = tote.wait_for_exit(1m)
+    })
+  })
+}
+
+test "a power cut leaves a whole total in the caption, or the blank from before it" {
+  with_sum([prints("$1,200", 100ms)], () => {
+    _ = start_fast_tote("--caption")
+    wait(500ms)
+    main_host().edit_disk(disk => disk.restart(each(0..10)))
+    expect on_air() is some("$1,200" | "")
   })
 }
