@@ -452,6 +452,65 @@ def the_longest_output_is_not_an_amount():
             assert board().get("total") is None
 
 
+def caption():
+    try:
+        return Path("out/caption.txt").read_bytes().decode()
+    except FileNotFoundError:
+        return None
+
+
+@case
+def a_reader_only_sees_whole_captions_that_are_on_the_board():
+    script = "echo >> runs; n=$(wc -l < runs); yes $n | head -n 50000"
+    with tote("--every 50ms --stale-after 1m --caption", script):
+        wait_for(caption)
+        seen = set()
+
+        def has_seen_ten():
+            lines = caption().split("\n")
+            assert lines == [lines[0]] * 50000
+            assert int(lines[0]) <= int(board()["total"].split()[0])
+            seen.add(lines[0])
+            return len(seen) >= 10
+
+        wait_for(has_seen_ten)
+
+
+@case
+def the_longest_caption_is_put_back_and_goes_blank_when_tote_stops():
+    total = "£" * 524_288
+    script = "yes £ | head -n 524288 | tr -d '\\n'"
+    with tote("--every 1m --caption", script) as process:
+        assert wait_for(caption) == total
+        os.remove("out/caption.txt")
+        assert wait_for(caption) == total
+        process.terminate()
+        process.wait()
+    assert caption() == "" and board()["total"] == total and read("log") == ""
+    assert sorted(os.listdir("out")) == ["board.json", "board.lock", "caption.txt"]
+
+
+@case
+def whatever_is_in_the_way_of_the_caption_the_board_carries_on():
+    obstacles = [
+        (os.mkdir, os.rmdir),
+        (os.mkfifo, os.remove),
+        (lambda path: os.symlink("board.json", path), os.remove),
+        (lambda path: os.symlink("board.lock", path), os.remove),
+    ]
+    for make, remove in obstacles:
+        os.chdir(tempfile.mkdtemp(dir=top))
+        os.mkdir("out")
+        make("out/caption.txt")
+        with tote("--every 100ms --stale-after 1m --caption", "cat total"):
+            wait_for(lambda: board().get("beats_launched", 0) >= 7)
+            assert read("log").count("can't write caption.txt") == 1
+            remove("out/caption.txt")
+            Path("total").write_text("$500")
+            wait_for(lambda: caption() == "$500" and "writing caption.txt again" in read("log"))
+            assert board()["total"] == "$500" and "locked again" not in read("log")
+
+
 top = os.getcwd()
 for function in cases:
     os.chdir(tempfile.mkdtemp(dir=top))
