@@ -18,11 +18,18 @@ const changed = tasks.Notify.new()
 pub shared port Saved = Snapshot { record, collect, has_new_total }
 
 // The board as it was last saved in board.json. The caption goes by this, so it's never ahead.
-pub type Snapshot { board: Board? = none, is_total_new: Bool = false }
+pub type Snapshot { pub readonly board: Board? = none, is_total_new: Bool = false }
 
-pub fn Snapshot.new() -> Snapshot { Snapshot {} }
+pub fn Snapshot.new() -> Snapshot {
+  claim result.board is none
+
+  Snapshot {}
+}
 
 fn Snapshot.record(edit self, take board: Board) {
+  claim @board == old board
+  claim if (old board).total != (old @board)?.total { @is_total_new }
+
   if board.total != @board?.total {
     @is_total_new = true
     changed.wake_all()
@@ -32,6 +39,8 @@ fn Snapshot.record(edit self, take board: Board) {
 }
 
 fn Snapshot.collect(edit self) -> Board? {
+  claim result == old @board and @board == old @board
+
   @is_total_new = false
   @board
 }
@@ -40,6 +49,20 @@ fn Snapshot.has_new_total(self) -> Bool { @is_total_new }
 
 // Writes the caption whenever the saved total changes or goes stale, until the task is canceled.
 pub fn keep_current(folder: Path, watch: Stopwatch) {
+  // Only the total that was last saved is shown, and it goes stale when that board says so.
+  claim before show(_, text, stale_at, _) {
+    last Saved.collect returned latest
+      and latest is some(board)
+      and board.total is some(total)
+      and text == total.text
+      and stale_at == total.stale_at
+      and stale_at <= total.began + board.lifetime
+  }
+
+  claim before show(_, _, _, _) {
+    after wait_for_change returned _ { Saved.collect called }
+  }
+
   // `fresh_until` is when the total that's in the file goes stale.
   var fresh_until = forever, is_failing = false
   while not tasks.is_canceled() {
@@ -94,6 +117,12 @@ pub fn sign_off(folder: Path) {
 
 // A blank can't be garbled, so it doesn't wait for a sync.
 fn blank(folder: Path) {
+  claim before io.Folder.save(_, name, bytes) {
+    name == "caption.txt" and bytes.is_empty() and last lease.renew returned :held
+  }
+
+  claim never uses files except [files.read, lease.renew, io.Folder.open_to_edit, io.Folder.save]
+
   if not renew_lock() { return }
 
   // A Folder follows no link. One that led to board.json would have it written over.
@@ -103,6 +132,31 @@ fn blank(folder: Path) {
 
 // A total is synced under another name first, or a power cut could garble it.
 fn show(folder: Path, text: Str, stale_at: Duration, watch: Stopwatch) {
+  claim before io.Folder.stage(_, _, bytes, name, _, durable) {
+    name == draft_name and bytes == text.bytes and durable and last lease.renew returned :held
+  }
+
+  // Only a whole draft goes on the air, and only if it's fresh and the lock is held after its sync.
+  claim before io.Folder.rename(_, from, to) {
+    from == draft_name
+      and to == "caption.txt"
+      and io.Folder.stage returned _
+      and last lease.renew returned :held
+      and last Stopwatch.elapsed returned now
+      and now < stale_at
+      and after io.Folder.stage returned _ { lease.renew called and Stopwatch.elapsed called }
+  }
+
+  claim before io.Folder.remove(_, name) { name == draft_name and last lease.renew returned :held }
+  claim never uses files except [
+    files.read,
+    lease.renew,
+    io.Folder.open_to_edit,
+    io.Folder.stage,
+    io.Folder.rename,
+    io.Folder.remove,
+  ]
+
   if not renew_lock() { return }
   out = io.Folder.open_to_edit(folder)
   if holds(out, text) { return }

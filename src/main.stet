@@ -75,6 +75,18 @@ claim never uses files except [
 
 claim never uses publisher.save except [publisher.keep_current, publisher.sign_off]
 
+// The caption only gets a total from a board that has been saved, and only with --caption.
+claim never uses Saved.record except [publisher.keep_current]
+claim never uses caption.show except [caption.keep_current]
+claim never uses caption.blank except [caption.keep_current, caption.sign_off]
+
+spec fn has_caption() -> Bool {
+  any cli.read<Options>(_, _, _, _, _) returned options { options.caption }
+}
+
+claim before caption.keep_current(_, _) { has_caption() }
+claim before caption.sign_off(_) { has_caption() }
+
 // There's only one way to start an attempt, and only one to replace it.
 claim never uses exec.start except [Slot.start]
 claim never uses Slot.start except [Runner.keep_beat]

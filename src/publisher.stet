@@ -120,6 +120,16 @@ pub fn keep_current(file: Path, watch: Stopwatch) {
     last lease.renew returned :held and after wait_for_change returned _ { lease.renew called }
   }
 
+  // The caption is told of each board that has been saved, and of no other.
+  claim before Saved.record(board) {
+    last save returned none
+      and last Board.page(saved, _) returned _
+      and saved == board
+      and after Board.page returned _ { save called }
+  }
+
+  claim after save returned none { Saved.record called }
+
   var was_stale = true, is_failing = false
   while not tasks.is_canceled() {
     standing = lease.renew()
