@@ -11,7 +11,7 @@ It runs until it gets Ctrl-C, SIGTERM or SIGHUP. It exits with 2 for a wrong com
 | Option | Meaning | Default |
 |-|-|-|
 | `--every DURATION` | The time between beats, at least 1ms | required |
-| `--out FOLDER` | Where to keep board.json and board.lock | required |
+| `--out FOLDER` | Where to keep board.json, board.lock and any caption.txt | required |
 | `--stale-after DURATION` | The age at which a total is stale | three beats |
 | `--max-replacements N` | How many attempts in a row may be replaced | 2 |
 | `--grace DURATION` | The time from SIGTERM to SIGKILL | a quarter beat, up to 1s |
@@ -20,6 +20,7 @@ It runs until it gets Ctrl-C, SIGTERM or SIGHUP. It exits with 2 for a wrong com
 | `--amount` | Only accept an amount, and hold a doubtful one | any text is a total |
 | `--max-rise AMOUNT` | With `--amount`, hold a rise of more than this | no limit |
 | `--confirm N` | With `--amount`, how many runs have to agree on a held amount, at least 1 | 3 |
+| `--caption` | Also keep the total in caption.txt, as plain text | caption.txt is left alone |
 
 ## The board
 
@@ -34,6 +35,31 @@ board.json is replaced atomically when there's a new total, when that goes stale
 The age counts from when the total's run began. `age_ms` and `stale` are as of `written_at`. If tote is killed or paused, or can't write to the disk, the file stops changing, so a display should also treat the total as stale once `stale_at` has passed:
 
     jq -r 'if .stale or now >= (.stale_at[:19] + "Z" | fromdate) then "\(.total // "-") (stale)" else .total end' /tmp/telethon/board.json
+
+## A caption
+
+For a graphics system that shows a text file, add `--caption`, with or without `--amount`:
+
+    out/tote --every 2s --stale-after 1m --out /tmp/telethon --caption ./sum-pledges
+
+Then point the caption's text source at /tmp/telethon/caption.txt, as UTF-8, and have it reload when the file changes. The file is replaced atomically, just after board.json, so it has to be opened by name each time.
+
+| When | Viewers see |
+|-|-|
+| The total is fresh | The total as it was printed, less the whitespace around it. No quotes, escapes or newline are added |
+| An attempt fails, or an amount is held | The last published total, until that goes stale |
+| There's no total yet | Nothing, whatever a rehearsal left in the file |
+| The total is stale | Nothing, until there's a fresh one |
+| tote has stopped, or has restarted and has no new total | Nothing, since the total is stale |
+
+**The caption goes blank when the total is stale,** because bare text can't say that it's old. By default that's after three beats, so set `--stale-after` to the oldest total that you'd put on the air.
+
+If caption.txt is deleted, it's back within a second. If it can't be written, the log says so once, and again when it has worked. tote tries twice a second, and the beat and board.json carry on.
+
+The caption has its limits:
+
+- **It can only go blank if tote can write it.** If tote is killed or paused, the power fails, or the file or the folder's lock is out of its reach, the last total can stay on the air. A restart clears it.
+- **It follows board.json.** While that can't be saved, the caption gets no new total. A disk that's slow to sync delays each total by about two syncs more than in board.json, and a deleted caption's return by one.
 
 ## Doubtful amounts
 
@@ -105,6 +131,7 @@ The numbers are those of the rules in NOTES.md. The proofs run from the parsed o
 8. **Giving way.** The lock is checked after each sleep, before anything is launched or saved. A save only begins if that check found it held, and a launch only if it found no other tote. Once a check has found another, so does every later one. Telling that board.lock has changed, doing so within a second, dropping a save that's under way, and the exit code are only tested.
 9. **Amounts.** With `--amount`, every newly published total is an amount, and the board's amount never falls, or rises by more than `--max-rise`, unless it was confirmed or approved. An amount is published, held, counted and confirmed exactly as described above, by the options on the command line. Output that isn't an amount is a failure, and leaves the total and the hold alone. There's one approval for each signal that's read, and at no other time. A page has the board's amount, hold and count. A new board takes over no hold, and the page that's saved when tote stops has none. Which texts are amounts and what they're worth, that the signal is SIGUSR1 and is read promptly, and the log's lines are only tested.
 10. **Held amounts keep their age.** An amount that's confirmed or approved is dated from the launch of the run that printed it, and goes stale `--stale-after` from then. Holding one doesn't change the total on the board, or its age.
+11. **The caption.** The only text that's put in caption.txt is the total of a board that has been saved in board.json, so never a held amount. It's synced whole first, and only goes in if, after that, the lock is held and its run began less than `--stale-after` before. Anything else that's written there is a blank, also under the lock. Without `--caption`, neither is written. That a fresh total does appear, and promptly, that it goes when it's stale or tote stops, that a deleted file comes back, and the log's lines are only tested.
 
 No more of an attempt's output is kept than one byte over `--max-output`, and output that's over it never counts as a total. That it defaults to 1048576 is only tested.
 
@@ -116,9 +143,9 @@ tote panics, and exits, if the clock goes back to before the latest launch, if a
 
 ## What's only tested
 
-Besides what's named above, the parsing of the command line, signals, stopping an attempt that prints too much, and catching up after a suspend are only tested.
+Rule 12, that `--caption` changes nothing in board.json and never stops it from being saved, is only tested. Besides what's named above, so are the parsing of the command line, signals, stopping an attempt that prints too much, and catching up after a suspend.
 
-- src/main.tests runs the whole program with simulated time, disk faults and kills. One of its tests watches tote from outside while it runs generated commands, and checks the first six rules and the limit at the cap. Others draw what goes wrong before a command settles down, and how and when the lock is lost. Two more compare the board with a model of the rules for amounts, through drawn runs, approvals and restarts.
+- src/main.tests runs the whole program with simulated time, disk faults and kills. One of its tests watches tote from outside while it runs generated commands, and checks the first six rules and the limit at the cap. Others draw what goes wrong before a command settles down, and how and when the lock is lost. Two more compare the board and the caption with a model of the rules for amounts, through drawn runs, approvals and restarts. The caption is also watched on a disk that's slow, full or failing, and through power cuts.
 - src/amount.tests compares the reading of amounts with a model, on every pattern of up to nine digits, commas and points.
 - src/log.tests stops the log at any time, with a reader that's behind.
 - src/runner.tests suspends the machine under the event loop.
