@@ -47,6 +47,6 @@
 - SIGUSR1 is dealt with before any run that tote hasn't yet seen to end, as after a pause. One that comes while tote is waiting for the folder finds nothing held, and one that comes while it's stopping is ignored.
 - Each amount is compared with the last that was published, even if that hasn't been saved yet. So when saves are slow or failing, board.json can rise by several steps of `--max-rise` at once.
 - A total only reaches the caption once it has been saved in board.json. So while saves are slow or failing, the caption keeps the last saved total, and still goes blank when that goes stale.
-- caption.txt is checked twice a second, and only written if it's wrong, so anything else that's put in it soon goes. If it's a link, it counts as a file that can't be written.
+- caption.txt is checked twice a second, and only written if it's wrong, so anything else that's put in it soon goes. If it's a link, it counts as a file that can't be written. If it's only read-only, it's replaced.
 - A total is synced as .caption.txt.new before it becomes caption.txt, so a disk that's slow to sync delays it, even when it's being put back. That doesn't delay a blank, except when tote is stopped during that sync.
 - caption.txt is only written under the lock. A tote that doesn't start, can't lock the folder again or has given way leaves it as it is.

@@ -8,7 +8,10 @@ import ./log
 import ./stopwatch { Stopwatch }
 
 const file_name = "caption.txt"
-const draft_name = ".caption.txt.new"
+
+// These differ, since a blank can be written while a total waits for the disk.
+const total_draft = ".caption.txt.new"
+const blank_draft = ".caption.txt.blank"
 
 // The file is checked at least this often, so one that's deleted is back well within a second.
 const heartbeat = 500ms
@@ -115,31 +118,44 @@ pub fn sign_off(folder: Path) {
   tasks.uncanceled(5s, () => blank(folder)) catch e { log.line("can't blank caption.txt: {e}") }
 }
 
-// A blank can't be garbled, so it doesn't wait for a sync.
+// A blank can't be garbled, so it doesn't wait for a sync. It's still staged, since a save refuses
+// a read-only file that a total would replace.
 fn blank(folder: Path) {
-  claim before io.Folder.save(_, name, bytes) {
-    name == "caption.txt" and bytes.is_empty() and last lease.renew returned :held
+  claim before io.Folder.stage(_, _, bytes, name) {
+    name == blank_draft and bytes.is_empty() and last lease.renew returned :held
   }
 
-  claim never uses files except [files.read, lease.renew, io.Folder.open_to_edit, io.Folder.save]
+  claim before put_on_air(_, name) { name == blank_draft and io.Folder.stage returned _ }
+  claim before discard(_, name) { name == blank_draft and last lease.renew returned :held }
+  claim never uses files except [
+    files.read,
+    lease.renew,
+    io.Folder.open_to_edit,
+    io.Folder.stage,
+    put_on_air,
+    discard,
+  ]
 
   if not renew_lock() { return }
 
   // A Folder follows no link. One that led to board.json would have it written over.
   out = io.Folder.open_to_edit(folder)
-  if not holds(out, "") { out.save(file_name, "", durable: false) }
+  if holds(out, "") { return }
+
+  discard(out, blank_draft)
+  out.stage(file_name, "", at: blank_draft, durable: false)
+  put_on_air(out, blank_draft)
 }
 
 // A total is synced under another name first, or a power cut could garble it.
 fn show(folder: Path, text: Str, stale_at: Duration, watch: Stopwatch) {
   claim before io.Folder.stage(_, _, bytes, name, _, durable) {
-    name == draft_name and bytes == text.bytes and durable and last lease.renew returned :held
+    name == total_draft and bytes == text.bytes and durable and last lease.renew returned :held
   }
 
   // Only a whole draft goes on the air, and only if it's fresh and the lock is held after its sync.
-  claim before io.Folder.rename(_, from, to) {
-    from == draft_name
-      and to == "caption.txt"
+  claim before put_on_air(_, name) {
+    name == total_draft
       and io.Folder.stage returned _
       and last lease.renew returned :held
       and last Stopwatch.elapsed returned now
@@ -147,34 +163,41 @@ fn show(folder: Path, text: Str, stale_at: Duration, watch: Stopwatch) {
       and after io.Folder.stage returned _ { lease.renew called and Stopwatch.elapsed called }
   }
 
-  claim before io.Folder.remove(_, name) { name == draft_name and last lease.renew returned :held }
+  claim before discard(_, name) { name == total_draft and last lease.renew returned :held }
   claim never uses files except [
     files.read,
     lease.renew,
     io.Folder.open_to_edit,
     io.Folder.stage,
-    io.Folder.rename,
-    io.Folder.remove,
+    put_on_air,
+    discard,
   ]
 
   if not renew_lock() { return }
   out = io.Folder.open_to_edit(folder)
   if holds(out, text) { return }
 
-  discard_draft(out)
-  out.stage(file_name, text, at: draft_name)
+  discard(out, total_draft)
+  out.stage(file_name, text, at: total_draft)
 
   // The lock may have been lost during the sync, or the total may have gone stale.
   if not renew_lock() { return }
-  if watch.elapsed() >= stale_at { return discard_draft(out) }
+  if watch.elapsed() >= stale_at { return discard(out, total_draft) }
+  put_on_air(out, total_draft)
+}
 
-  out.rename(draft_name, file_name, durable: false) catch e {
-    discard_draft(out)
+fn put_on_air(out: io.Folder, draft: Str) {
+  claim before io.Folder.rename(_, from, to) { from == draft and to == "caption.txt" }
+  claim before discard(_, name) { name == draft }
+  claim never uses files except [io.Folder.rename, discard]
+
+  out.rename(draft, file_name, durable: false) catch e {
+    discard(out, draft)
     fail e
   }
 }
 
-fn discard_draft(out: io.Folder) { out.remove(draft_name, durable: false) }
+fn discard(out: io.Folder, draft: Str) { out.remove(draft, durable: false) }
 
 // Returns false if another tote has the folder, and fails if it can't be locked for now.
 fn renew_lock() -> Bool {

@@ -1,5 +1,6 @@
 // These tests run the real main on a simulated machine. The scripts in test/ use real processes.
 import exec { Script }
+import file_details
 import io
 import json
 import sim
@@ -1726,5 +1727,18 @@ test "a power cut leaves a whole total in the caption, or the blank from before 
     wait(500ms)
     main_host().edit_disk(disk => disk.restart(each(0..10)))
     expect on_air() is some("$1,200" | "")
+  })
+}
+
+test "a read-only caption that takes a total can also be blanked" {
+  with_sum([quick_run, fails_after(100ms)], () => {
+    write_file("out/caption.txt", "")
+    main_host()
+      .run_function(() => file_details.chmod("out/caption.txt", 0o444) catch e { panic("{e}") })
+    _ = start_fast_tote("--caption")
+    wait(500ms)
+    expect on_air() == "$1"
+    wait(2.6s)
+    expect on_air() == ""
   })
 }
