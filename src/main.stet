@@ -84,6 +84,7 @@ spec fn has_caption() -> Bool {
   any cli.read<Options>(_, _, _, _, _) returned options { options.caption }
 }
 
+claim before publisher.keep_current(_, _, tells_caption) { tells_caption == has_caption() }
 claim before caption.keep_current(_, _) { has_caption() }
 claim before caption.sign_off(_) { has_caption() }
 
@@ -153,7 +154,7 @@ fn serve(folder: Path, options: Options, recipe: Recipe, signals: SignalQueue) -
     log.while_writing(() => {
       _ = tasks.race(
         () => runner.run(signals),
-        () => publisher.keep_current(file, watch),
+        () => publisher.keep_current(file, watch, options.caption),
         () => approval.keep_answering(signals),
         () => if options.caption {
           caption.keep_current(folder, watch)

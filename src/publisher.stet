@@ -79,7 +79,7 @@ pub fn load(file: Path) -> Page? {
 
 // Saves the Display whenever it changes or goes stale, until the task is canceled or another tote
 // has the folder.
-pub fn keep_current(file: Path, watch: Stopwatch) {
+pub fn keep_current(file: Path, watch: Stopwatch, has_caption: Bool) {
   // Each save is of the latest board, as of a new reading of the clock.
   claim before save(_, page) { last Board.page returned made and made == page }
   claim before Board.page(board, now) {
@@ -120,7 +120,7 @@ pub fn keep_current(file: Path, watch: Stopwatch) {
     last lease.renew returned :held and after wait_for_change returned _ { lease.renew called }
   }
 
-  // The caption is told of each board that has been saved, and of no other.
+  // If there's a caption, it's told of each board that has been saved, and of no other.
   claim before Saved.record(board) {
     last save returned none
       and last Board.page(saved, _) returned _
@@ -128,7 +128,7 @@ pub fn keep_current(file: Path, watch: Stopwatch) {
       and after Board.page returned _ { save called }
   }
 
-  claim after save returned none { Saved.record called }
+  claim after save returned none { not has_caption or Saved.record called }
 
   var was_stale = true, is_failing = false
   while not tasks.is_canceled() {
@@ -150,7 +150,7 @@ pub fn keep_current(file: Path, watch: Stopwatch) {
     } else {
       if is_failing { log.line("publishing again") }
       is_failing = false
-      Saved.record(board)
+      if has_caption { Saved.record(board) }
     }
 
     if page.stale and not was_stale { log.line("the total is stale") }
