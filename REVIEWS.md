@@ -1,0 +1,47 @@
+# Reviews
+
+## 2027-01-08, of e5a2651
+
+Two bugs, both in how an attempt is stopped. I found no torn total, dishonest age, overlap, panic or held amount on the air, and nothing wrong with `--caption`.
+
+I ran the built program with real processes, and tried:
+
+- **Input:** the longest durations, odd arguments and environments, near-amounts, a BOM, NULs, CRLF, and 1 MiB of control characters across a restart.
+- **Files:** the folder removed, moved or reached by a link that changes, links and pipes in place of its files, a board that's cut short, a rival tote, and the command or tote itself replaced during a run.
+- **Attempts:** stalls that leave the process group or ignore SIGTERM, leftover processes, `--grace` of 0s and 70s, and pauses across a beat and a timeout.
+- **The log:** closed, full or unread, and on a terminal with Ctrl-C, Ctrl-S and a hangup.
+- **Load:** 80 restarts by SIGKILL, SIGTERM and SIGINT under a reader, and 7,000 launches with no growth in memory or descriptors.
+
+I didn't try a real suspend, change of date, power cut, slow disk or second user.
+
+### Bugs
+
+**1. If an attempt's helper process is killed, a hang freezes the board for as long as it lasts.**
+
+    tote --every 1s --out out sh -c 'if [ -e hang ]; then rm hang; sleep 200; fi; date +%s'
+
+- **Input:** `touch hang` at 1.5 s. At 2.4 s, send SIGKILL to tote's only child, `stet-exec`, as an operator might to end a stuck run.
+- **Right answer:** the `sleep` is stopped, and the board is fresh again within a few beats. By rule 7 in NOTES.md, "a hung attempt that can be killed never freezes the board for good". Only a process that can't be killed is to be waited for.
+- **What it did:** it logged `beat 3: replacing` and `waiting for a process of the attempt that couldn't be stopped`, and launched nothing more. At 90 s the board was stale, with 87 beats missed, and the `sleep` was still there. A plain SIGTERM from me ended it, and the board recovered. `--timeout 5s` made no difference.
+
+test/run.py kills the helper to stand in for a process that can't be killed, but neither README.md nor NOTES.md gives this exception.
+
+**2. Minor: a process that outlives the command doesn't get its `--grace` if a beat comes first.**
+
+    tote --every 1s --grace 2s --out out sh -c '[ -e slow ] && { rm slow; (sleep 1.3; touch finished) & }; date +%s'
+
+- **Input:** `touch slow` at 1.5 s. The run of 2 s prints its total and exits with 0 at once, and leaves 1.3 s of work behind.
+- **Right answer:** `finished` is made at 3.3 s, and that run's total is published. NOTES.md says "A process that outlives the command has `--grace` to finish", and makes no exception for a beat.
+- **What it did:** at 3 s it logged `beat 3: replacing (running for 1s; …)`, ended the process and dropped the total. `finished` was never made. With the default grace, the same happens to a command that exits at 0.9 s and leaves 0.2 s of work.
+
+### For the owner to decide
+
+These follow README.md or NOTES.md, but could hurt a show. I saw each one, with `--every 1s` unless it says otherwise.
+
+1. **A slow command is starved if being replaced makes its next run fail,** as when it leaves a lock file. The failure renews the replacements, so the cap is never reached. `if [ -e busy ]; then rm busy; exit 1; fi; touch busy; sleep 4; rm busy; echo 5` always succeeds if it's left alone. In 60 s it was replaced 15 times, and never published.
+2. **The caption blinks for a healthy command that's a little slow.** With the default `--stale-after`, one that always takes 1.9 s left it blank 45% of the time. This bears on the open question in NOTES.md.
+3. **An old total can stay in the caption, with no end.** It did after SIGKILL, and still did after a restart that was refused for a damaged board.json. It did in a folder that was moved away. It also did after tote gave way to one without `--caption`, while board.json showed a newer total.
+4. **Viewers can see a jump of more than `--max-rise`.** With `--max-rise 100`, runs that each rose by 100, and 5 s of failing saves, board.json and the caption went from 0 to 600 with nothing held.
+5. **A wrong `0` can reach the air.** Three runs in a row confirmed it in place of 50000. After a restart one run was enough, if board.json had been emptied, or its total wasn't an amount.
+6. **Approving an old hold puts nothing in the caption.** An amount that had been held for 3.5 s was logged as approved, but was stale already.
+7. **Recovery can be slow.** With `--every 100ms`, a 10.5 s outage kept the board empty until 19.2 s. With `--max-replacements 0`, a hang was left to run.
