@@ -119,23 +119,31 @@ An attempt that's launched with no replacements left has a time limit instead. T
 
 ## What's proved
 
-The numbers are those of the rules in NOTES.md. The proofs run from the parsed options, the clock's readings and the reports about child processes, to the calls that start and stop a process, log a missed beat and save a page.
+The numbers are those of the rules in NOTES.md. The proofs are about what tote decides, given its options, its clock and what the system tells it. Some gaps apply to all of them:
 
-1. **Whole totals.** Output counts as a total only if it's complete, it's UTF-8 that isn't blank, and the command exited with 0. Each total is offered to the board, and nothing else is, apart from the one that's kept across a restart. Without `--amount`, each is published. The board is only written by an atomic save of a whole page. Gathering the output's pieces, and writing a page as JSON, are only tested.
-2. **Honest ages.** A total is dated from the reading of the clock on which its own attempt was launched. A page calls it fresh only if that was less than `--stale-after` before. Its `age_ms` is that time, rounded up, and `began_at` agrees. Each save is of the latest board and a new reading of the clock, and tote never asks to sleep past the time when a fresh page goes stale. A total that's kept across a restart is stale, and no younger than its page said. That a save comes promptly after a change, every second, and when tote stops, is only tested.
-3. **One at a time.** No attempt is started until the last has been reported as ended, and a pipe that its processes inherit has closed. Each is started as a process tree, after the folder has been locked. That a tree's processes are all gone by then, and that the lock keeps another tote out, are up to the library and the system, and only tested. Both have an exception: a process that can't be killed and has closed that pipe, and the overlap after board.lock is deleted.
-4. **A fixed beat.** The start time is taken once. Whenever tote looks at the clock, it launches a beat exactly if that's in the first half of its period, hasn't been launched or given up, and the last attempt is gone. It never asks to sleep past the next beat. Two launches are always more than half a period apart, by those readings. A pause between a reading and the process's start can bring two real starts closer, so real times are only tested.
-5. **The cap.** Replacements never exceed `--max-replacements`, and their count only starts again when an attempt that wasn't replaced succeeds or fails. That it defaults to 2 is only tested.
-6. **Every beat is accounted for.** Each beat that has closed, up to when the event loop stops, is counted once, as launched or as missed. A process is started for each that's launched, unless the system refuses, and a line is queued for the log for those that are missed. The line's words, and its being written, are only tested.
-7. **Recovery.** Each attempt is started with `--timeout` as its limit if that's set, or else with the limit at the cap if the cap is above 0 and used up, or else with none. The limit at the cap starts at twice `--stale-after`, doubles with each timeout under it, goes back with each total or held amount, and otherwise stays as it is. That an attempt is really stopped at its limit, and that the board then recovers, are only tested.
-8. **Giving way.** The lock is checked after each sleep, before anything is launched or saved. A save only begins if that check found it held, and a launch only if it found no other tote. Once a check has found another, so does every later one. Telling that board.lock has changed, doing so within a second, dropping a save that's under way, and the exit code are only tested.
-9. **Amounts.** With `--amount`, every newly published total is an amount, and the board's amount never falls, or rises by more than `--max-rise`, unless it was confirmed or approved. An amount is published, held, counted and confirmed exactly as described above, by the options on the command line. Output that isn't an amount is a failure, and leaves the total and the hold alone. There's one approval for each signal that's read, and at no other time. A page has the board's amount, hold and count. A new board takes over no hold, and the page that's saved when tote stops has none. Which texts are amounts and what they're worth, that the signal is SIGUSR1 and is read promptly, and the log's lines are only tested.
-10. **Held amounts keep their age.** An amount that's confirmed or approved is dated from the launch of the run that printed it, and goes stale `--stale-after` from then. Holding one doesn't change the total on the board, or its age.
-11. **The caption.** The only text that's put in caption.txt is the total of a board that has been saved in board.json, so never a held amount. It's synced whole first, and only goes in if, after that, the lock is held and its run began less than `--stale-after` before. Anything else that's written there is a blank, also under the lock. Without `--caption`, neither is written. That a fresh total does appear, and promptly, that it goes when it's stale or tote stops, that a deleted file comes back, and the log's lines are only tested.
+- **Timing is only tested.** That includes saving promptly, every second and when tote stops, noticing a signal or a lost lock, and when processes really start and stop.
+- **Reading and writing text is only tested:** the command line, gathering the command's output, the JSON and the log.
+- **Keeping the last total across a restart is only tested.** So is holding an amount that doesn't follow that total.
+- **"The board" is tote's own copy.** Each save is proved to be of the latest one, but board.json falls behind it while saves are slow or failing.
 
-No more of an attempt's output is kept than one byte over `--max-output`, and output that's over it never counts as a total. That it defaults to 1048576 is only tested.
+The rules:
 
-The estimates are told each attempt's length, and whether it gave a total, which a held amount counts as. Given the estimates and the time that the attempt has left, the choice to replace, wait or skip is the one described above, by the `--stale-after` and the cap on the command line. The estimates' arithmetic is only tested, against a model that replays the past runs. An attempt has no time left once it's known to have exited or printed too much, and then gets no verdict. With no success to go on, an attempt is replaced once it's as old as `--stale-after`, less an allowance for its launch that's never over a tenth of a beat or 100 ms. The exact allowance is only tested.
+1. **Whole totals.** Output is a total only if it's complete, it's UTF-8 that isn't blank, it's within `--max-output`, and the command exited with 0. Without `--amount`, every total goes on the board. board.json is only ever replaced whole.
+2. **Honest ages.** A total's age counts from its own attempt's launch, and is rounded up. board.json only calls it fresh if, at `written_at`, that age is under `--stale-after`. A total that's kept across a restart is stale, and no younger than it was.
+3. **One at a time.** No attempt starts until the system says that the last has ended, and the folder is locked before the first. That all of an attempt's processes are gone by then, and that the lock keeps another tote out, are only tested. Attempts can still overlap after board.lock is deleted, or if a process can't be killed and has closed descriptor 4, which tote watches it by.
+4. **A fixed beat.** Beats count from the original start time. A beat is launched when tote finds that it's due, it isn't yet halfway to the next, it hasn't been skipped, and the last attempt is gone. tote never asks to sleep past a beat. Launches are more than half a period apart by its clock, though a pause can bring two real starts closer.
+5. **The cap.** No more than `--max-replacements` attempts are replaced in a row. The count only starts again when an attempt that wasn't replaced succeeds or fails. So a slow command that often fails can still be starved.
+6. **Every beat is accounted for.** Until tote is told to stop, each beat that has gone by is counted once, as launched or as missed. A process is started for each that's launched, unless the system refuses, and each that's missed is passed to the log.
+7. **Time limits.** Each attempt is given the limit that's described above: `--timeout`, the limit at the cap, or none. The limit at the cap starts, doubles and goes back as described. That the attempt is then stopped, and that the board recovers, are only tested. REVIEWS.md has a case where they fail.
+8. **Giving way.** The lock is checked before anything is launched or saved. A save only begins if tote holds it, and no launch or save begins once another tote has been found. Telling that board.lock has changed, dropping a save that's under way, and the exit code are only tested.
+9. **Amounts.** With `--amount`, every new total is an amount, and it's published, held and confirmed exactly as described above. The board's amount never falls, or rises by more than `--max-rise`, unless it was confirmed or approved. When board.json has fallen behind, though, viewers can see several rises as one jump. Each signal approves only what's held when it's read, and no hold outlasts tote. Which texts are amounts, what they're worth, and that the signal is SIGUSR1 are only tested.
+10. **Held amounts keep their age.** An amount that's confirmed or approved is as old as the run that printed it. Holding one doesn't change the board's total, or its age.
+11. **The caption.** tote only puts two things in caption.txt: a blank, or a whole total that has been saved in board.json and is still fresh. So it never shows a held amount. It's only written with `--caption`, and under the lock. That a total does appear, that it goes when it's stale or tote stops, and that a deleted file comes back are only tested.
+
+Two more things are proved:
+
+- **Runaway output.** No more of it is kept than one byte over `--max-output`.
+- **Overruns.** Given the estimates, the choice to replace, wait or skip is the one described above. With no success to go on, an attempt is replaced, within the cap, once it's as old as `--stale-after`, or up to 100 ms sooner to allow for its launch. An attempt that tote knows to have exited is never replaced, but a process that it leaves behind can hide the exit. The estimates' arithmetic is only tested.
 
 ## What's checked at run time
 
@@ -143,7 +151,7 @@ tote panics, and exits, if the clock goes back to before the latest launch, if a
 
 ## What's only tested
 
-Rule 12, that `--caption` changes nothing in board.json and never stops it from being saved, is only tested. Besides what's named above, so are the parsing of the command line, signals, stopping an attempt that prints too much, and catching up after a suspend.
+Rule 12, that `--caption` changes nothing in board.json and never stops it from being saved, is only tested. Besides what's named above, so are the defaults of `--max-replacements` and `--max-output`, signals, stopping an attempt that prints too much, and catching up after a suspend.
 
 - src/main.tests runs the whole program with simulated time, disk faults and kills. One of its tests watches tote from outside while it runs generated commands, and checks the first six rules and the limit at the cap. Others draw what goes wrong before a command settles down, and how and when the lock is lost. Two more compare the board and the caption with a model of the rules for amounts, through drawn runs, approvals and restarts. The caption is also watched on a disk that's slow, full or failing, and through power cuts.
 - src/amount.tests compares the reading of amounts with a model, on every pattern of up to nine digits, commas and points.
