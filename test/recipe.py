@@ -6,7 +6,7 @@ import shutil
 import subprocess
 import sys
 import time
-from datetime import datetime
+from datetime import datetime, timedelta, timezone
 from pathlib import Path
 
 if not shutil.which("jq"):
@@ -48,4 +48,24 @@ def a_killed_totes_total_goes_stale():
         check_display(zone, began + 8, "$500 (stale)")
 
 
+def every_zone_and_season_gives_the_same_answer():
+    months = [(2027, month, 15, 12, 0, 0) for month in range(1, 13)]
+    clock_changes = [(2027, 3, 14, 7), (2027, 3, 28, 1), (2027, 4, 3, 16), (2027, 10, 31, 1)]
+    missing_in_new_york, end_of_year = (2027, 3, 14, 2, 30), (2027, 12, 31, 23, 59, 59)
+    for date in [*months, *clock_changes, missing_in_new_york, end_of_year]:
+        stale_at = datetime(*date, tzinfo=timezone.utc) + timedelta(microseconds=22956)
+        page = {"total": "$500", "stale": False, "stale_at": f"{stale_at:%Y-%m-%dT%H:%M:%S.%fZ}"}
+        board.write_text(json.dumps(page))
+        for zone in [*zones, "Australia/Lord_Howe", "Asia/Kathmandu", "EST5EDT,M3.2.0,M11.1.0"]:
+            check_display(zone, stale_at.timestamp() - 1, "$500")
+            check_display(zone, stale_at.timestamp(), "$500 (stale)")
+
+
+def a_board_with_no_total_is_stale():
+    board.write_text(json.dumps({"total": None, "stale": True, "stale_at": None}))
+    check_display("UTC", time.time(), "- (stale)")
+
+
 a_killed_totes_total_goes_stale()
+every_zone_and_season_gives_the_same_answer()
+a_board_with_no_total_is_stale()
