@@ -34,7 +34,9 @@ board.json is replaced atomically when there's a new total, when that goes stale
 
 The age counts from when the total's run began. `age_ms` and `stale` are as of `written_at`. If tote is killed or paused, or can't write to the disk, the file stops changing, so a display should also treat the total as stale once `stale_at` has passed:
 
-    jq -r 'if .stale or now >= (.stale_at[:19] + "Z" | fromdate) then "\(.total // "-") (stale)" else .total end' /tmp/telethon/board.json
+    jq -r 'if .stale or (now | todate) >= .stale_at[:19] then "\(.total // "-") (stale)" else .total end' /tmp/telethon/board.json
+
+The dates are in UTC. This compares them as text, to the second, because jq 1.6's `fromdate` is an hour out in some time zones.
 
 ## A caption
 
