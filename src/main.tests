@@ -1742,3 +1742,36 @@ test "a read-only caption that takes a total can also be blanked" {
     expect on_air() == ""
   })
 }
+
+// Run n prints n, counting from 1.
+fn counting(runs: Size) -> List<Script> { List.filled_by(runs, run => prints("{run + 1}", 100ms)) }
+
+// Returns at the first launch, which comes after the folder has been synced.
+fn start_on_slow_disk(sync_time: Duration, options: Str) -> HostProcess {
+  set_disk_fault(:slow(sync_time))
+  tote = start_fast_tote(options)
+  while Exec.calls.is_empty() { wait(10ms) }
+  tote
+}
+
+test "with syncs of 0.7 s, each total is in the caption within 0.2 s of board.json, and no sooner" {
+  with_sum(counting(9), () => {
+    tote = start_on_slow_disk(700ms, "--caption")
+    var published = "", since = 0s, totals = 0
+    for tick in 1..=800 {
+      wait(10ms)
+      if read_file("out/board.json") is not none
+          and page().total is some(total)
+          and total != published {
+        published = total
+        since = 10ms * tick
+        totals += 1
+      }
+
+      expect (on_air()?.to_int() else 0) <= (published.to_int() else 0)
+      if 10ms * tick - since >= 200ms { expect on_air() == published }
+    }
+
+    expect totals == 5 and tote.stderr() == ""
+  })
+}
