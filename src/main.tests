@@ -5,8 +5,8 @@ import io
 import json
 import sim
 import server/scenarios {
-  CommandResult, HostProcess, becomes_true, consistently, main_host, move_clock, read_file,
-  remove_file, run_command, set_disk_fault, start_command, wait, write_file,
+  CommandResult, DiskFault, HostProcess, becomes_true, consistently, main_host, move_clock,
+  read_file, remove_file, run_command, set_disk_fault, start_command, wait, write_file,
 }
 import unix { SignalKind }
 import ./board { Page }
@@ -1773,5 +1773,43 @@ test "with syncs of 0.7 s, each total is in the caption within 0.2 s of board.js
     }
 
     expect totals == 5 and tote.stderr() == ""
+  })
+}
+
+// What a reader of board.json would put on the air.
+fn fresh_total() -> Text {
+  if read_file("out/board.json") is none { return "" }
+  Page { total: some(total), stale_at: some(stale_at), .. } = page() else return ""
+  if Clock.now() < stale_at { total } else { "" }
+}
+
+// What the disk's syncs do for a while.
+type Spell = slow(Tenths) | failing_after(Cap)
+type Spells = List<Spell> where 1 <= it.size <= 3
+
+test "whatever the syncs do, the caption keeps up with the fresh total in board.json" (
+  spells: Spells,
+  lifetime: Halves,
+) {
+  with_sum(counting(13), () => {
+    tote = start_fast_tote("--caption --stale-after {0.5s * lifetime}")
+    wait(25ms)
+    var was_right = true
+    for spell in spells {
+      fault: DiskFault = match spell {
+        :slow(tenths) => :slow(100ms * tenths)
+        :failing_after(syncs) => :error_after(syncs)
+      }
+
+      set_disk_fault(fault, optional: true)
+      for _ in 0..80 {
+        wait(50ms)
+        is_right = on_air() == fresh_total()
+        expect is_right or was_right
+        was_right = is_right
+      }
+    }
+
+    expect not tote.stderr().contains("missed")
   })
 }
