@@ -1,7 +1,7 @@
 # Notes
 
 ## Open questions
-- **Is a blank caption right for a stale total?** The caption's ticket asks for the board's total as it was printed, and doesn't mention stale ones. Bare text would pass an old total off as current, against rule 2. So the caption is blank while the total is stale, which includes after tote stops, and after a restart until there's a new total. Adding a mark such as "(stale)" would keep the rule too, but would put tote's own words on the air.
+None.
 
 ## Rules that must always hold
 1. The board never shows half a total, or one from an attempt that failed or was cut off.
@@ -16,6 +16,8 @@
 10. Holding, confirming or approving never makes a total look younger than it is.
 11. The caption never shows a total that tote hasn't published, such as an amount that's still held.
 12. `--caption` changes nothing in board.json, and a caption that can't be written never stops that from being saved.
+13. The caption is blank while the total is stale.
+14. A slow sync never keeps a fresh, published total out of the caption. A total is published once a reader can see it in board.json.
 
 ## Other rules
 - Beats count from 0, which is launched at once. The counts on the board start again with each run of tote.
@@ -46,7 +48,7 @@
 - The amount of a total that's kept across a restart is read from its text, whatever `amount_cents` said.
 - SIGUSR1 is dealt with before any run that tote hasn't yet seen to end, as after a pause. One that comes while tote is waiting for the folder finds nothing held, and one that comes while it's stopping is ignored.
 - Each amount is compared with the last that was published, even if that hasn't been saved yet. So when saves are slow or failing, board.json can rise by several steps of `--max-rise` at once.
-- A total only reaches the caption once it has been saved in board.json. So while saves are slow or failing, the caption keeps the last saved total, and still goes blank when that goes stale.
+- While saves are slow or failing, the caption keeps the total that's in board.json, and still goes blank when that goes stale. A total that a reader can see there counts even if the folder then fails to sync.
 - caption.txt is checked twice a second, and only written if it's wrong, so anything else that's put in it soon goes. If it's a link, it counts as a file that can't be written. If it's only read-only, it's replaced.
-- A total is synced as .caption.txt.new before it becomes caption.txt, so a disk that's slow to sync delays it, even when it's being put back. That doesn't delay a blank, except when tote is stopped during that sync.
+- A caption that fails to sync stays on the air, and that isn't logged.
 - caption.txt is only written under the lock. A tote that doesn't start, can't lock the folder again or has given way leaves it as it is.

@@ -61,7 +61,8 @@ If caption.txt is deleted, it's back within a second. If it can't be written, th
 The caption has its limits:
 
 - **It can only go blank if tote can write it.** If tote is killed or paused, the power fails, or the file or the folder's lock is out of its reach, the last total can stay on the air. A restart clears it.
-- **It follows board.json.** While that can't be saved, the caption gets no new total. A disk that's slow to sync delays each total by about two syncs more than in board.json, and a deleted caption's return by one.
+- **It follows board.json.** While that can't be saved, the caption gets no new total. However slow the disk is to sync, a total that a reader can see in board.json is in the caption within 0.2 s, if it's still fresh.
+- **A power cut can garble it.** To be that prompt, each caption goes on the air first, and is synced afterward. If the power fails in between, the file may come back empty, cut short, filled with zeros, or with a total that board.json has lost, until a restart clears it. On a slow disk, that can be most of the time. board.json is always whole.
 
 ## Doubtful amounts
 

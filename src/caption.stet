@@ -8,15 +8,13 @@ import ./log
 import ./stopwatch { Stopwatch }
 
 const file_name = "caption.txt"
-
-// These differ, since a blank can be written while a total waits for the disk.
-const total_draft = ".caption.txt.new"
-const blank_draft = ".caption.txt.blank"
+const draft_name = ".caption.txt.new"
 
 // The file is checked at least this often, so one that's deleted is back well within a second.
 const heartbeat = 500ms
 
 const changed = tasks.Notify.new()
+const written = tasks.Notify.new()
 
 pub shared port Saved = Snapshot { record, collect, has_new_total }
 
@@ -74,11 +72,7 @@ pub fn keep_current(folder: Path, watch: Stopwatch) {
     text = board?.caption(now) else ""
     stale_at = now + (board?.time_to_stale(now) else forever)
     {
-      tasks.cancel_when(
-        () => if text.is_empty() { blank(folder) } else { show(folder, text, stale_at, watch) },
-        () => blank_after(folder, fresh_until - now),
-      )
-
+      if text.is_empty() { blank(folder) } else { show(folder, text, stale_at, watch) }
       if is_failing { log.line("writing caption.txt again") }
       is_failing = false
       fresh_until = stale_at
@@ -103,14 +97,22 @@ pub fn keep_current(folder: Path, watch: Stopwatch) {
 
 fn wait_for_change(time: Duration) { _ = changed.wait_until(time, () => Saved.has_new_total()) }
 
-// Takes the old total off the air on time, while the new one waits for the disk. It doesn't return
-// until it's canceled, so that the new one isn't given up.
-fn blank_after(folder: Path, time: Duration) {
-  if tasks.sleep(time) is :woke {
-    blank(folder) catch _ {}
+// Syncs each caption once it's on the air, until the task is canceled. That has a task of its own,
+// so that the next caption never waits for it.
+pub fn keep_synced(folder: Path) {
+  var wake = written.wait()
+  while wake is :woke {
+    wake = written.watch(writes => {
+      sync(folder) catch _ {}  // Viewers have the caption, and board.json reports a failing disk.
+      writes.wait()
+    })
   }
+}
 
-  _ = tasks.sleep(forever)
+fn sync(folder: Path) {
+  claim never uses files except [io.Folder.open_to_edit, io.Folder.sync]
+
+  io.Folder.open_to_edit(folder).sync(file_name)
 }
 
 // Blanks the caption, since nobody will be there to do it when the total goes stale.
@@ -118,15 +120,14 @@ pub fn sign_off(folder: Path) {
   tasks.uncanceled(5s, () => blank(folder)) catch e { log.line("can't blank caption.txt: {e}") }
 }
 
-// A blank can't be garbled, so it doesn't wait for a sync. It's still staged, since a save refuses
-// a read-only file that a total would replace.
+// A blank is staged as a total is, since a save refuses a read-only file.
 fn blank(folder: Path) {
   claim before io.Folder.stage(_, _, bytes, name) {
-    name == blank_draft and bytes.is_empty() and last lease.renew returned :held
+    name == draft_name and bytes.is_empty() and last lease.renew returned :held
   }
 
-  claim before put_on_air(_, name) { name == blank_draft and io.Folder.stage returned _ }
-  claim before discard(_, name) { name == blank_draft and last lease.renew returned :held }
+  claim before put_on_air(_) { io.Folder.stage returned _ }
+  claim before discard(_) { last lease.renew returned :held }
   claim never uses files except [
     files.read,
     lease.renew,
@@ -142,28 +143,26 @@ fn blank(folder: Path) {
   out = io.Folder.open_to_edit(folder)
   if holds(out, "") { return }
 
-  discard(out, blank_draft)
-  out.stage(file_name, "", at: blank_draft, durable: false)
-  put_on_air(out, blank_draft)
+  discard(out)
+  out.stage(file_name, "", at: draft_name, durable: false)
+  put_on_air(out)
 }
 
-// A total is synced under another name first, or a power cut could garble it.
 fn show(folder: Path, text: Str, stale_at: Duration, watch: Stopwatch) {
-  claim before io.Folder.stage(_, _, bytes, name, _, durable) {
-    name == total_draft and bytes == text.bytes and durable and last lease.renew returned :held
+  claim before io.Folder.stage(_, _, bytes, name) {
+    name == draft_name and bytes == text.bytes and last lease.renew returned :held
   }
 
-  // Only a whole draft goes on the air, and only if it's fresh and the lock is held after its sync.
-  claim before put_on_air(_, name) {
-    name == total_draft
-      and io.Folder.stage returned _
+  // Only a whole draft goes on the air, and only if it's fresh and the lock is held by then.
+  claim before put_on_air(_) {
+    io.Folder.stage returned _
       and last lease.renew returned :held
       and last Stopwatch.elapsed returned now
       and now < stale_at
       and after io.Folder.stage returned _ { lease.renew called and Stopwatch.elapsed called }
   }
 
-  claim before discard(_, name) { name == total_draft and last lease.renew returned :held }
+  claim before discard(_) { last lease.renew returned :held }
   claim never uses files except [
     files.read,
     lease.renew,
@@ -177,27 +176,28 @@ fn show(folder: Path, text: Str, stale_at: Duration, watch: Stopwatch) {
   out = io.Folder.open_to_edit(folder)
   if holds(out, text) { return }
 
-  discard(out, total_draft)
-  out.stage(file_name, text, at: total_draft)
+  discard(out)
+  out.stage(file_name, text, at: draft_name, durable: false)
 
-  // The lock may have been lost during the sync, or the total may have gone stale.
+  // The lock may have been lost during a slow write, or the total may have gone stale.
   if not renew_lock() { return }
-  if watch.elapsed() >= stale_at { return discard(out, total_draft) }
-  put_on_air(out, total_draft)
+  if watch.elapsed() >= stale_at { return discard(out) }
+  put_on_air(out)
 }
 
-fn put_on_air(out: io.Folder, draft: Str) {
-  claim before io.Folder.rename(_, from, to) { from == draft and to == "caption.txt" }
-  claim before discard(_, name) { name == draft }
+fn put_on_air(out: io.Folder) {
+  claim before io.Folder.rename(_, from, to) { from == draft_name and to == "caption.txt" }
   claim never uses files except [io.Folder.rename, discard]
 
-  out.rename(draft, file_name, durable: false) catch e {
-    discard(out, draft)
+  out.rename(draft_name, file_name, durable: false) catch e {
+    discard(out)
     fail e
   }
+
+  written.wake_all()
 }
 
-fn discard(out: io.Folder, draft: Str) { out.remove(draft, durable: false) }
+fn discard(out: io.Folder) { out.remove(draft_name, durable: false) }
 
 // Returns false if another tote has the folder, and fails if it can't be locked for now.
 fn renew_lock() -> Bool {

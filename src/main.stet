@@ -69,8 +69,10 @@ claim never uses files except [
   FileControl.flock,
   exec.start,
   publisher.save,
+  publisher.sync_folder,
   caption.show,
   caption.blank,
+  caption.sync,
 ]
 
 claim never uses publisher.save except [publisher.keep_current, publisher.sign_off]
@@ -157,7 +159,10 @@ fn serve(folder: Path, options: Options, recipe: Recipe, signals: SignalQueue) -
         () => publisher.keep_current(file, watch, options.caption),
         () => approval.keep_answering(signals),
         () => if options.caption {
-          caption.keep_current(folder, watch)
+          tasks.cancel_when(
+            () => caption.keep_current(folder, watch),
+            () => caption.keep_synced(folder),
+          )
           caption.sign_off(folder)  // This is inside the race, so it doesn't wait for a slow sync.
         } else {
           _ = tasks.sleep(forever)

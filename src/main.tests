@@ -5,8 +5,8 @@ import io
 import json
 import sim
 import server/scenarios {
-  CommandResult, DiskFault, HostProcess, becomes_true, consistently, main_host, move_clock,
-  read_file, remove_file, run_command, set_disk_fault, start_command, wait, write_file,
+  CommandResult, DiskFault, HostProcess, becomes_true, consistently, current_failure, main_host,
+  move_clock, read_file, remove_file, run_command, set_disk_fault, start_command, wait, write_file,
 }
 import unix { SignalKind }
 import ./board { Page }
@@ -1705,23 +1705,29 @@ test "--caption changes nothing in board.json, whether or not it can be written"
   })
 }
 
-test "whatever fails, the caption is a whole total that's on the board, or blank" {
+test "whatever fails but the power, the caption is a whole total that's on the board, or blank" {
   halves = Script { steps: [:stdout("$1,"), :sleep(500ms), :stdout("200")] }
   with_sum([halves, prints("$5", 100ms)], () => {
     simulate(() => {
       tote = start_fast_tote("--caption --amount --confirm 1000")
       for _ in 0..5 {
         wait(300ms)
+        if current_failure() is some(:power_loss(_)) { break }
         expect (on_air() else "") == "" or on_air() == page().total
       }
 
       tote.signal(:term)
       _ = tote.wait_for_exit(1m)
     })
+
+    // A restart clears whatever a power cut left.
+    _ = start_fast_tote("--caption")
+    wait(50ms)
+    expect on_air() == ""
   })
 }
 
-test "a power cut leaves a whole total in the caption, or the blank from before it" {
+test "once it's synced, a power cut leaves a whole total in the caption, or the blank from before it" {
   with_sum([prints("$1,200", 100ms)], () => {
     _ = start_fast_tote("--caption")
     wait(500ms)
@@ -1811,5 +1817,14 @@ test "whatever the syncs do, the caption keeps up with the fresh total in board.
     }
 
     expect not tote.stderr().contains("missed")
+  })
+}
+
+test "a disk that can't sync a folder still takes the board" {
+  with_sum([quick_run], () => {
+    main_host().edit_disk(disk => { disk.can_sync_folders = false })
+    tote = start_fast_tote()
+    wait(500ms)
+    expect page().total == "$1" and tote.stderr() == ""
   })
 }

@@ -1,12 +1,13 @@
 // Keeps board.json up to date. It has a task of its own, so that a slow sync doesn't delay a beat.
 import error
+import file_changes { Writer, save_by_writer }
 import io
 import json
 import tasks
 import ./beats { Elapsed }
 import ./board { Approval, Board, Counts, Page, Ruling }
 import ./caption { Saved }
-import ./lease
+import ./lease { Lease }
 import ./log
 import ./report
 import ./stopwatch { Stopwatch }
@@ -130,6 +131,12 @@ pub fn keep_current(file: Path, watch: Stopwatch, has_caption: Bool) {
 
   claim after save returned none { not has_caption or Saved.record called }
 
+  // Each save is then synced, and the caption doesn't wait for that.
+  claim after save returned none { sync_folder called }
+  claim before sync_folder {
+    after save returned none { not has_caption or Saved.record called }
+  }
+
   var was_stale = true, is_failing = false
   while not tasks.is_canceled() {
     standing = lease.renew()
@@ -137,7 +144,10 @@ pub fn keep_current(file: Path, watch: Stopwatch, has_caption: Bool) {
     now = watch.now()
     page = board.page(now)
     failure = match standing {
-      :held => save(file, page)
+      :held => save(file, page) else {
+        if has_caption { Saved.record(board) }
+        sync_folder()
+      }
       :unavailable(cause) => some(cause)
       :lost => return
     }
@@ -150,7 +160,6 @@ pub fn keep_current(file: Path, watch: Stopwatch, has_caption: Bool) {
     } else {
       if is_failing { log.line("publishing again") }
       is_failing = false
-      if has_caption { Saved.record(board) }
     }
 
     if page.stale and not was_stale { log.line("the total is stale") }
@@ -169,6 +178,7 @@ fn wait_for_change(time: Duration) { _ = changed.wait_until(time, () => Display.
 pub fn sign_off(file: Path, watch: Stopwatch) {
   claim (save called) == (lease.renew returned :held)
   claim lease.renew called
+  claim after save returned none { sync_folder called }
   claim before save(_, page) { last lease.renew returned :held and page.stale }
   claim before save(_, page) { page.held is none and page.held_runs == 0 }
 
@@ -189,7 +199,7 @@ pub fn sign_off(file: Path, watch: Stopwatch) {
   if board.held is some(hold) { report.dropped(hold.amount) }
   board.retire(now.elapsed)
   failure = match standing {
-    :held => tasks.uncanceled(5s, () => save(file, board.page(now)))
+    :held => tasks.uncanceled(5s, () => save(file, board.page(now)) else sync_folder())
     :unavailable(cause) => some(cause)
     :lost => return
   }
@@ -197,15 +207,38 @@ pub fn sign_off(file: Path, watch: Stopwatch) {
   if failure is some(cause) { log.line("can't mark the total as stale: {cause}") }
 }
 
-// Returns the error, if there was one.
+// Returns as soon as a reader can see the page, or else returns the error. Until `sync_folder`, a
+// power cut may bring back the page before.
 fn save(file: Path, page: Page) -> io.Error? {
-  claim before io.save(_, bytes, durable) {
-    durable and any Page.encode(encoded) returned text { encoded == page and bytes == text.bytes }
+  claim before write_draft(_, written) { written == page }
+  claim never uses files except [save_by_writer, write_draft]
+  claim (result is none) == (save_by_writer returned _)
+
+  save_by_writer(file, durable: false, draft => write_draft(edit draft, page)) catch e { return e }
+  none
+}
+
+fn write_draft(edit draft: Writer, page: Page) {
+  claim before Writer.add(_, bytes) {
+    any Page.encode(encoded) returned text { encoded == page and bytes == text.bytes }
   }
 
-  claim never uses files except [io.save]
-  claim (result is none) == (io.save returned _)
+  // The whole page is on the disk before it's given its name, so a power cut can't tear it.
+  claim before Writer.sync(_) { Writer.add returned _ }
+  claim if succeeds { Writer.add.calls.size == 1 and Writer.sync returned _ }
+  claim never uses files except [Writer.add, Writer.sync]
 
-  io.save(file, page.encode()) catch e { return e }
+  draft.add(page.encode())
+  draft.sync()
+}
+
+// Returns the error, if there was one. A folder that tote may write but not read can't be synced.
+fn sync_folder() -> io.Error? {
+  claim io.sync called
+
+  io.sync(Lease.path()) catch e {
+    return if e.reason is :denied { none } else { e }
+  }
+
   none
 }
