@@ -1828,3 +1828,23 @@ test "a disk that can't sync a folder still takes the board" {
     expect page().total == "$1" and tote.stderr() == ""
   })
 }
+
+test "a slow command gets through, even if being replaced makes its next run fail" {
+  slow = prints("5", 1.7s)
+  finds_lock_file = Script { code: 1 }
+  with_sum([slow, finds_lock_file, slow, finds_lock_file, slow], () => {
+    tote = start_fast_tote("--stale-after 1s")
+    wait(5.9s)
+    expect replaced_beats(tote.stderr()) == [1, 3] and tote.stderr().count("exited with 1") == 2
+    expect page() is Page { total: some("5"), stale: true, age_ms: some(1700..=1900), .. }
+  })
+}
+
+test "output that isn't an amount doesn't let another hang be replaced" {
+  with_sum(hangs(2) + printing(["oops"]) + hangs(1) + printing(["$500"]), () => {
+    tote = start_fast_tote("--stale-after 1s --amount")
+    expect watch_launches(5.5s) == [0s, 1s, 2s, 3s, 5s]
+    expect replaced_beats(tote.stderr()) == [1, 2] and tote.stderr().contains("timed out after 2s")
+    expect page() is Page { total: some("$500"), stale: false, .. }
+  })
+}
