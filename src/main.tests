@@ -1848,3 +1848,35 @@ test "output that isn't an amount doesn't let another hang be replaced" {
     expect page() is Page { total: some("$500"), stale: false, .. }
   })
 }
+
+// Every way for a run to give no total, under `--amount --max-output 8`.
+type Dud = hangs | errs | is_blank | garbles | floods | cannot_start
+
+fn Dud.script(self) -> Script {
+  match self {
+    :hangs => stalls()
+    :errs => fails_after(100ms)
+    :is_blank => prints("", 100ms)
+    :garbles => prints("oops", 100ms)
+    :floods => prints("$1,000,000", 100ms)
+    :cannot_start => Script { runnable: false }
+  }
+}
+
+test "whatever comes between hangs, no more than the cap are replaced until there's a total" (
+  duds: [Dud; 3],
+  cap: Cap,
+) {
+  with_sum(duds.flat_map(dud => hangs(1) + [dud.script()]) + [prints("$5", 1.7s)], () => {
+    tote = start_fast_tote(
+      "--amount --max-output 8 --stale-after 1s --timeout 2s --max-replacements {cap}"
+    )
+    wait(50ms)
+    for _ in 0..200 {
+      if page().total is not none { break }
+      wait(100ms)
+    }
+
+    expect replaced_beats(tote.stderr()).size == cap and page().total == "$5"
+  })
+}

@@ -189,6 +189,9 @@ fn Runner.finish(edit self, outcome: Outcome) {
       old @schedule.replacements
     }
 
+  // A slow command can't be starved: no replacement is given back until the board has had a total.
+  claim @schedule.replacements >= old @schedule.replacements or has_done_its_job()
+
   // The limit at the cap goes by how the attempt really ended.
   claim Schedule.finish.calls.size == 1
   claim before Schedule.finish(_, _, ending) {
