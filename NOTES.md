@@ -8,7 +8,7 @@ None.
 2. A total is never passed off as younger than it is. Its age counts from when its run began, and an old one is marked stale.
 3. Two attempts never run at once.
 4. The beat never drifts from the original start time, and a stall is never followed by a burst of launches.
-5. A slow command isn't starved: attempts are never replaced more times in a row than the cap.
+5. A slow command isn't starved: no more than `--max-replacements` attempts are replaced without a new total or a held amount in between.
 6. Every beat is either launched or reported as missed.
 7. With the default options, a hung attempt that can be killed never freezes the board for good, and a command that always succeeds within some fixed time is published in the end.
 8. A tote that has found another in its folder launches and writes nothing more.
@@ -28,7 +28,8 @@ None.
 - An attempt fails if it exits with anything but 0, prints nothing, prints what isn't UTF-8, or asks for the terminal. The last total stays up, and there's no retry before the next beat.
 - A process that outlives the command has `--grace` to finish. Then it's killed, and the attempt fails.
 - A process that can't be killed, as under sudo or on a dead mount, is reported and waited for, even past a time limit. The beats meanwhile are missed, and get no verdict. tote sees it by a pipe that it inherits as descriptor 4, so one that has closed that is given up on within about 10 s.
-- An attempt that succeeds or fails renews the allowance of replacements, unless it was already being replaced. One that times out neither uses nor renews it, even if it prints too much as it stops.
+- Neither an approval nor an attempt that was already being replaced renews the allowance of replacements.
+- An attempt that reaches its time limit has timed out, even if it prints too much as it stops.
 - Reaching the limit at the cap is a timeout like any other, and its line in the log gives the limit.
 - With no success among the last 20 attempts, an attempt is replaced on the first beat when it's as old as `--stale-after`. For this alone, a launch counts from its beat if it came within both a tenth of a beat and 100 ms of it.
 - Beats and ages ignore changes to the date, and count the time that the machine is suspended. tote catches up within a second of waking.
@@ -42,7 +43,7 @@ None.
 - A save that fails is reported once, and tried again at least every second.
 - If nobody reads standard error, up to 1 MiB of the log is held back. Further lines are dropped, and counted. When tote stops, a reader that's behind has a second to catch up.
 - Leading zeros count toward an amount's 13 digits. `--max-rise` is written as any amount is, and may be 0.
-- Output that isn't an amount is a failure like any other: it renews the replacements, and leaves the limit at the cap as it was. The log doesn't repeat that output.
+- Output that isn't an amount is a failure like any other: it leaves the replacements and the limit at the cap as they were. The log doesn't repeat that output.
 - The run that reaches `--confirm` is logged as confirmed, and not as held. So with `--confirm 1`, each fall or jump is logged as confirmed.
 - A held amount that gives way to another is still the same hold, so that isn't logged as dropped.
 - The amount of a total that's kept across a restart is read from its text, whatever `amount_cents` said.

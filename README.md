@@ -13,7 +13,7 @@ It runs until it gets Ctrl-C, SIGTERM or SIGHUP. It exits with 2 for a wrong com
 | `--every DURATION` | The time between beats, at least 1ms | required |
 | `--out FOLDER` | Where to keep board.json, board.lock and any caption.txt | required |
 | `--stale-after DURATION` | The age at which a total is stale | three beats |
-| `--max-replacements N` | How many attempts in a row may be replaced | 2 |
+| `--max-replacements N` | How many attempts may be replaced between totals | 2 |
 | `--grace DURATION` | The time from SIGTERM to SIGKILL | a quarter beat, up to 1s |
 | `--timeout DURATION` | Give up on any attempt that runs this long | none, but for the limit at the cap |
 | `--max-output BYTES` | Fail an attempt that prints more than this | 1048576 |
@@ -118,6 +118,8 @@ Each decision and each missed beat is reported on standard error:
     tote: beat 2: replacing (running for 2s; about 1.99s to go, or 10ms to start over)
     tote: missed beats 7 to 9
 
+Each replacement uses up one of `--max-replacements`, and only a new total or a held amount renews them. A failure or a timeout does neither.
+
 An attempt that's launched with no replacements left has a time limit instead. That starts at twice `--stale-after`, and doubles each time an attempt reaches it, with no ceiling, so a slow command still gets through. Only a new total or a held amount puts it back. So **recovery from an outage can take about as long as the outage did.** With `--timeout`, only that applies, and it never doubles. With `--max-replacements 0` there's no such limit, and without `--timeout` a hang is then left to run.
 
 ## What's proved
@@ -135,7 +137,7 @@ The rules:
 2. **Honest ages.** A total's age counts from its own attempt's launch, and is rounded up. board.json only calls it fresh if, at `written_at`, that age is under `--stale-after`. A total that's kept across a restart is stale, and no younger than it was.
 3. **One at a time.** No attempt starts until the system says that the last has ended, and the folder is locked before the first. That all of an attempt's processes are gone by then, and that the lock keeps another tote out, are only tested. Attempts can still overlap after board.lock is deleted, or if a process can't be killed and has closed descriptor 4, which tote watches it by.
 4. **A fixed beat.** Beats count from the original start time. A beat is launched when tote finds that it's due, it isn't yet halfway to the next, it hasn't been skipped, and the last attempt is gone. tote never asks to sleep past a beat. Launches are more than half a period apart by its clock, though a pause can bring two real starts closer.
-5. **The cap.** No more than `--max-replacements` attempts are replaced in a row. The count only starts again when an attempt that wasn't replaced succeeds or fails. So a slow command that often fails can still be starved.
+5. **The cap.** No more than `--max-replacements` attempts are replaced without a new total or a held amount in between.
 6. **Every beat is accounted for.** Until tote is told to stop, each beat that has gone by is counted once, as launched or as missed. A process is started for each that's launched, unless the system refuses, and each that's missed is passed to the log.
 7. **Time limits.** Each attempt is given the limit that's described above: `--timeout`, the limit at the cap, or none. The limit at the cap starts, doubles and goes back as described. That the attempt is then stopped, and that the board recovers, are only tested. REVIEWS.md has a case where they fail.
 8. **Giving way.** The lock is checked before anything is launched or saved. A save only begins if tote holds it, and no launch or save begins once another tote has been found. Telling that board.lock has changed, dropping a save that's under way, and the exit code are only tested.

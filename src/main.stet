@@ -26,7 +26,7 @@ data Options {
   period: Period,  // the time between beats, such as 5s
   out: cli.File,  // the folder to keep board.json in
   stale_after: Lifetime?,  // the age at which a total is stale (default: three beats)
-  max_replacements: Size = 2,  // how many attempts in a row may be replaced
+  max_replacements: Size = 2,  // how many attempts may be replaced between totals
   grace: Grace?,  // the time from SIGTERM to SIGKILL (default: a quarter beat, up to 1s)
   timeout: Timeout?,  // give up on any attempt that runs this long (default: only at the cap)
   max_output: Size = 1_048_576,  // fail an attempt that prints more bytes than this

@@ -330,12 +330,21 @@ test "a quick failure doesn't pass for a quick total" {
   })
 }
 
-test "an attempt that succeeds or fails renews the allowance of replacements" {
-  between = each(prints("$3", 1s), fails_after(1s), prints("", 1s), Script { runnable: false })
+test "a new total or a held amount renews the allowance of replacements" {
+  between = prints(each("$3", "$0"), 1s)
   with_sum([prints("$1", 1s), stalls(), between, stalls(), prints("$5", 1s)], () => {
-    tote = start_tote("--max-replacements 1")
+    tote = start_tote("--max-replacements 1 {each("", "--amount")}")
     wait(42s)
     expect tote.stderr().count("replacing") == 2 and page().total == "$5"
+  })
+}
+
+test "a failure neither uses nor renews the allowance of replacements" {
+  between = each(fails_after(1s), prints("", 1s), Script { runnable: false })
+  with_sum([prints("$1", 1s), stalls(), between, stalls()], () => {
+    tote = start_tote()
+    wait(2m)
+    expect replaced_beats(tote.stderr()) == [2, 4]
   })
 }
 
@@ -462,8 +471,8 @@ fn check_rules(first_runs: [Run], cap: Cap, lifetime: Duration) {
       }
 
       if ends_at is some(end) and end <= now {
-        if not is_cut_off { in_a_row = 0 }
         if not is_cut_off and runs[latest].succeeds {
+          in_a_row = 0
           shown = latest
           limit = lifetime * 2
         }
@@ -704,12 +713,12 @@ test "the limit at the cap doubles when it's reached, and a total puts it back" 
   })
 }
 
-test "a failure renews the replacements, and leaves the limit at the cap as it was" {
+test "a failure leaves the replacements and the limit at the cap as they were" {
   with_sum(
     [quick_run, quick_run][..] + hangs(3) + [fails_after(100ms)] + hangs(3) + [quick_run],
     () => {
       _ = start_fast_tote()
-      expect watch_launches(25s) == [0s, 1s, 2s, 3s, 4s, 10s, 11s, 12s, 13s, 25s]
+      expect watch_launches(95s) == [0s, 1s, 2s, 3s, 4s, 10s, 11s, 23s, 47s, 95s]
     },
   )
 }
@@ -1036,10 +1045,10 @@ fn between_outages(total: Str) -> List<Script> {
   printing(["$500", "$500"]) + hangs(4) + printing([total]) + hangs(3) + printing(["$400"])
 }
 
-test "output that isn't an amount renews the replacements, and leaves the limit at the cap" {
+test "output that isn't an amount leaves the replacements and the limit at the cap" {
   with_sum(between_outages("oops"), () => {
     _ = start_fast_tote("--amount")
-    expect watch_launches(49s) == [0s, 1s, 2s, 3s, 4s, 10s, 22s, 23s, 24s, 25s, 49s]
+    expect watch_launches(49s) == [0s, 1s, 2s, 3s, 4s, 10s, 22s, 23s, 47s]
   })
 }
 

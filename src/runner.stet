@@ -181,9 +181,9 @@ fn Runner.finish(edit self, outcome: Outcome) {
   claim History.record.calls.size == 1
   claim before History.record(_, _, gave_total) { gave_total == has_done_its_job() }
 
-  // The allowance is renewed by an attempt that succeeds or fails by itself, and by no other.
+  // The allowance is renewed by an attempt that gives a total or a held amount, and by no other.
   claim @schedule.replacements
-    == if old @schedule.attempt is :running and outcome is :total(_) | :failed(_) {
+    == if old @schedule.attempt is :running and has_done_its_job() {
       0
     } else {
       old @schedule.replacements

@@ -31,7 +31,7 @@ pub type Schedule {
   pub readonly rules: Rules,
   pub readonly beats: Beats,
   pub readonly attempt: Attempt = :absent,
-  // How many attempts have been replaced since one last ended by itself.
+  // How many attempts have been replaced since one last succeeded.
   pub readonly replacements: Size = 0,
   // The time limit for an attempt that's launched with no replacements left.
   pub readonly cap_limit: Duration,
@@ -144,11 +144,7 @@ pub fn Schedule.finish(edit self, now: Elapsed, ending: Ending) {
   require @attempt is not :absent
   claim @attempt is :absent and @beats == old @beats
   claim @replacements
-    == if old @attempt is :running and ending is :succeeded | :failed {
-      0
-    } else {
-      old @replacements
-    }
+    == if old @attempt is :running and ending is :succeeded { 0 } else { old @replacements }
 
   // The limit at the cap doubles each time that it's reached, and only a total puts it back.
   claim @cap_limit
@@ -170,9 +166,9 @@ pub fn Schedule.finish(edit self, now: Elapsed, ending: Ending) {
   if ending is :succeeded { @cap_limit = @rules.lifetime * 2 }
   if ending is :timed_out and @has_cap_limit() { @cap_limit *= 2 }
 
-  // A replaced attempt can still fail as it stops, as by printing too much. If that renewed the
+  // Being replaced can make a command fail, as it stops or on its next run. If that renewed the
   // allowance, such a command could be replaced forever.
-  if @attempt is :running and ending is :succeeded | :failed { @replacements = 0 }
+  if @attempt is :running and ending is :succeeded { @replacements = 0 }
   @history.record(now - @began(), ending is :succeeded)
   @attempt = :absent
 }

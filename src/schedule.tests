@@ -24,7 +24,7 @@ fn play(
     if end is some((at, ending)) and at <= now {
       schedule.finish(now, ending)
       end = none
-      if ending is not :replaced { in_a_row = 0 }
+      if ending is :succeeded { in_a_row = 0 }
     }
 
     if schedule.expire(now) is some(span) {
@@ -84,10 +84,14 @@ test "replacements stop at the cap" {
   expect trace.launches.size == cap + 2
 }
 
-test "an attempt that ends by itself renews the allowance" {
+test "an attempt that succeeds renews the allowance, and one that fails doesn't" {
   between = Run { length: 1s, succeeds: each(true, false) }
   trace = play([takes(1s), hangs, between, hangs, takes(1s)], 1m, cap: 1)
-  expect trace.verdicts == [:replace, :replace]
+  if between.succeeds {
+    expect trace.verdicts == [:replace, :replace]
+  } else {
+    expect trace.verdicts == [:replace, :skip, :skip]
+  }
 }
 
 test "a replaced attempt doesn't renew the allowance, however it ends" {
