@@ -511,8 +511,13 @@ def whatever_is_in_the_way_of_the_caption_the_board_carries_on():
             assert board()["total"] == "$500" and "locked again" not in read("log")
 
 
+def run(functions):
+    for function in functions:
+        os.chdir(tempfile.mkdtemp(dir=top))
+        print(function.__name__, flush=True)
+        function()
+
+
 top = os.getcwd()
-for function in cases:
-    os.chdir(tempfile.mkdtemp(dir=top))
-    print(function.__name__, flush=True)
-    function()
+if __name__ == "__main__":
+    run(cases)
