@@ -1,7 +1,7 @@
 # Notes
 
 ## Open questions
-None.
+- **Is it all right that the command's own process gets no SIGTERM when its helper is killed?** The toolchain has Linux kill it along with the helper, before tote can act. All that it started does get SIGTERM and `--grace`. Sparing it too would take another process between the helper and the command.
 
 ## Rules that must always hold
 1. The board never shows half a total, or one from an attempt that failed or was cut off.
@@ -10,7 +10,7 @@ None.
 4. The beat never drifts from the original start time, and a stall is never followed by a burst of launches.
 5. A slow command isn't starved: no more than `--max-replacements` attempts are replaced without a new total or a held amount in between.
 6. Every beat is either launched or reported as missed.
-7. With the default options, a hung attempt that can be killed never freezes the board for good, and a command that always succeeds within some fixed time is published in the end.
+7. With the default options, a hung attempt that can be killed never freezes the board for good, even if its helper is killed, and a command that always succeeds within some fixed time is published in the end.
 8. A tote that has found another in its folder launches and writes nothing more.
 9. With `--amount`, every newly published total is an amount, and the board's amount never falls, or rises by more than `--max-rise`, unless it was confirmed or approved.
 10. Holding, confirming or approving never makes a total look younger than it is.
@@ -26,8 +26,10 @@ None.
 - By default, a total is stale after three beats, and the cap is two replacements.
 - A total is the command's standard output, less the whitespace around it, though that counts toward `--max-output`. The command has no input, and shares tote's standard error.
 - An attempt fails if it exits with anything but 0, prints nothing, prints what isn't UTF-8, or asks for the terminal. The last total stays up, and there's no retry before the next beat.
-- A process that outlives the command has `--grace` to finish. Then it's killed, and the attempt fails.
-- A process that can't be killed, as under sudo or on a dead mount, is reported and waited for, even past a time limit. The beats meanwhile are missed, and get no verdict. tote sees it by a pipe that it inherits as descriptor 4, so one that has closed that is given up on within about 10 s.
+- A process that outlives the command has `--grace` to finish. Then it's killed, and the attempt fails. But the attempt counts as running meanwhile, so a beat may replace it first, and its total is then dropped.
+- tote notices a killed helper within half a second. The attempt fails as "killed by signal 9", and uses no replacement. If it was being stopped already, its processes get a second SIGTERM, and no more time.
+- A child that tote was started with is never stopped. But a process that such a child leaves behind during an attempt that loses its helper is taken for that attempt's.
+- A process that can't be killed, as under sudo or on a dead mount, is reported and waited for, even past a time limit. The beats meanwhile are missed, and get no verdict. tote sees it by a pipe that it inherits as descriptor 4, so one that has closed that is given up on within about 10 s, unless the command itself couldn't be killed or its helper was.
 - Neither an approval nor an attempt that was already being replaced renews the allowance of replacements.
 - An attempt that reaches its time limit has timed out, even if it prints too much as it stops.
 - Reaching the limit at the cap is a timeout like any other, and its line in the log gives the limit.

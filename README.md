@@ -122,6 +122,8 @@ Each replacement uses up one of `--max-replacements`, and only a new total or a 
 
 An attempt that's launched with no replacements left has a time limit instead. That starts at twice `--stale-after`, and doubles each time an attempt reaches it, with no ceiling, so a slow command still gets through. Only a new total or a held amount puts it back. So **recovery from an outage can take about as long as the outage did.** With `--timeout`, only that applies, and it never doubles. With `--max-replacements 0` there's no such limit, and without `--timeout` a hang is then left to run.
 
+Each attempt runs under a helper, which is tote's child and tracks all that the command starts. If the helper is killed, the command's own process dies with it, and the attempt publishes nothing. tote then sends the rest SIGTERM, and SIGKILL after `--grace`, and the next attempt waits until they're gone. It reads /proc to find them.
+
 ## What's proved
 
 The numbers are those of the rules in NOTES.md. The proofs are about what tote decides, given its options, its clock and what the system tells it. Some gaps apply to all of them:
@@ -139,7 +141,7 @@ The rules:
 4. **A fixed beat.** Beats count from the original start time. A beat is launched when tote finds that it's due, it isn't yet halfway to the next, it hasn't been skipped, and the last attempt is gone. tote never asks to sleep past a beat. Launches are more than half a period apart by its clock, though a pause can bring two real starts closer.
 5. **The cap.** No more than `--max-replacements` attempts are replaced without a new total or a held amount in between.
 6. **Every beat is accounted for.** Until tote is told to stop, each beat that has gone by is counted once, as launched or as missed. A process is started for each that's launched, unless the system refuses, and each that's missed is passed to the log.
-7. **Time limits.** Each attempt is given the limit that's described above: `--timeout`, the limit at the cap, or none. The limit at the cap starts, doubles and goes back as described. That the attempt is then stopped, and that the board recovers, are only tested. REVIEWS.md has a case where they fail.
+7. **Time limits.** Each attempt is given the limit that's described above: `--timeout`, the limit at the cap, or none. The limit at the cap starts, doubles and goes back as described. That the attempt is then stopped, and that the board recovers, are only tested. So is stopping one whose helper is killed.
 8. **Giving way.** The lock is checked before anything is launched or saved. A save only begins if tote holds it, and no launch or save begins once another tote has been found. Telling that board.lock has changed, dropping a save that's under way, and the exit code are only tested.
 9. **Amounts.** With `--amount`, every new total is an amount, and it's published, held and confirmed exactly as described above. The board's amount never falls, or rises by more than `--max-rise`, unless it was confirmed or approved. When board.json has fallen behind, though, viewers can see several rises as one jump. Each signal approves only what's held when it's read, and no hold outlasts tote. Which texts are amounts, what they're worth, and that the signal is SIGUSR1 are only tested.
 10. **Held amounts keep their age.** An amount that's confirmed or approved is as old as the run that printed it. Holding one doesn't change the board's total, or its age.
@@ -162,4 +164,6 @@ Rule 12, that `--caption` changes nothing in board.json and never stops it from 
 - src/amount.tests compares the reading of amounts with a model, on every pattern of up to nine digits, commas and points.
 - src/log.tests stops the log at any time, with a reader that's behind.
 - src/runner.tests suspends the machine under the event loop.
+- test/killed_helper.py kills real helpers, whose attempts have hidden their processes in several ways.
+- test/recipe.py runs this page's display recipe in seven time zones, all through a year.
 - test/run.py uses real processes and signals. It checks 120 real start times against the original beat, through overruns and a pause, and fails if they drift by 10 ms. It makes a process unkillable by having kill(2) fail, and doesn't try sudo or a dead mount.

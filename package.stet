@@ -2,6 +2,8 @@ stet 55 sha384:26ddffcae810c9e652173bd82c143449b901fbec22662ef3d37be99e9c436ea6b
 
 // All that this program may access.
 limits src/main.stet
+  may read /proc/*/task
   may edit $--out
   may run $1 *
   only src/attempt may use exec.any_program
+  only src/orphans may use ProcessControl

@@ -6,6 +6,7 @@ import system
 import tasks
 import ./lease { Lease }
 import ./log
+import ./orphans { Orphans }
 
 pub data Recipe {
   program: Setting,
@@ -22,13 +23,16 @@ pub type Slot {
   recipe: Recipe,
   processes: children.Children<Bool>,
   output: List<u8> = [],
-  // When the latest attempt times out.
+  // When the latest attempt times out, or when it began to be stopped, if that was sooner.
   deadline: MonotonicTime? = none,
   // A pipe whose other end the attempt's processes inherit, so it closes when the last has gone.
   // That shows one that couldn't be killed, which a tree gives up on.
   lifeline: net.Conn? = none,
   // How the command exited, until the lifeline closes too.
   exit: exec.RunResult? = none,
+  orphans: Orphans? = none,
+  // Whether the log has said that a process of this attempt couldn't be stopped.
+  is_stuck: Bool = false,
   // Whether an attempt has been started and not yet seen to end.
   pub readonly is_busy: ProofOnly<Bool> = proof_only(false),
 }
@@ -37,6 +41,9 @@ pub type Slot {
 
 // There's only ever one child, so its key means nothing.
 const only_child = true
+
+// Nothing says when an orphan exits, so they're checked this often while they're being stopped.
+const orphan_poll = 10ms
 
 fn Recipe.command(self) -> Command { exec.any_program(@program, @arguments) }
 
@@ -104,11 +111,39 @@ fn Slot.spawn(edit self) -> exec.StartResult {
   }
 
   @lifeline = reader
-  exec.start(@recipe.command(), options)
+  var expected = Orphans.new()
+  started = exec.start(@recipe.command(), options)
+  if started is :started(child) { expected.command = Exec.pid(child) }
+  @orphans = expected
+  started
 }
 
 // Begins to stop the attempt. It has ended once `outcome` says so.
-pub fn Slot.stop(edit self) { @processes.stop(only_child) }
+pub fn Slot.stop(edit self) {
+  _ = @begin_grace()
+  @processes.stop(only_child)
+}
+
+// Returns when the attempt's grace period ends. One that has begun already isn't started again.
+fn Slot.begin_grace(edit self) -> MonotonicTime {
+  now = Clock.monotonic()
+  began = min(@deadline else now, now)
+  @deadline = began
+  began + @recipe.grace
+}
+
+// Goes on stopping what's left of the attempt, if it has lost its helper.
+fn Slot.stop_orphans(edit self) -> orphans.Status {
+  // This is no way around the cap, and orphans only count as gone once they've been seen to go.
+  claim before Orphans.stop(_, _) { last Orphans.were_left returned true }
+  claim after Orphans.were_left returned true { Orphans.stop returned result }
+
+  if @processes.child(only_child) is some(child) and not Exec.has_ended(child) { return :gone }
+  if not (@orphans?.were_left() else false) { return :gone }
+
+  kill_at = @begin_grace()
+  if edit @orphans is some(left) { left.stop(kill_at) } else { :gone }
+}
 
 // How much longer the attempt will be let run, which is 0s once it has exited or reached a limit.
 pub fn Slot.time_left(self) -> Duration {
@@ -125,11 +160,16 @@ pub fn Slot.time_left(self) -> Duration {
 
 // Waits for at most `time`, and less if the attempt prints something or ends.
 pub fn Slot.wait(edit self, time: Duration) {
-  if @exit is not none and @lifeline is some(lifeline) {
-    _ = tasks.limit_waits(time, () => Net.wait_for_close(lifeline))
-  } else {
-    tasks.limit_waits(time, () => @processes.wait())
-  }
+  has_orphans = @orphans?.are_being_stopped() else false
+  tasks.limit_waits(if has_orphans { min(time, orphan_poll) } else { time }, () => {
+    if @exit is none {
+      @processes.wait()
+    } else if not has_orphans and @lifeline is some(lifeline) {
+      _ = Net.wait_for_close(lifeline)
+    } else {
+      _ = tasks.sleep(forever)
+    }
+  })
 }
 
 // Takes in what `wait` found. Returns none unless the attempt has just ended.
@@ -141,6 +181,9 @@ pub fn Slot.outcome(edit self) -> Outcome? {
   claim if result is not none and (old self).lifeline is some(lifeline) {
     last Net.read_some(pipe, _, _) returned :closed and pipe.id() == lifeline.id()
   }
+
+  // A process may have closed those itself, so any that tote adopted have to be gone too.
+  claim if result is not none { last Slot.stop_orphans returned :gone }
 
   claim if result is some(outcome) { outcome_of returned outcome }
   claim if result is some(:total(_)) {
@@ -166,19 +209,27 @@ pub fn Slot.outcome(edit self) -> Outcome? {
   }
 
   claim if result is none {
-    last Slot.find_exit returned none or last Net.read_some returned :ok(0)
+    last Slot.find_exit returned none
+      or last Net.read_some returned :ok(0)
+      or last Slot.stop_orphans returned :stopping | :unstoppable
   }
 
-  had_exited = @exit is not none
-  run = try @find_exit()
-  if @lifeline is some(lifeline) and is_held_open(lifeline) {
-    if not had_exited {
+  exit = @find_exit()
+  left = @stop_orphans()
+  if left is :stopping { return none }
+  if left is :unstoppable
+      or (exit is not none and @lifeline is some(lifeline) and is_held_open(lifeline)) {
+    if not @is_stuck {
       log.line("waiting for a process of the attempt that couldn't be stopped")
     }
 
+    @is_stuck = true
     return none
   }
 
+  run = try exit
+  @orphans = none
+  @is_stuck = false
   @lifeline = none
   @exit = none
   @is_busy = proof_only(false)
@@ -229,7 +280,18 @@ fn is_held_open(pipe: net.Conn) -> Bool {
 }
 
 // Stops the attempt and waits until it's gone, even in a canceled task.
-pub fn Slot.shut_down(edit self) { @processes.stop_all() }
+pub fn Slot.shut_down(edit self) {
+  _ = @begin_grace()
+  @wait_for_orphans()  // This comes first, or their output would be closed as they clean up.
+  @processes.stop_all()
+  @wait_for_orphans()  // The helper may have been killed meanwhile.
+}
+
+fn Slot.wait_for_orphans(edit self) {
+  tasks.uncanceled(forever, () => {
+    while @stop_orphans() is :stopping { _ = tasks.sleep(orphan_poll) }
+  })
+}
 
 fn Slot.has_overflowed(self) -> Bool {
   // Output of exactly the limit is accepted.

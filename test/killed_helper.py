@@ -8,14 +8,10 @@ import time
 from pathlib import Path
 
 sys.dont_write_bytecode = True
-from run import board, is_alive, read, run, top, tote, wait_for
+from run import board, is_alive, kill_helper, read, run, top, tote, wait_for
 
 # A run that begins with this notes whether any process in `pids` is still there.
 note_overlaps = "for pid in $(cat pids); do [ -e /proc/$pid ] && echo $pid >> overlaps; done"
-
-
-def kill_helper():
-    os.kill(int(wait_for(lambda: read("helper"))), signal.SIGKILL)
 
 
 def check_third_run_is_stopped(hang):
@@ -127,6 +123,16 @@ def a_grace_period_that_has_begun_does_not_start_again():
             assert time.monotonic() - killed_at < 4
 
 
+def a_helper_can_be_killed_just_as_its_attempt_starts():
+    Path("pids").touch()
+    script = f"{note_overlaps}; sleep 25 >&- & echo $! > pids; kill -KILL $PPID"
+    with tote("--every 20ms", script) as process:
+        wait_for(lambda: board().get("beats_launched", 0) >= 100)
+        process.terminate()
+        process.wait()
+        assert not read("overlaps")
+
+
 def a_child_that_tote_was_started_with_is_left_alone():
     # A shell leaves it one for `2> >(tee log)`.
     def start_bystander():
@@ -148,6 +154,7 @@ run(
         every_process_gets_one_sigterm_and_its_grace_before_the_next_attempt,
         the_same_goes_if_tote_is_stopped,
         a_grace_period_that_has_begun_does_not_start_again,
+        a_helper_can_be_killed_just_as_its_attempt_starts,
         a_child_that_tote_was_started_with_is_left_alone,
     ]
 )

@@ -297,7 +297,12 @@ def deny_signals():
     assert prctl(set_no_new_privs, 1, 0, 0, 0) == 0 and prctl(set_seccomp, by_filter, program) == 0
 
 
-def check_survivor_is_waited_for(stall, prepare=None):
+def kill_helper():
+    """The command has to have written its parent's process id in `helper`."""
+    os.kill(int(wait_for(lambda: read("helper"))), signal.SIGKILL)
+
+
+def check_survivor_is_waited_for(stall, loses_helper=False):
     """The first run times out, and leaves a process that reads `gate` until it's closed here."""
     script = f"""
       exec 9> running; flock -n 9 || echo >> overlaps
@@ -305,7 +310,9 @@ def check_survivor_is_waited_for(stall, prepare=None):
     """
     os.mkfifo("gate")
     gate = os.open("gate", os.O_RDWR)
-    with tote("--every 100ms --timeout 1s --max-replacements 0", script, prepare=prepare):
+    with tote("--every 100ms --timeout 1s --max-replacements 0", script, prepare=deny_signals):
+        if loses_helper:
+            kill_helper()
         wait_for(lambda: "the attempt" in read("log"))
         time.sleep(0.5)
         assert not Path("overlaps").exists(), "two attempts ran at once"
@@ -316,25 +323,26 @@ def check_survivor_is_waited_for(stall, prepare=None):
 
 @case
 def a_process_that_cannot_be_killed_is_not_overlapped():
-    check_survivor_is_waited_for("cat <&8", deny_signals)
+    check_survivor_is_waited_for("cat <&8")
 
 
 @case
-def a_process_whose_tracker_was_killed_is_not_overlapped():
-    check_survivor_is_waited_for("cat <&8 > /dev/null & kill -KILL $PPID; wait")
+def a_process_that_cannot_be_killed_is_not_overlapped_if_its_helper_was():
+    check_survivor_is_waited_for("cat <&8 > /dev/null & echo $PPID > helper; wait", loses_helper=True)
 
 
 @case
 def the_beats_lost_to_a_survivor_are_missed_with_no_verdict():
-    # The third run's command exits, and leaves a process that reads `gate` until it's closed here.
+    # The third run loses its helper, and leaves a process that reads `gate` until it's closed here.
     script = """
       echo >> runs
-      if [ $(wc -l < runs) = 3 ]; then exec 8< gate; cat <&8 > /dev/null & kill -KILL $PPID; fi
+      if [ $(wc -l < runs) = 3 ]; then exec 8< gate; cat <&8 > /dev/null & echo $PPID > helper; fi
       echo 1
     """
     os.mkfifo("gate")
     gate = os.open("gate", os.O_RDWR)
-    with tote("--every 200ms", script):
+    with tote("--every 200ms", script, prepare=deny_signals):
+        kill_helper()
         wait_for(lambda: "couldn't be stopped" in read("log"))
         missed = len(missed_beats())
         wait_for(lambda: len(missed_beats()) >= missed + 5)

@@ -1,0 +1,99 @@
+// What's left of an attempt whose helper was killed. The helper would have stopped those processes,
+// so tote adopts them, and does it instead.
+import exec { Exec }
+import io
+import tasks
+import unix { ProcessControl, SignalKind }
+
+// A process that's still there this long after SIGKILL is taken for one that can't be killed.
+const time_to_die = 1s
+
+pub type Status = gone | stopping | unstoppable
+
+type Stage = tracked | warned | killed(at: MonotonicTime)
+
+pub type Orphans {
+  // tote's other children, such as the `tee` that a shell leaves it for `2> >(tee log)`.
+  bystanders: List<Int>,
+  // The command's process id, once it has started.
+  pub command: Int? = none,
+  stage: Stage = :tracked,
+}
+
+// Call this just before an attempt starts.
+pub fn Orphans.new() -> Orphans {
+  // Where this fails, so does the helper, and no attempt starts.
+  _ = Exec.adopt_orphans()
+  _ = reap()
+  Orphans { bystanders: adopted() }
+}
+
+// Whether the helper ended before its job was done. It reaps the command last of all, so only then
+// does that pass to tote.
+pub fn Orphans.were_left(self) -> Bool {
+  if @are_being_stopped() { return true }
+
+  // If the helper was killed before it could report the start, the command may still have run.
+  command = @command else return not @running().is_empty()
+  adopted().has(command) or (Exec.unreaped() is :ok(exited) and exited.has(command))
+}
+
+fn Orphans.running(self) -> List<Int> { adopted().filter(pid => not @bystanders.has(pid)) }
+
+pub fn Orphans.are_being_stopped(self) -> Bool { @stage is not :tracked }
+
+// Sends them SIGTERM the first time, and SIGKILL from `kill_at` on. Call it until they're gone.
+pub fn Orphans.stop(edit self, kill_at: MonotonicTime) -> Status {
+  running = @running()
+  now = Clock.monotonic()
+  if @stage is :tracked {
+    send(running, [:term, :cont])
+    @stage = :warned
+  }
+
+  if now >= kill_at {
+    send(running, [:kill])
+    if @stage is :warned { @stage = :killed(now) }
+  }
+
+  // One that has just exited may have left a child that wasn't listed.
+  if not reap() and running.is_empty() { return :gone }
+  is_overdue = @stage is :killed(at) and now - at >= time_to_die
+  if is_overdue and not running.is_empty() { :unstoppable } else { :stopping }
+}
+
+// A signal fails for a process that has just gone, or can't be killed. The next `stop` sees which.
+fn send(orphans: [Int], signals: [SignalKind]) {
+  // These are found first, since a process that exits hands its children on.
+  below = tasks.uncanceled(forever, () => orphans.flat_map(pid => descendants_of(pid)))
+  for signal in signals {
+    for pid in orphans { _ = Exec.signal_adopted(pid, signal) }
+    for pid in below { _ = ProcessControl.signal(pid, signal) }
+  }
+}
+
+// One that's missed, as when /proc hides its parent, is still killed once it has been adopted.
+fn descendants_of(pid: Int) -> List<Int> {
+  var found = List<Int>()
+  threads = io.list_names("/proc/{pid}/task") catch _ { return found }
+  for thread in threads {
+    listed = io.read_text("/proc/{pid}/task/{thread}/children") catch _ { continue }
+    for child in listed.words().filter_map(word => word.to_int()) {
+      found += [child] + descendants_of(child)
+    }
+  }
+
+  found
+}
+
+// If they can't be listed for now, the attempt's lifeline still shows that they're there.
+fn adopted() -> List<Int> {
+  if Exec.adopted() is :ok(pids) { pids } else { [] }
+}
+
+// Returns whether any adopted process had exited.
+fn reap() -> Bool {
+  var has_reaped = false
+  while Exec.reap() is :exited(..) | :killed(..) { has_reaped = true }
+  has_reaped
+}
