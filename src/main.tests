@@ -1889,3 +1889,22 @@ test "whatever comes between hangs, no more than the cap are replaced until ther
     expect replaced_beats(tote.stderr()).size == cap and page().total == "$5"
   })
 }
+
+test "when tote is stopped on a slow disk, the attempt gets SIGTERM and the total is marked stale" {
+  sync_time = each(4s, 3s, 6s)
+  with_sum(printing(["500"]) + hangs(1), () => {
+    tote = start_on_slow_disk(sync_time, "--caption --stale-after 1m --max-replacements 0")
+    wait(each(5.5s, 19s, 25s, 43s))
+    tote.signal(:term)
+    wait(1s)
+    expect Exec.signals.has(:term)
+    expect tote.wait_for_exit(1m) == 143 and on_air() == ""
+    expect page() is Page { total: some("500"), stale: true, .. }
+    expect complaints(tote).is_empty()
+  })
+}
+
+// The lines of the log that aren't about a beat.
+fn complaints(tote: HostProcess) -> List<Text> {
+  tote.stderr().lines().filter(line => not line.contains(" beat")).map(line => copy line)
+}
