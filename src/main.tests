@@ -1908,3 +1908,66 @@ test "when tote is stopped on a slow disk, the attempt gets SIGTERM and the tota
 fn complaints(tote: HostProcess) -> List<Text> {
   tote.stderr().lines().filter(line => not line.contains(" beat")).map(line => copy line)
 }
+
+type Seconds = Int where 0 <= it <= 40
+
+test "however slow the syncs are, and whenever and why tote stops, it stops in good order" (
+  sync_seconds: Seconds,
+  stopped_at: Halves,
+  grace_halves: Halves,
+  has_rival: Bool,
+) {
+  grace = 0.5s * grace_halves
+  with_sum(printing(["500"]) + [stalls(ignores_signals: true)], () => {
+    tote = start_fast_tote("--caption --stale-after 1h --max-replacements 0 --grace {grace}")
+    wait(50ms)
+    set_disk_fault(:slow(1s * sync_seconds))
+    wait(1.1s + 0.5s * stopped_at)
+    start = Clock.now()
+    _rival_lock = if has_rival {
+      remove_file("out/board.lock")
+      some(main_host().run_function(() => lock_at_once("out/board.lock")))
+    } else {
+      tote.signal(:term)
+      none
+    }
+
+    while not Exec.signals.has(:term) and Clock.now() - start < 1s { wait(10ms) }
+    expect Exec.signals.has(:term)
+    wait(grace - 20ms)
+    expect not Exec.signals.has(:kill) and tote.exit_code() is none
+    wait(40ms)
+    expect Exec.signals.has(:kill)
+
+    expect tote.wait_for_exit(1m) == if has_rival { 1 } else { 143 }
+    expect Clock.now() - start < max(grace, min(2s * sync_seconds, 20s)) + 1s
+    if has_rival { return }
+
+    // Only a slower disk than this may be given up on, and the log then says so.
+    expect on_air() == ""
+    is_marked = page() is Page { total: some("500"), stale: true, .. }
+    expect is_marked != tote.stderr().contains("can't mark the total as stale")
+    expect complaints(tote).size <= if sync_seconds <= 6 { 0 } else { 1 }
+  })
+}
+
+// `io.lock` would sync the file's name.
+fn lock_at_once(path: Path) -> io.File {
+  {
+    file = io.open_to_write(path, durable: false)
+    file.lock()
+    file
+  } catch e {
+    panic("can't lock it: {e}")
+  }
+}
+
+test "a signal ends tote at once while it's syncing a new folder" {
+  with_sum([quick_run], () => {
+    set_disk_fault(:slow(1m))
+    tote = start_fast_tote()
+    wait(1s)
+    tote.signal(:term)
+    expect tote.wait_for_exit(1s) == 143 and tote.stderr() == "" and Exec.calls.is_empty()
+  })
+}
