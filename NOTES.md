@@ -18,6 +18,7 @@
 12. `--caption` changes nothing in board.json, and a caption that can't be written never stops that from being saved.
 13. The caption is blank while the total is stale.
 14. A slow sync never keeps a fresh, published total out of the caption. A total is published once a reader can see it in board.json.
+15. A slow sync never costs an attempt its SIGTERM or its `--grace`.
 
 ## Other rules
 - Beats count from 0, which is launched at once. The counts on the board start again with each run of tote.
@@ -40,7 +41,7 @@
 - Nor will it start if the command's program is inside the `--out` folder, or if board.json is a link that leads out of it.
 - Whatever holds a new board.lock is taken for another tote, at once. One that has come and gone leaves the folder free, and its board is written over.
 - A tote that gets a signal before it has exited ends by that signal, even if it has found another in its folder.
-- A folder that's made again isn't synced, so a power cut just afterward can lose it and its board.
+- A folder that's made again isn't synced, so a power cut just afterward can lose it and its board. Nor is a subfolder that board.json is a link into, where a power cut can bring back an older board.
 - A disk that's slow to sync doesn't delay a beat. One that's slow to write or rename can, and those beats are reported as missed.
 - A save that fails is reported once, and tried again at least every second.
 - If nobody reads standard error, up to 1 MiB of the log is held back. Further lines are dropped, and counted. When tote stops, a reader that's behind has a second to catch up.

@@ -92,6 +92,18 @@ Holding has its limits:
 - **Amounts that never agree wait for approval,** as when each run rises by more than `--max-rise`. The total goes stale meanwhile.
 - **Approval takes whatever is held when it arrives.** A run that ends after you looked may have changed that, so check the log's `approved` line.
 
+## Stopping
+
+On Ctrl-C, SIGTERM or SIGHUP, tote does three things at once, and then ends by that signal:
+
+- It sends the attempt SIGTERM, and SIGKILL after `--grace`, however slow the disk is to sync.
+- It blanks any caption, which needs no sync.
+- It marks the total stale in board.json. Readers see that after one sync, and tote waits for a second.
+
+So **stopping takes up to `--grace` or two syncs, whichever is longer:** 12 s with syncs of 6 s. After 20 s tote gives up on the disk and says so in the log, and board.json may then still have `"stale":false`. A process that can't be killed adds up to about 11 s to the grace, and a log whose reader is behind adds up to 1 s. Linux may also keep tote's process until a sync that's under way returns.
+
+A second Ctrl-C ends tote at once, with none of this.
+
 ## If the lock is deleted
 
 board.lock keeps a second tote out of the folder. tote checks it twice a second, and before each launch and each save. If it has been deleted or replaced, tote makes and locks the folder again, says so once, and carries on with its total, age and counts. If the folder can't be made or locked, it keeps the beat and keeps trying, and saves nothing meanwhile. If another tote has the folder by then, the first says so, stops its attempt, writes nothing more there, and exits with 1.
@@ -145,7 +157,7 @@ The rules:
 8. **Giving way.** The lock is checked before anything is launched or saved. A save only begins if tote holds it, and no launch or save begins once another tote has been found. Telling that board.lock has changed, dropping a save that's under way, and the exit code are only tested.
 9. **Amounts.** With `--amount`, every new total is an amount, and it's published, held and confirmed exactly as described above. The board's amount never falls, or rises by more than `--max-rise`, unless it was confirmed or approved. When board.json has fallen behind, though, viewers can see several rises as one jump. Each signal approves only what's held when it's read, and no hold outlasts tote. Which texts are amounts, what they're worth, and that the signal is SIGUSR1 are only tested.
 10. **Held amounts keep their age.** An amount that's confirmed or approved is as old as the run that printed it. Holding one doesn't change the board's total, or its age.
-11. **The caption.** tote only puts two things in caption.txt: a blank, or a whole total that has been saved in board.json and is still fresh. So it never shows a held amount. It's only written with `--caption`, and under the lock. That a total does appear, that it goes when it's stale or tote stops, and that a deleted file comes back are only tested.
+11. **The caption.** tote only puts two things in caption.txt: a blank, or a whole total that has been saved in board.json and is still fresh. So it never shows a held amount. It's only written with `--caption`, and under the lock. That a total does appear, and how soon, that it goes when it's stale or tote stops, and that a deleted file comes back are only tested.
 
 Two more things are proved:
 
@@ -158,9 +170,9 @@ tote panics, and exits, if the clock goes back to before the latest launch, if a
 
 ## What's only tested
 
-Rule 12, that `--caption` changes nothing in board.json and never stops it from being saved, is only tested. Besides what's named above, so are the defaults of `--max-replacements` and `--max-output`, signals, stopping an attempt that prints too much, and catching up after a suspend.
+Rule 12, that `--caption` changes nothing in board.json and never stops it from being saved, is only tested. So are rules 13 to 15: that the caption goes blank when the total is stale, and that a slow sync never holds a total back from it, or costs an attempt its SIGTERM or grace. Besides what's named above, so are the defaults of `--max-replacements` and `--max-output`, signals, stopping an attempt that prints too much, and catching up after a suspend.
 
-- src/main.tests runs the whole program with simulated time, disk faults and kills. One of its tests watches tote from outside while it runs generated commands, and checks the first six rules and the limit at the cap. Others draw what goes wrong before a command settles down, and how and when the lock is lost. Two more compare the board and the caption with a model of the rules for amounts, through drawn runs, approvals and restarts. The caption is also watched on a disk that's slow, full or failing, and through power cuts.
+- src/main.tests runs the whole program with simulated time, disk faults and kills. One of its tests watches tote from outside while it runs generated commands, and checks the first six rules and the limit at the cap. Others draw what goes wrong before a command settles down, and how and when the lock is lost. Two more compare the board and the caption with a model of the rules for amounts, through drawn runs, approvals and restarts. The caption is also watched on a disk that's slow, full or failing, and through power cuts. Another test stops tote at drawn times, with syncs of up to 40 s.
 - src/amount.tests compares the reading of amounts with a model, on every pattern of up to nine digits, commas and points.
 - src/log.tests stops the log at any time, with a reader that's behind.
 - src/runner.tests suspends the machine under the event loop.

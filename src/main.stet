@@ -141,6 +141,7 @@ fn serve(folder: Path, options: Options, recipe: Recipe, signals: SignalQueue) -
     return io.report(1, "tote: another tote, or its attempt, is using {folder.display()}")
   }
 
+  grace = recipe.grace
   slot = Slot.new(recipe)
   file: Path = "{folder}/board.json"
   earlier = publisher.load(file)
@@ -153,9 +154,15 @@ fn serve(folder: Path, options: Options, recipe: Recipe, signals: SignalQueue) -
   rules = Rules { lifetime, max_replacements: options.max_replacements, timeout: options.timeout }
   var runner = Runner.new(watch, Schedule.new(options.period, rules), slot)
   with Display = Draft.new(board), Saved = Snapshot.new(), Outbox = Backlog.new(), Lease = lock {
-    log.while_writing(() => {
+    until_stopped(grace, () => log.while_writing(() => {
       _ = tasks.race(
-        () => runner.run(signals),
+        () => {
+          runner.run(signals)
+
+          // A save that's under way is dropped. The attempt and the disk don't wait for each other.
+          tasks.cancel_siblings()
+          _ = tasks.all(() => runner.shut_down(), () => publisher.sign_off(file, watch))
+        },
         () => publisher.keep_current(file, watch, options.caption),
         () => approval.keep_answering(signals),
         () => if options.caption {
@@ -168,13 +175,19 @@ fn serve(folder: Path, options: Options, recipe: Recipe, signals: SignalQueue) -
           _ = tasks.sleep(forever)
         },
       )
-
-      publisher.sign_off(file, watch)
-      runner.shut_down()
-    })
+    }))
 
     if Lease.is_lost() { 1 } else { 0 }
   }
+}
+
+// Runs `work`, and cancels it on a signal, by which tote then ends. Before this, a signal ends tote
+// at once, since there's nothing to clean up and a new folder's sync can't be canceled.
+fn until_stopped(grace: Duration, work: fn()) {
+  // This is only a backstop. It's longer than the attempt, the disk and the log may take.
+  time_to_stop = grace + publisher.sign_off_time + 10s
+  (_, received) = sockets.until_signal([:int, :term, :hup], time_to_stop, work)
+  if received is some(signal) { Signals.exit_with_signal(signal) }
 }
 
 fn main() -> u8 {
@@ -194,13 +207,7 @@ fn main() -> u8 {
   }
 
   // SIGUSR1 is caught for the whole run, or it would kill a tote that's starting or stopping.
-  (exit_code, received) = sockets.receive_signals([:usr1], signals => {
-    // These cancel the work, which then needs long enough to stop the attempt.
-    sockets.until_signal([:int, :term, :hup], recipe.grace + 10s, () => {
-      serve(options.out.path(), options, recipe, signals) catch e { io.report(1, "tote: {e}") }
-    })
+  sockets.receive_signals([:usr1], signals => {
+    serve(options.out.path(), options, recipe, signals) catch e { io.report(1, "tote: {e}") }
   })
-
-  if received is some(signal) { Signals.exit_with_signal(signal) }
-  exit_code
 }

@@ -16,6 +16,10 @@ import ./stopwatch { Stopwatch }
 // and catches up after a suspend, which a sleep doesn't count.
 const heartbeat = 1s
 
+// How long the disk has once tote is stopping. With syncs of 6 s, that covers the last save's two,
+// even behind one that was under way.
+pub const sign_off_time = 20s
+
 const changed = tasks.Notify.new()
 
 pub shared port Display = Draft { offer, approve, count, collect, has_changed }
@@ -193,18 +197,28 @@ pub fn sign_off(file: Path, watch: Stopwatch) {
       and read == now
   }
 
-  standing = tasks.uncanceled(5s, () => lease.renew())
-  var board = Display.collect()
-  now = watch.now()
-  if board.held is some(hold) { report.dropped(hold.amount) }
-  board.retire(now.elapsed)
-  failure = match standing {
-    :held => tasks.uncanceled(5s, () => save(file, board.page(now)) else sync_folder())
-    :unavailable(cause) => some(cause)
-    :lost => return
-  }
+  tasks.uncanceled(sign_off_time, () => {
+    standing = lease.renew()
+    var board = Display.collect()
+    now = watch.now()
+    if board.held is some(hold) { report.dropped(hold.amount) }
+    board.retire(now.elapsed)
+    failure = match standing {
+      :held => save(file, board.page(now))
+      :unavailable(cause) => some(cause)
+      :lost => return
+    }
 
-  if failure is some(cause) { log.line("can't mark the total as stale: {cause}") }
+    if failure is some(cause) {
+      log.line("can't mark the total as stale: {explain(cause)}")
+    } else if sync_folder() is some(cause) {
+      log.line("marked the total as stale, but can't sync it: {explain(cause)}")
+    }
+  })
+}
+
+fn explain(cause: io.Error) -> LogLine {
+  if tasks.is_canceled() { "gave up on the disk after {sign_off_time}" } else { "{cause}" }
 }
 
 // Returns as soon as a reader can see the page, or else returns the error. Until `sync_folder`, a
