@@ -54,5 +54,5 @@
 - Each amount is compared with the last that was published, even if that hasn't been saved yet. So when saves are slow or failing, board.json can rise by several steps of `--max-rise` at once.
 - While saves are slow or failing, the caption keeps the total that's in board.json, and still goes blank when that goes stale. A total that a reader can see there counts even if the folder then fails to sync.
 - caption.txt is checked twice a second, and only written if it's wrong, so anything else that's put in it soon goes. If it's a link, it counts as a file that can't be written. If it's only read-only, it's replaced.
-- A caption that fails to sync stays on the air, and that isn't logged.
+- A caption that fails to sync stays on the air. tote doesn't report that, though Stet's runtime adds lines of its own to the log for a failed sync, at most once an hour.
 - caption.txt is only written under the lock. A tote that doesn't start, can't lock the folder again or has given way leaves it as it is.
