@@ -95,6 +95,9 @@ claim never uses exec.start except [Slot.start]
 claim never uses Slot.start except [Runner.keep_beat]
 claim never uses Slot.stop except [Runner.keep_beat, Slot.find_exit]
 
+// Only the function that has seen what the board made of a total can renew the replacements.
+claim never uses Schedule.finish except [Runner.finish]
+
 // The start time is taken once, and there's only one count of beats and of replacements.
 claim before Stopwatch.start { not Stopwatch.start called }
 claim before Schedule.new(_, _) { not Schedule.new called }

@@ -227,6 +227,7 @@ fn save(file: Path, page: Page) -> io.Error? {
   claim before write_draft(_, written) { written == page }
   claim never uses files except [save_by_writer, write_draft]
   claim (result is none) == (save_by_writer returned _)
+  claim if result is none { write_draft returned _ }
 
   save_by_writer(file, durable: false, draft => write_draft(edit draft, page)) catch e { return e }
   none
