@@ -177,6 +177,6 @@ Rule 12, that `--caption` changes nothing in board.json and never stops it from 
 - src/log.tests stops the log at any time, with a reader that's behind.
 - src/runner.tests suspends the machine under the event loop.
 - test/killed_helper.py kills real helpers, whose attempts have hidden their processes in several ways.
-- test/slow_disk.py times the caption and a stop, while strace delays real syncs.
+- test/slow_disk.py times the caption and a stop, while real syncs are delayed.
 - test/recipe.py runs this page's display recipe in seven time zones, all through a year.
 - test/run.py uses real processes and signals. It checks 120 real start times against the original beat, through overruns and a pause, and fails if they drift by 10 ms. It makes a process unkillable by having kill(2) fail, and doesn't try sudo or a dead mount.

@@ -280,21 +280,30 @@ def a_stop_does_not_cut_off_a_log_that_is_half_written():
     assert read("log").endswith("\n")
 
 
-def deny_signals():
-    """Has kill(2) fail here and in all descendants, as it does for a process under sudo."""
-    kill, pidfd_send_signal = {"x86_64": 62, "aarch64": 129}[os.uname().machine], 424
-    load_call, jump_if, answer, allow, fail_with = 0x20, 0x15, 0x06, 0x7FFF0000, 0x50000
+def filter_calls(calls, action, flags=0):
+    """Has seccomp(2) take this action for these system calls, here and in all descendants."""
+    load_call, jump_if, answer, allow = 0x20, 0x15, 0x06, 0x7FFF0000
     steps = [
         (load_call, 0, 0, 0),
-        (jump_if, 2, 0, kill),
-        (jump_if, 1, 0, pidfd_send_signal),
+        *((jump_if, len(calls) - index, 0, call) for index, call in enumerate(calls)),
         (answer, 0, 0, allow),
-        (answer, 0, 0, fail_with | errno.EPERM),
+        (answer, 0, 0, action),
     ]
     code = ctypes.create_string_buffer(b"".join(struct.pack("HBBI", *step) for step in steps))
     program = struct.pack("HP", len(steps), ctypes.addressof(code))
-    prctl, set_no_new_privs, set_seccomp, by_filter = ctypes.CDLL(None).prctl, 38, 22, 2
-    assert prctl(set_no_new_privs, 1, 0, 0, 0) == 0 and prctl(set_seccomp, by_filter, program) == 0
+    libc, set_no_new_privs, set_filter = ctypes.CDLL(None), 38, 1
+    seccomp = {"x86_64": 317, "aarch64": 277}[os.uname().machine]
+    assert libc.prctl(set_no_new_privs, 1, 0, 0, 0) == 0
+    result = libc.syscall(seccomp, set_filter, flags, program)
+    assert result >= 0
+    return result
+
+
+def deny_signals():
+    """Has kill(2) fail here and in all descendants, as it does for a process under sudo."""
+    kill, pidfd_send_signal = {"x86_64": 62, "aarch64": 129}[os.uname().machine], 424
+    fail_with = 0x50000
+    filter_calls([kill, pidfd_send_signal], fail_with | errno.EPERM)
 
 
 def kill_helper():

@@ -1,42 +1,44 @@
 #!/usr/bin/env python3
-# Has strace delay every sync. The simulated disk can't show whether a real one holds up other tasks.
+# Delays every real sync. The simulated disk can't show whether one holds up tote's other tasks.
 import contextlib
+import fcntl
 import os
 import signal
-import subprocess
+import struct
 import sys
+import threading
 import time
-from pathlib import Path
 
 sys.dont_write_bytecode = True
-from run import board, caption, read, run, wait_for
-
-strace = "strace -D -f -qq --seccomp-bpf -o /dev/null -e trace=fsync"
-if subprocess.run(f"{strace} true", shell=True, capture_output=True).stderr:
-    Path(os.environ["SKIP_FILE"]).write_text("strace doesn't work here")
-    sys.exit()
+from run import board, caption, filter_calls, read, run, tote, wait_for
 
 # Anything that waits for one of these takes over a second, which tells it from a busy machine.
 sync_seconds = 1.5
+options = "--every 1s --caption --stale-after 1m"
 
 
-@contextlib.contextmanager
-def tote(options, script):
-    os.mkdir("out")
-    delay = f"{strace} -e inject=fsync:delay_enter={sync_seconds}s".split()
-    options = f"--every 1s --out out --caption --stale-after 1m {options}".split()
-    with open("log", "w") as log:
-        command = [*delay, os.environ["PROGRAM"], *options, "sh", "-c", script]
-        process = subprocess.Popen(command, stderr=log)
-    try:
-        yield process
-    finally:
-        process.kill()
-        process.wait()
+# strace could do this too, but a traced program can miss the signal that it sends itself to end.
+def delay_syncs():
+    fsync = {"x86_64": 74, "aarch64": 82}[os.uname().machine]
+    notify, new_listener, receive, reply, go_ahead = 0x7FC00000, 8, 0xC0502100, 0xC0182101, 1
+    listener = filter_calls([fsync], notify, new_listener)
+
+    # Either ioctl fails if the caller has been killed meanwhile.
+    def release(call_id):
+        with contextlib.suppress(FileNotFoundError):
+            fcntl.ioctl(listener, reply, call_id + struct.pack("qiI", 0, 0, go_ahead))
+
+    def hold_each():
+        while True:
+            with contextlib.suppress(FileNotFoundError):
+                call_id = fcntl.ioctl(listener, receive, bytes(80))[:8]
+                threading.Timer(sync_seconds, release, [call_id]).start()
+
+    threading.Thread(target=hold_each, daemon=True).start()
 
 
 def the_caption_waits_for_no_sync():
-    with tote("", "echo >> runs; wc -l < runs"):
+    with tote(options, "echo >> runs; wc -l < runs"):
         total = None
         for _ in range(2):
             wait_for(lambda: board().get("total") != total)
@@ -52,7 +54,7 @@ def the_attempt_is_stopped_during_any_sync():
     for delay in [0.2, sync_seconds + 0.2]:
         os.mkdir("next")
         os.chdir("next")
-        with tote("--max-replacements 0", script) as process:
+        with tote(f"{options} --max-replacements 0", script) as process:
             wait_for(caption)
             time.sleep(delay)
             process.terminate()
@@ -60,8 +62,10 @@ def the_attempt_is_stopped_during_any_sync():
             wait_for(lambda: read("cleaned") and caption() == "")
             assert time.monotonic() - stopped_at < 1
             assert process.wait(20) == -signal.SIGTERM
+            assert time.monotonic() - stopped_at > sync_seconds
         assert board()["total"] == "500" and board()["stale"]
         assert all(" beat" in line for line in read("log").splitlines()), read("log")
 
 
+delay_syncs()
 run([the_caption_waits_for_no_sync, the_attempt_is_stopped_during_any_sync])
