@@ -1,8 +1,5 @@
 # Notes
 
-## Open questions
-- **Is it all right that the command's own process gets no SIGTERM when its helper is killed?** The toolchain has Linux kill it along with the helper, before tote can act. All that it started does get SIGTERM and `--grace`. Sparing it too would take another process between the helper and the command.
-
 ## Rules that must always hold
 1. The board never shows half a total, or one from an attempt that failed or was cut off.
 2. A total is never passed off as younger than it is. Its age counts from when its run began, and an old one is marked stale.
@@ -41,7 +38,8 @@
 - Nor will it start if the command's program is inside the `--out` folder, or if board.json is a link that leads out of it.
 - Whatever holds a new board.lock is taken for another tote, at once. One that has come and gone leaves the folder free, and its board is written over.
 - A tote that gets a signal before it has exited ends by that signal, even if it has found another in its folder.
-- A folder that's made again isn't synced, so a power cut just afterward can lose it and its board. Nor is a subfolder that board.json is a link into, where a power cut can bring back an older board.
+- A folder that's made again isn't synced, so a power cut just afterward can lose it and its board.
+- If board.json is a link into a subfolder, each save syncs that subfolder.
 - A disk that's slow to sync doesn't delay a beat. One that's slow to write or rename can, and those beats are reported as missed.
 - A save that fails is reported once, and tried again at least every second.
 - If nobody reads standard error, up to 1 MiB of the log is held back. Further lines are dropped, and counted. When tote stops, a reader that's behind has a second to catch up.
