@@ -27,9 +27,7 @@ fn with_sum(scripts: [Script], scene: fn()) {
   })
 }
 
-fn start_tote(options: Str = "") -> HostProcess {
-  start_command("--every 10s --out out {options} sum")
-}
+fn start_tote(options: Str) -> HostProcess { start_command("{options} --out out sum") }
 
 fn page() -> Page {
   text = read_file("out/board.json") else panic("there's no board")
@@ -38,7 +36,7 @@ fn page() -> Page {
 
 test "each total is published, and the beat doesn't wait for the command" {
   with_sum([prints("$1", 2s), prints("$2", 4s)], () => {
-    tote = start_tote()
+    tote = start_tote("--every 10s")
     wait(3s)
     expect page() is Page { total: some("$1"), stale: false, .. }
     wait(12s)
@@ -50,7 +48,7 @@ test "each total is published, and the beat doesn't wait for the command" {
 
 test "a failed attempt leaves the last total in place" {
   with_sum([prints("$1", 1s), Script { steps: [:stdout("$9")], code: 3 }, prints("", 1s)], () => {
-    tote = start_tote()
+    tote = start_tote("--every 10s")
     wait(25s)
     expect page().total == "$1"
     expect tote.stderr().lines() == [
@@ -86,7 +84,7 @@ test "a wrong command line is refused" {
 
 test "a total goes stale on time, counting from when its run began" {
   with_sum([prints("$1", 4s), Script { code: 1 }, prints("$2", 1s)], () => {
-    tote = start_tote("--stale-after 15.5s")
+    tote = start_tote("--every 10s --stale-after 15.5s")
     wait(1s)
     expect page() is Page { total: none, stale: true, .. }
     wait(3.1s)
@@ -103,7 +101,7 @@ test "a total goes stale on time, counting from when its run began" {
 
 test "a total that took too long is stale when it arrives" {
   with_sum([prints("$1", 4s)], () => {
-    _ = start_tote("--stale-after 3s")
+    _ = start_tote("--every 10s --stale-after 3s")
     expect consistently(30s, () => read_file("out/board.json") is none or page().stale)
     expect page().total == "$1"
   })
@@ -111,7 +109,7 @@ test "a total that took too long is stale when it arrives" {
 
 test "setting the date doesn't move the beat or change an age" {
   with_sum([prints("$1", 1s)], () => {
-    _ = start_tote()
+    _ = start_tote("--every 10s")
     wait(2s)
     move_clock(each(-1h, 1h))
     wait(3.5s)
@@ -122,7 +120,7 @@ test "setting the date doesn't move the beat or change an age" {
 
 test "a pause ages the total and misses its beats, with no burst afterward" {
   with_sum([prints("$1", 1s)], () => {
-    tote = start_tote()
+    tote = start_tote("--every 10s")
     expect becomes_true(1s, () => Exec.calls.size == 1)
     wait(2s)
     main_host().pause(1m)
@@ -138,7 +136,7 @@ test "a pause ages the total and misses its beats, with no burst afterward" {
 
 test "a signal marks the total as stale, and stops the attempt" {
   with_sum([prints("$1", 1s), prints("$2", 9s)], () => {
-    tote = start_tote()
+    tote = start_tote("--every 10s")
     wait(11s)
     tote.signal(:term)
     expect tote.wait_for_exit(1s) == 143 and Exec.signals.has(:term)
@@ -148,7 +146,7 @@ test "a signal marks the total as stale, and stops the attempt" {
 
 test "a full disk is reported once, and outlasted" {
   with_sum([prints("$1", 1s), prints("$2", 1s)], () => {
-    tote = start_tote()
+    tote = start_tote("--every 10s")
     wait(2s)
     set_disk_fault(:full)
     wait(12s)
@@ -161,7 +159,7 @@ test "a full disk is reported once, and outlasted" {
 
 test "a slow disk doesn't cost a beat" {
   with_sum([prints("$1", 1s)], () => {
-    tote = start_tote()
+    tote = start_tote("--every 10s")
     wait(2s)
     set_disk_fault(:slow(8s))
     wait(59s)
@@ -175,7 +173,7 @@ fn stalls(ignores_signals: Bool = false) -> Script {
 
 test "a stall is replaced, and what it had printed is dropped" {
   with_sum([prints("$1", 2s), stalls(each(false, true)), prints("$3", 2s)], () => {
-    tote = start_tote()
+    tote = start_tote("--every 10s")
     wait(21.5s)
     expect page().total == "$1" and Exec.calls.size == 3
     wait(2s)
@@ -187,7 +185,7 @@ test "a stall is replaced, and what it had printed is dropped" {
 
 test "a slow command's beats are held or skipped, and the missed ones are reported" {
   with_sum([prints("$1", 13s)], () => {
-    tote = start_tote()
+    tote = start_tote("--every 10s")
     wait(35s)
     expect tote.stderr().lines() == [
       "tote: beat 1: waiting (running for 10s; no recent success to go on)",
@@ -200,7 +198,7 @@ test "a slow command's beats are held or skipped, and the missed ones are report
 
 test "at the cap, a stall is left to run up to its limit while the total goes stale" {
   with_sum([prints("$1", 1s), stalls()], () => {
-    tote = start_tote("--max-replacements 3")
+    tote = start_tote("--every 10s --max-replacements 3")
     wait(99s)
     expect Exec.calls.size == 5 and tote.stderr().count("no replacements left") == 5
     expect page() is Page { total: some("$1"), stale: true, beats_launched: 5, beats_missed: 5, .. }
@@ -211,7 +209,7 @@ test "at the cap, a stall is left to run up to its limit while the total goes st
 
 test "nothing is launched until a replaced attempt is gone" {
   with_sum([prints("$1", 1s), stalls(ignores_signals: true), prints("$3", 1s)], () => {
-    tote = start_tote("--grace 17s")
+    tote = start_tote("--every 10s --grace 17s")
     wait(39s)
     expect Exec.calls.size == 2 and tote.stderr().count("missed beat") == 2
     wait(3s)
@@ -222,7 +220,7 @@ test "nothing is launched until a replaced attempt is gone" {
 test "of two copies that start together, only one launches anything" {
   with_sum([prints("$1", 1s)], () => {
     copies = simulate(only: [], () => {
-      started = [start_tote(), start_tote()]
+      started = [start_tote("--every 10s"), start_tote("--every 10s")]
       wait(5s)
       started
     })
@@ -236,11 +234,11 @@ test "of two copies that start together, only one launches anything" {
 
 test "after a restart, the last total stays up as stale until there's a new one" {
   with_sum([prints("$1", 1s), prints("$2", 5s)], () => {
-    first = start_tote()
+    first = start_tote("--every 10s")
     wait(2s)
     first.signal(each(:term, :kill))
     wait(3s)
-    _ = start_tote()
+    _ = start_tote("--every 10s")
     wait(500ms)
     expect page() is Page { total: some("$1"), stale: true, age_ms: some(5000..=5500), .. }
     wait(5s)
@@ -261,14 +259,14 @@ test "whatever fails, the board is whole, and the next tote carries on" {
   halves = Script { steps: [:stdout("$1,"), :sleep(500ms), :stdout("200")] }
   with_sum([halves], () => {
     simulate(() => {
-      tote = start_tote()
+      tote = start_tote("--every 10s")
       wait(2s)
       tote.signal(:term)
       _ = tote.wait_for_exit(1m)
     })
 
     expect read_file("out/board.json") is none or (page().total else "$1,200") == "$1,200"
-    _ = start_tote()
+    _ = start_tote("--every 10s")
     expect becomes_true(5s, () => read_file("out/board.json") is not none and not page().stale)
     expect page().total == "$1,200"
   })
@@ -276,7 +274,7 @@ test "whatever fails, the board is whole, and the next tote carries on" {
 
 test "a timeout ends a stall at the cap, and doesn't renew the allowance" {
   with_sum([prints("$1", 1s), stalls(), stalls(), stalls(), prints("$5", 1s)], () => {
-    tote = start_tote("--max-replacements 1 --timeout 37s")
+    tote = start_tote("--every 10s --max-replacements 1 --timeout 37s")
     wait(102s)
     expect page().total == "$5" and Exec.calls.size == 5
     expect tote.stderr().count("replacing") == 1 and tote.stderr().count("timed out") == 2
@@ -285,7 +283,7 @@ test "a timeout ends a stall at the cap, and doesn't renew the allowance" {
 
 test "an attempt that prints too much fails, even if it then succeeds" {
   with_sum([prints("$1", 1s), prints("$22", 1s), prints("$3", 1s)], () => {
-    tote = start_tote("--max-output 3")
+    tote = start_tote("--every 10s --max-output 3")
     wait(12s)
     expect page().total == "$1"
       and tote.stderr() == "tote: the attempt failed: it printed too much\n"
@@ -300,7 +298,7 @@ fn is_just_after(time: Duration, expected: Duration) -> Bool { expected <= time 
 test "a total whose run outlasted a missed beat is as old as that run" {
   with_sum([prints("$1", 17s)], () => {
     start = Clock.now()
-    tote = start_tote("--stale-after 15s")
+    tote = start_tote("--every 10s --stale-after 15s")
     wait(17.1s)
     expect tote.stderr().contains("tote: missed beat 1\n")
     expect page() is Page { total: some("$1"), stale: true, age_ms: some(17_000..=17_100), .. }
@@ -311,7 +309,7 @@ test "a total whose run outlasted a missed beat is as old as that run" {
 test "a total whose run was launched late is dated from the launch, and not from its beat" {
   with_sum([prints("$1", 13s), prints("$2", 1s)], () => {
     start = Clock.now()
-    _ = start_tote()
+    _ = start_tote("--every 10s")
     wait(14.1s)
     expect page() is Page { total: some("$2"), age_ms: some(1000..=1100), .. }
     expect page().began_at is some(began) and is_just_after(began - start, 13s)
@@ -322,7 +320,7 @@ fn fails_after(time: Duration) -> Script { Script { steps: [:sleep(time)], code:
 
 test "a quick failure doesn't pass for a quick total" {
   with_sum([each(fails_after(1s), prints("", 1s)), prints("$2", 12s)], () => {
-    tote = start_tote()
+    tote = start_tote("--every 10s")
     wait(22.1s)
     expect tote.stderr().lines()[1..]
       == ["tote: beat 2: waiting (running for 10s; no recent success to go on)"]
@@ -333,7 +331,7 @@ test "a quick failure doesn't pass for a quick total" {
 test "a new total or a held amount renews the allowance of replacements" {
   between = prints(each("$3", "$0"), 1s)
   with_sum([prints("$1", 1s), stalls(), between, stalls(), prints("$5", 1s)], () => {
-    tote = start_tote("--max-replacements 1 {each("", "--amount")}")
+    tote = start_tote("--every 10s --max-replacements 1 {each("", "--amount")}")
     wait(42s)
     expect tote.stderr().count("replacing") == 2 and page().total == "$5"
   })
@@ -342,7 +340,7 @@ test "a new total or a held amount renews the allowance of replacements" {
 test "a failure neither uses nor renews the allowance of replacements" {
   between = each(fails_after(1s), prints("", 1s), Script { runnable: false })
   with_sum([prints("$1", 1s), stalls(), between, stalls()], () => {
-    tote = start_tote()
+    tote = start_tote("--every 10s")
     wait(2m)
     expect replaced_beats(tote.stderr()) == [2, 4]
   })
@@ -351,7 +349,7 @@ test "a failure neither uses nor renews the allowance of replacements" {
 test "--stale-after decides when an attempt with nothing to go on is replaced" {
   (options, beat) = each(("--stale-after 10s", 1), ("", 3), ("--stale-after 45s", 5))
   with_sum([stalls(), prints("$2", 1s)], () => {
-    tote = start_tote(options)
+    tote = start_tote("--every 10s {options}")
     wait(10s * beat - 1s)
     expect Exec.signals.is_empty()
     wait(3s)
@@ -363,7 +361,7 @@ test "--stale-after decides whether a total that's nearly done is worth waiting 
   // On beat 4 the attempt has about 1 s to go, for a total that would then be 11 s old.
   (options, verb) = each(("--stale-after 10.5s", "replacing"), ("--stale-after 12s", "waiting"))
   with_sum([prints("$1", 11s), prints("$2", 4s), prints("$3", 4s), prints("$4", 11s)], () => {
-    tote = start_tote(options)
+    tote = start_tote("--every 10s {options}")
     wait(41s)
     expect tote.stderr().contains("tote: beat 4: {verb}")
   })
@@ -372,7 +370,7 @@ test "--stale-after decides whether a total that's nearly done is worth waiting 
 test "by default, a total is stale after three beats" {
   period = each(2s, 10s)
   with_sum([prints("$1", 1s), fails_after(1s)], () => {
-    _ = start_command("--every {period} --out out sum")
+    _ = start_tote("--every {period}")
     wait(period * 3 - 100ms)
     expect not page().stale
     wait(200ms)
@@ -383,7 +381,7 @@ test "by default, a total is stale after three beats" {
 test "the cap is two replacements by default, and can be none" {
   (options, cap, timeouts) = each(("", 2, 1), ("--max-replacements 0", 0, 0))
   with_sum([prints("$1", 1s), stalls()], () => {
-    tote = start_tote(options)
+    tote = start_tote("--every 10s {options}")
     wait(2m)
     expect tote.stderr().count("replacing") == cap and Exec.calls.size == cap + timeouts + 2
   })
@@ -392,7 +390,7 @@ test "the cap is two replacements by default, and can be none" {
 test "by default, the grace period is a quarter beat, up to 1s" {
   (period, grace) = each((2s, 500ms), (10s, 1s))
   with_sum([prints("$1", 100ms), stalls(ignores_signals: true)], () => {
-    _ = start_command("--every {period} --out out sum")
+    _ = start_tote("--every {period}")
     wait(period * 2 + grace - 50ms)
     expect Exec.signals.has(:term) and not Exec.signals.has(:kill)
     wait(100ms)
@@ -402,7 +400,7 @@ test "by default, the grace period is a quarter beat, up to 1s" {
 
 test "by default, an attempt has no time limit until the cap is reached" {
   with_sum([prints("$1", 23h)], () => {
-    _ = start_command("--every 24h --out out sum")
+    _ = start_tote("--every 24h")
     wait(23h + 1m)
     expect page().total == "$1" and Exec.signals.is_empty()
   })
@@ -415,7 +413,7 @@ test "a replaced attempt that prints too much as it stops doesn't renew the allo
   }
 
   with_sum([prints("$1", 1s), protests], () => {
-    tote = start_tote("--max-replacements 1 --max-output 3")
+    tote = start_tote("--every 10s --max-replacements 1 --max-output 3")
     wait(35s)
     expect tote.stderr().count("replacing") == 1 and tote.stderr().contains("no replacements left")
   })
@@ -446,7 +444,7 @@ fn check_rules(first_runs: [Run], cap: Cap, lifetime: Duration) {
   runs = first_runs + List.filled(10, Run { halves: 60, succeeds: true, ignores_signals: false })
   with_sum(List.filled_by(runs.size, number => runs[number].script(number)), () => {
     start = Clock.now()
-    tote = start_tote("--stale-after {lifetime} --max-replacements {cap}")
+    tote = start_tote("--every 10s --stale-after {lifetime} --max-replacements {cap}")
     var launches = List<Duration>(), ends_at: Duration? = none, is_cut_off = false
     var stops = 0, in_a_row = 0, shown: Int? = none
     var limit = lifetime * 2, times_out_at: Duration? = none
@@ -528,7 +526,7 @@ test "tote keeps its rules through stalls that reach the cap" {
 test "Ctrl-C and a hangup also mark the total as stale" {
   (signal, exit_code) = each((SignalKind.int, 130), (SignalKind.hup, 129))
   with_sum([prints("$1", 1s)], () => {
-    tote = start_tote()
+    tote = start_tote("--every 10s")
     wait(2s)
     tote.signal(signal)
     expect tote.wait_for_exit(1s) == exit_code and page().stale
@@ -537,15 +535,15 @@ test "Ctrl-C and a hangup also mark the total as stale" {
 
 test "a second tote waits 2 s for the folder" {
   with_sum([prints("$1", 1s)], () => {
-    first = start_tote()
+    first = start_tote("--every 10s")
     wait(1s)
-    refused = start_tote()
+    refused = start_tote("--every 10s")
     wait(1.9s)
     expect refused.exit_code() is none
     wait(200ms)
     expect refused.exit_code() == 1
 
-    next = start_tote()
+    next = start_tote("--every 10s")
     wait(1s)
     first.signal(:term)
     wait(2s)
@@ -555,7 +553,7 @@ test "a second tote waits 2 s for the folder" {
 
 test "the board is saved every second, even when nothing happens" {
   with_sum([prints("$1", 1s)], () => {
-    _ = start_tote("--stale-after 4s")
+    _ = start_tote("--every 10s --stale-after 4s")
     wait(2s)
     expect consistently(7s, () => Clock.now() - page().written_at < 1.02s)
   })
@@ -564,7 +562,7 @@ test "the board is saved every second, even when nothing happens" {
 test "an empty board.json is taken for no board" {
   with_sum([prints("$1", 1s)], () => {
     write_file("out/board.json", "")
-    _ = start_tote()
+    _ = start_tote("--every 10s")
     wait(2s)
     expect page().total == "$1"
   })
@@ -573,14 +571,14 @@ test "an empty board.json is taken for no board" {
 test "a board.json that can't be read isn't taken for no board" {
   with_sum([prints("$1", 1s)], () => {
     write_file("out/board.json/donors", "Ann")
-    refused = start_tote()
+    refused = start_tote("--every 10s")
     expect refused.wait_for_exit(1s) == 1 and Exec.calls.is_empty()
   })
 }
 
 test "when tote stops, the attempt has its whole grace period and is then killed" {
   with_sum([stalls(ignores_signals: true)], () => {
-    tote = start_tote("--grace 20s")
+    tote = start_tote("--every 10s --grace 20s")
     wait(1s)
     tote.signal(:term)
     wait(19.9s)
@@ -591,7 +589,7 @@ test "when tote stops, the attempt has its whole grace period and is then killed
 
 test "when tote stops, it waits for a slow disk to mark the total as stale" {
   with_sum([prints("$1", 1s)], () => {
-    tote = start_tote()
+    tote = start_tote("--every 10s")
     wait(2.5s)
     set_disk_fault(:slow(400ms))
     tote.signal(:term)
@@ -603,7 +601,7 @@ test "when tote stops, it waits for a slow disk to mark the total as stale" {
 
 test "an attempt that has timed out isn't also replaced" {
   with_sum([prints("$1", 1s), stalls(ignores_signals: true), stalls(), prints("$4", 1s)], () => {
-    tote = start_tote("--max-replacements 1 --timeout 9.8s")
+    tote = start_tote("--every 10s --max-replacements 1 --timeout 9.8s")
     wait(32s)
     expect tote.stderr().starts_with("tote: the attempt timed out\ntote: beat 3: replacing")
     expect page().total == "$4"
@@ -612,7 +610,7 @@ test "an attempt that has timed out isn't also replaced" {
 
 test "a beat isn't skipped for an attempt that's about to time out" {
   with_sum([prints("$1", 1s), stalls(), prints("$3", 1s)], () => {
-    _ = start_tote("--max-replacements 0 --timeout 21s")
+    _ = start_tote("--every 10s --max-replacements 0 --timeout 21s")
     wait(33s)
     expect page() is Page { total: some("$3"), stale: false, beats_missed: 1, .. }
   })
@@ -629,7 +627,7 @@ test "an attempt that reaches a limit gets no more verdicts, and costs no beat t
   stall = Script { steps: [:sleep(limit), :stdout("too much"), :sleep(24h)], ignores_signals }
   option = if is_timeout { "--timeout {limit}" } else { "--max-output 3" }
   with_sum([prints("$1", 100ms), stall, prints("$3", 100ms)], () => {
-    tote = start_tote("{option} --grace {grace} --max-replacements 0")
+    tote = start_tote("--every 10s {option} --grace {grace} --max-replacements 0")
     stopped_at = 10s + limit
     gone_at = if ignores_signals { stopped_at + grace } else { stopped_at }
     wait(gone_at + 10s)
@@ -650,7 +648,7 @@ test "after an outage, an attempt that's nearly done is still waited for" {
   usual = [prints("$1", 8s), prints("$2", 11s), prints("$3", 8s), prints("$4", 11s)]
   outage = [stalls(), each(prints("$5", 5m), fails_after(5m))]
   with_sum(usual[..] + outage + [prints("$6", 8s), prints("$7", 11s), prints("$8", 8s)], () => {
-    tote = start_tote("--max-replacements 1")
+    tote = start_tote("--every 10s --max-replacements 1")
     wait(7m)
     expect page().total == "$8" and tote.stderr().count("replacing") == 1
   })
@@ -659,7 +657,7 @@ test "after an outage, an attempt that's nearly done is still waited for" {
 test "an attempt fails if it can't be given a lifeline, and the beat goes on" {
   with_sum([prints("$1", 1s)], () => {
     Exec.pipe.answer_next(:failed(:full))
-    tote = start_tote()
+    tote = start_tote("--every 10s")
     wait(12s)
     expect tote.stderr().count("couldn't be run") == 1
     expect Exec.calls.size == 1 and page().total == "$1"
@@ -669,10 +667,6 @@ test "an attempt fails if it can't be given a lifeline, and the beat goes on" {
 const quick_run = prints("$1", 100ms)
 
 fn hangs(count: Size) -> List<Script> { List.filled(count, stalls()) }
-
-fn start_fast_tote(options: Str = "") -> HostProcess {
-  start_command("--every 1s --out out {options} sum")
-}
 
 // Watches a tote that has just been started, and returns when each run was launched, in tenths of a
 // second. It ends 50 ms after `time`.
@@ -688,7 +682,7 @@ fn watch_launches(time: Duration) -> List<Duration> {
 
 test "a hang at the cap times out after twice --stale-after" {
   with_sum([quick_run, quick_run][..] + hangs(3) + [prints("$6", 100ms)], () => {
-    tote = start_fast_tote()
+    tote = start_tote("--every 1s")
     expect watch_launches(10.1s) == [0s, 1s, 2s, 3s, 4s, 10s]
     expect page() is Page { total: some("$6"), stale: false, .. }
     wait(1s)
@@ -706,7 +700,7 @@ fn replaced_beats(log: Str) -> List<Int> {
 
 test "the limit at the cap doubles when it's reached, and a total puts it back" {
   with_sum([quick_run, quick_run][..] + hangs(4) + [quick_run] + hangs(3) + [quick_run], () => {
-    tote = start_fast_tote()
+    tote = start_tote("--every 1s")
     expect watch_launches(31s) == [0s, 1s, 2s, 3s, 4s, 10s, 22s, 23s, 24s, 25s, 31s]
     expect tote.stderr().lines().filter_map(line => line.cut_text("timed out after ").1)
       == ["6s", "12s", "6s"]
@@ -717,7 +711,7 @@ test "a failure leaves the replacements and the limit at the cap as they were" {
   with_sum(
     [quick_run, quick_run][..] + hangs(3) + [fails_after(100ms)] + hangs(3) + [quick_run],
     () => {
-      _ = start_fast_tote()
+      _ = start_tote("--every 1s")
       expect watch_launches(95s) == [0s, 1s, 2s, 3s, 4s, 10s, 11s, 23s, 47s, 95s]
     },
   )
@@ -725,14 +719,14 @@ test "a failure leaves the replacements and the limit at the cap as they were" {
 
 test "--timeout takes the place of the limit at the cap, and never doubles" {
   with_sum([quick_run, quick_run][..] + hangs(4) + [quick_run], () => {
-    _ = start_fast_tote("--timeout 9.2s")
+    _ = start_tote("--every 1s --timeout 9.2s")
     expect watch_launches(23s) == [0s, 1s, 2s, 3s, 4s, 13.2s, 22.4s, 23s]
   })
 }
 
 test "with --max-replacements 0, there's no limit at the cap" {
   with_sum([quick_run, quick_run][..] + hangs(4) + [quick_run], () => {
-    _ = start_fast_tote("--max-replacements 0")
+    _ = start_tote("--every 1s --max-replacements 0")
     expect watch_launches(100s) == [0s, 1s, 2s] and Exec.signals.is_empty()
   })
 }
@@ -752,7 +746,7 @@ test "whatever came before, a command that succeeds in a fixed time is published
   })
 
   with_sum(earlier + [prints("settled", 0.5s * halves)], () => {
-    _ = start_fast_tote()
+    _ = start_tote("--every 1s")
     wait(1s)
     for _ in 0..60 {
       if page().total == "settled" { break }
@@ -767,7 +761,7 @@ test "a command that's always slow gets through, once the limit at the cap has d
   // A real process takes a few milliseconds to go, which makes the next launch that much late.
   slow = Script { ..prints("$1", 20.2s), ignores_signals: each(false, true) }
   with_sum([slow], () => {
-    tote = start_fast_tote("--grace 5ms")
+    tote = start_tote("--every 1s --grace 5ms")
     expect watch_launches(44.1s) == [0s, 3s, 6s, 12s, 24s] and page().total is none
     expect replaced_beats(tote.stderr()) == [3, 6]
     wait(100ms)
@@ -779,7 +773,7 @@ fn prints_letters(count: Size) -> Script { Script { steps: [:stdout("a".repeat(c
 
 test "by default, a run may print 1048576 bytes and no more" {
   with_sum([prints_letters(1_048_576), prints_letters(1_048_577)], () => {
-    tote = start_tote()
+    tote = start_tote("--every 10s")
     wait(11s)
     expect tote.stderr() == "tote: the attempt failed: it printed too much\n"
     expect page().total?.size == 1_048_576
@@ -788,7 +782,7 @@ test "by default, a run may print 1048576 bytes and no more" {
 
 test "--max-output can be set higher than its default" {
   with_sum([prints_letters(1_048_577)], () => {
-    tote = start_tote("--max-output 2000000")
+    tote = start_tote("--every 10s --max-output 2000000")
     wait(1s)
     expect page().total?.size == 1_048_577 and tote.stderr() == ""
   })
@@ -801,7 +795,7 @@ test "an attempt that times out, and prints too much as it stops, has still time
   }
 
   with_sum([quick_run, quick_run][..] + hangs(2) + [protests, stalls(), quick_run], () => {
-    tote = start_fast_tote("--max-output 3 --grace 200ms")
+    tote = start_tote("--every 1s --max-output 3 --grace 200ms")
     expect watch_launches(22.2s) == [0s, 1s, 2s, 3s, 4s, 10.2s, 22.2s]
     expect replaced_beats(tote.stderr()) == [3, 4]
   })
@@ -810,7 +804,7 @@ test "an attempt that times out, and prints too much as it stops, has still time
 test "an attempt that prints too much, and reaches its time limit as it stops, has still failed" {
   floods = Script { steps: [:sleep(1s), :stdout("too much"), :sleep(24h)], ignores_signals: true }
   with_sum([floods], () => {
-    tote = start_tote("--max-output 3 --timeout 1.5s")
+    tote = start_tote("--every 10s --max-output 3 --timeout 1.5s")
     wait(3s)
     expect tote.stderr() == "tote: the attempt failed: it printed too much\n"
   })
@@ -824,34 +818,34 @@ fn remove_folder() {
 }
 
 // A second tote, whose command is `rival`, and prints that.
-fn start_rival() -> HostProcess {
+fn start_rival(options: Str) -> HostProcess {
   Exec.register("rival", prints("rival", 100ms))
-  start_command("--every 1s --out out rival")
+  start_command("{options} --out out rival")
 }
 
 fn launches_of_sum() -> Int { Exec.calls.count(words => words[0] == "sum") }
 
 test "a folder that's removed is made and locked again" {
   with_sum([quick_run], () => {
-    tote = start_fast_tote()
+    tote = start_tote("--every 1s")
     wait(2.5s)
     remove_folder()
     wait(1s)
     expect page()
       is Page { total: some("$1"), stale: false, beats_launched: 4, beats_missed: 0, .. }
     wait(500ms)
-    expect start_rival().wait_for_exit(3s) == 1
+    expect start_rival("--every 1s").wait_for_exit(3s) == 1
     expect tote.stderr() == relocked and tote.exit_code() is none
   })
 }
 
 test "a tote that finds another in its folder launches and writes nothing more" {
   with_sum([quick_run], () => {
-    first = start_fast_tote()
+    first = start_tote("--every 1s")
     wait(2.5s)
     first.signal(:stop)
     remove_file("out/board.lock")
-    second = start_rival()
+    second = start_rival("--every 1s")
     wait(each(1.2s, 1.6s, 5s))
     first.signal(:cont)
     for _ in 0..300 {
@@ -881,13 +875,13 @@ test "however the lock is lost, and whenever a rival comes, one tote is left wit
 ) {
   with_sum([if is_running { prints("$1", 1h) } else { quick_run }], () => {
     period = if has_long_beat { 1m } else { 300ms }
-    first = start_command("--every {period} --stale-after 1h --out out sum")
+    first = start_tote("--every {period} --stale-after 1h")
     wait(100ms * lost_at + 50ms)
     loss.cause()
     launched = launches_of_sum()
     delay = 50ms * rival_after
     wait(delay)
-    second = start_rival()
+    second = start_rival("--every 1s")
 
     // Within a second, the first has either got the folder back or given it up.
     wait(max(1s - delay, 0s))
@@ -909,7 +903,7 @@ test "however the lock is lost, and whenever a rival comes, one tote is left wit
 
 test "the total keeps its age when the folder is made again" {
   with_sum([prints("$1", 1s)], () => {
-    _ = start_tote()
+    _ = start_tote("--every 10s")
     wait(4.5s)
     before = page()
     remove_folder()
@@ -923,7 +917,7 @@ test "the total keeps its age when the folder is made again" {
 test "while the folder can't be made or locked, tote keeps the beat and keeps trying" {
   obstacle = each("out", "out/board.lock/file")
   with_sum([quick_run], () => {
-    tote = start_fast_tote()
+    tote = start_tote("--every 1s")
     wait(2.2s)
     remove_folder()
     write_file(obstacle, "in the way")
@@ -940,11 +934,11 @@ test "while the folder can't be made or locked, tote keeps the beat and keeps tr
 test "a tote that's stopped just after it loses the lock only signs off if the folder is free" {
   has_rival = each(false, true)
   with_sum([quick_run], () => {
-    first = start_tote()
+    first = start_tote("--every 10s")
     wait(2.2s)
     first.signal(:stop)
     remove_folder()
-    if has_rival { _ = start_rival() }
+    if has_rival { _ = start_rival("--every 1s") }
     wait(200ms)
     first.signal(:term)
     first.signal(:cont)
@@ -955,7 +949,7 @@ test "a tote that's stopped just after it loses the lock only signs off if the f
 
 test "a save that's waiting for the disk is dropped once another tote is found" {
   with_sum([quick_run], () => {
-    first = start_tote()
+    first = start_tote("--every 10s")
     wait(2.5s)
     saved = read_file("out/board.json")
     set_disk_fault(:slow(8s))
@@ -971,7 +965,7 @@ test "a save that's waiting for the disk is dropped once another tote is found" 
 test "tote's own tasks don't take each other for a rival" {
   with_sum([quick_run], () => {
     tote = simulate(only: [], () => {
-      started = start_fast_tote()
+      started = start_tote("--every 1s")
       wait(1.9s)
       started.signal(:stop)
       remove_folder()
@@ -987,7 +981,8 @@ test "tote's own tasks don't take each other for a rival" {
 
 fn printing(totals: [Str]) -> List<Script> { totals.map(total => prints(total, 100ms)) }
 
-// Watches a fast tote that has just been started, and returns its page 50 ms after each quick run.
+// Watches a tote that has just been started with `--every 1s`, and returns its page 50 ms after
+// each run of 100 ms.
 fn watch_pages(runs: Size) -> List<Page> {
   var pages = List<Page>()
   for run in 0..runs {
@@ -1008,7 +1003,7 @@ test "with --amount, an amount is published as printed, and anything else fails"
   ]
 
   with_sum(printing(amounts) + printing(others), () => {
-    tote = start_fast_tote("--amount --confirm 1")
+    tote = start_tote("--every 1s --amount --confirm 1")
     pages = watch_pages(17)
     expect pages[..5].map(shown => shown.amount_cents else -1)
       == [120_000, 120_050, 0, 700, 999_999_999_999_999]
@@ -1023,7 +1018,7 @@ test "with --amount, an amount is published as printed, and anything else fails"
 test "without --amount, any text is a total, and none has an amount" {
   totals = ["$500", "$0", "null"]
   with_sum(printing(totals), () => {
-    tote = start_fast_tote()
+    tote = start_tote("--every 1s")
     for run, shown in watch_pages(3) {
       expect shown.total == totals[run] and shown.amount_cents is none
     }
@@ -1034,7 +1029,7 @@ test "without --amount, any text is a total, and none has an amount" {
 
 test "output that isn't an amount doesn't pass for a quick total" {
   with_sum([prints("oops", 1s), prints("$2", 12s)], () => {
-    tote = start_tote("--amount")
+    tote = start_tote("--every 10s --amount")
     wait(22.1s)
     expect tote.stderr().contains("no recent success to go on") and page().total == "$2"
   })
@@ -1047,7 +1042,7 @@ fn between_outages(total: Str) -> List<Script> {
 
 test "output that isn't an amount leaves the replacements and the limit at the cap" {
   with_sum(between_outages("oops"), () => {
-    _ = start_fast_tote("--amount")
+    _ = start_tote("--every 1s --amount")
     expect watch_launches(49s) == [0s, 1s, 2s, 3s, 4s, 10s, 22s, 23s, 47s]
   })
 }
@@ -1063,7 +1058,7 @@ test "--max-rise and --confirm need --amount, and a good value" {
   )
 
   with_sum([quick_run], () => {
-    expect start_fast_tote(options).wait_for_exit(1s) == 2 and Exec.calls.is_empty()
+    expect start_tote("--every 1s {options}").wait_for_exit(1s) == 2 and Exec.calls.is_empty()
   })
 }
 
@@ -1073,7 +1068,7 @@ fn totals_of(pages: [Page]) -> List<Text> { pages.map(shown => copy shown.total 
 
 test "a fall is held, and dropped when the next run recovers" {
   with_sum(printing(["$500", "$0", "500.00"]), () => {
-    tote = start_fast_tote("--amount")
+    tote = start_tote("--every 1s --amount")
     pages = watch_pages(3)
     expect totals_of(pages) == ["$500", "$500", "500.00"] and counts_of(pages) == [0, 1, 0]
     expect pages[1] is Page { held: some("$0"), age_ms: some(1090..=1120), .. }
@@ -1087,7 +1082,7 @@ test "a fall is confirmed by three runs, whatever fails between them" {
   with_sum(
     printing(["$500", "$400"]) + [fails_after(100ms)] + printing(["oops", "$410", "$420"]),
     () => {
-      tote = start_fast_tote("--amount")
+      tote = start_tote("--every 1s --amount")
       pages = watch_pages(6)
       expect counts_of(pages) == [0, 1, 1, 1, 2, 0]
       expect pages.map(shown => shown.stale) == [false, false, false, true, true, false]
@@ -1102,7 +1097,7 @@ test "a fall is confirmed by three runs, whatever fails between them" {
 
 test "an amount that doesn't follow the held one starts the count again" {
   with_sum(printing(["$500", "$400", "$410", "$0", "$0", "$600", "$0"]), () => {
-    _ = start_fast_tote("--amount")
+    _ = start_tote("--every 1s --amount")
     pages = watch_pages(7)
     expect counts_of(pages) == [0, 1, 2, 1, 2, 0, 1]
     expect totals_of(pages) == ["$500", "$500", "$500", "$500", "$500", "$600", "$600"]
@@ -1113,7 +1108,7 @@ const rises: List<Str> = ["$500", "$1,500", "$2,500.01", "$9,000", "$9,000", "$1
 
 test "a rise of more than --max-rise is held" {
   with_sum(printing(rises), () => {
-    tote = start_fast_tote("--amount --max-rise 1,000")
+    tote = start_tote("--every 1s --amount --max-rise 1,000")
     pages = watch_pages(6)
     expect counts_of(pages) == [0, 0, 1, 1, 2, 0]
     expect totals_of(pages) == ["$500", "$1,500", "$1,500", "$1,500", "$1,500", "$10,000"]
@@ -1123,7 +1118,7 @@ test "a rise of more than --max-rise is held" {
 
 test "by default, there's no limit on a rise" {
   with_sum(printing(rises), () => {
-    tote = start_fast_tote("--amount")
+    tote = start_tote("--every 1s --amount")
     for run, shown in watch_pages(6) { expect shown.total == rises[run] }
     expect tote.stderr() == ""
   })
@@ -1131,7 +1126,7 @@ test "by default, there's no limit on a rise" {
 
 test "a held run puts back the limit at the cap, and its hold outlasts an outage" {
   with_sum(between_outages("$400"), () => {
-    _ = start_fast_tote("--amount")
+    _ = start_tote("--every 1s --amount")
     expect watch_launches(32s) == [0s, 1s, 2s, 3s, 4s, 10s, 22s, 23s, 24s, 25s, 31s, 32s]
     expect page() is Page { total: some("$500"), held_runs: 2, .. }
     wait(100ms)
@@ -1141,7 +1136,7 @@ test "a held run puts back the limit at the cap, and its hold outlasts an outage
 
 // Starts a tote whose runs all print $400, on a board of $500.
 fn check_kept_amount_counts() {
-  _ = start_fast_tote("--amount")
+  _ = start_tote("--every 1s --amount")
   pages = watch_pages(3)
   expect counts_of(pages) == [1, 2, 0] and totals_of(pages) == ["$500", "$500", "$400"]
   expect pages[..2].all(shown => shown.stale and shown.amount_cents == 50_000)
@@ -1150,7 +1145,7 @@ fn check_kept_amount_counts() {
 test "a restart keeps the board's amount, and never the hold" {
   signal = each(SignalKind.term, SignalKind.kill)
   with_sum(printing(["$500", "$400"]), () => {
-    first = start_fast_tote("--amount")
+    first = start_tote("--every 1s --amount")
     expect watch_pages(2)[1].held == "$400"
     first.signal(signal)
     wait(100ms)
@@ -1185,7 +1180,7 @@ test "the amount on a board from before --amount counts too" {
 test "a kept total that isn't an amount is shown, and holds nothing back" {
   with_sum(printing(["$400"]), () => {
     write_old_board("hello")
-    _ = start_fast_tote("--amount --max-rise 0")
+    _ = start_tote("--every 1s --amount --max-rise 0")
     wait(50ms)
     expect page() is Page { total: some("hello"), stale: true, amount_cents: none, .. }
     wait(100ms)
@@ -1195,7 +1190,7 @@ test "a kept total that isn't an amount is shown, and holds nothing back" {
 
 test "a hold survives a lost lock that's regained" {
   with_sum(printing(["$500", "$400"]), () => {
-    _ = start_tote("--amount")
+    _ = start_tote("--every 10s --amount")
     wait(11s)
     each(Loss.all).cause()
     wait(1s)
@@ -1210,7 +1205,7 @@ const nothing_held = "tote: got SIGUSR1, but nothing is held\n"
 test "SIGUSR1 publishes the held amount at once, as old as its own run" {
   approved_at = each(2.5s, 5s)
   with_sum(printing(["$500", "$400"]) + [prints("$450", 10.2s)], () => {
-    tote = start_fast_tote("--amount --max-replacements 0")
+    tote = start_tote("--every 1s --amount --max-replacements 0")
     wait(500ms)
     tote.signal(:usr1)
     wait(650ms)
@@ -1232,7 +1227,7 @@ test "SIGUSR1 publishes the held amount at once, as old as its own run" {
 
 test "without --amount, SIGUSR1 is only logged" {
   with_sum([quick_run], () => {
-    tote = start_fast_tote()
+    tote = start_tote("--every 1s")
     wait(500ms)
     tote.signal(:usr1)
     wait(2s)
@@ -1242,7 +1237,7 @@ test "without --amount, SIGUSR1 is only logged" {
 
 test "an approval leaves the beat and the limit at the cap alone" {
   with_sum(printing(["$500", "$400"]) + hangs(1), () => {
-    tote = start_fast_tote("--amount")
+    tote = start_tote("--every 1s --amount")
     wait(11s)
     tote.signal(:usr1)
     expect watch_launches(35s)[6..] == [22s - 11s, 46s - 11s] and page().total == "$400"
@@ -1253,10 +1248,10 @@ test "SIGUSR1 approves nothing while tote is stopping, or waiting for the folder
   with_sum(
     printing(["$500", "$400"]) + [stalls(ignores_signals: true)] + printing(["$400"]),
     () => {
-      first = start_fast_tote("--amount --grace 1s")
+      first = start_tote("--every 1s --amount --grace 1s")
       wait(2.5s)
       first.signal(:term)
-      next = start_fast_tote("--amount")
+      next = start_tote("--every 1s --amount")
       wait(500ms)
       first.signal(:usr1)
       next.signal(:usr1)
@@ -1271,7 +1266,7 @@ test "SIGUSR1 approves nothing while tote is stopping, or waiting for the folder
 test "a signal that comes during a pause doesn't approve a run that ends after it" {
   with_sum(printing(["$500", "$400", "$0"]), () => {
     simulate(only: [], () => {
-      tote = start_fast_tote("--amount")
+      tote = start_tote("--every 1s --amount")
       wait(2.05s)
       tote.signal(:stop)
       tote.signal(:usr1)
@@ -1347,7 +1342,7 @@ fn check_turns(turns: [Turn], max_rise: Dollars?, confirm: Needed, has_caption: 
   options = "--amount --timeout 200ms --confirm {confirm} {limit} {flag}"
   with_sum(scripts, () => {
     start = Clock.now()
-    var tote = start_fast_tote(options), model = Model { max_rise, confirm }
+    var tote = start_tote("--every 1s {options}"), model = Model { max_rise, confirm }
     for beat, turn in turns {
       wait(300ms)
       if turn.output is :gives(dollars) { model.give(dollars, beat) }
@@ -1374,7 +1369,7 @@ fn check_turns(turns: [Turn], max_rise: Dollars?, confirm: Needed, has_caption: 
       }
 
       wait(start + 1s * (beat + 1) - Clock.now())
-      if turn.then is :restarts(_) { tote = start_fast_tote(options) }
+      if turn.then is :restarts(_) { tote = start_tote("--every 1s {options}") }
     }
   })
 }
@@ -1399,10 +1394,10 @@ test "whatever amounts come in a row, the board keeps to the rules for amounts" 
 
 test "a tote that gives way drops its hold" {
   with_sum(printing(["$500", "$400"]), () => {
-    first = start_fast_tote("--amount")
+    first = start_tote("--every 1s --amount")
     wait(1.2s)
     remove_file("out/board.lock")
-    _ = start_rival()
+    _ = start_rival("--every 1s")
     expect first.wait_for_exit(1s) == 1
     expect first.stderr().ends_with("{evicted}tote: dropped the hold on $400\n")
     expect page() is Page { total: some("rival"), held: none, .. }
@@ -1423,7 +1418,7 @@ fn stays_on_air(text: Str, time: Duration) -> Bool {
 
 test "with --caption, caption.txt holds each total as it was printed" {
   with_sum(printing(["$1,200", "$1,350"]), () => {
-    tote = start_fast_tote("--caption")
+    tote = start_tote("--every 1s --caption")
     for total in ["$1,200", "$1,350"] {
       wait(150ms)
       expect on_air() == total and page().total == total
@@ -1439,7 +1434,7 @@ test "with --caption, caption.txt holds each total as it was printed" {
 test "the caption is blank until there's a total, whatever a rehearsal left in it" {
   with_sum([prints("$500", 700ms)], () => {
     write_file("out/caption.txt", "rehearsal")
-    _ = start_fast_tote("--caption")
+    _ = start_tote("--every 1s --caption")
     wait(20ms)
     expect stays_on_air("", 280ms)
     wait(600ms)
@@ -1449,7 +1444,7 @@ test "the caption is blank until there's a total, whatever a rehearsal left in i
 
 test "the caption has no quotes, escapes or newline of its own" {
   with_sum(printing(["  £5 \"so far\"\nThank you!"]), () => {
-    _ = start_fast_tote("--caption")
+    _ = start_tote("--every 1s --caption")
     wait(500ms)
     expect on_air() == "£5 \"so far\"\nThank you!" and on_air()?.size == 23
   })
@@ -1459,7 +1454,7 @@ test "a failed attempt leaves the caption alone" {
   with_sum(
     [prints("$500", 100ms), Script { ..prints("$9", 100ms), code: 1 }, prints("$600", 100ms)],
     () => {
-      _ = start_fast_tote("--caption")
+      _ = start_tote("--every 1s --caption")
       wait(1.5s)
       expect on_air() == "$500"
       wait(1s)
@@ -1471,7 +1466,7 @@ test "a failed attempt leaves the caption alone" {
 test "a held amount only reaches the caption once it's confirmed or approved" {
   is_approved = each(false, true)
   with_sum(printing(["$500", "$400", "$410"]), () => {
-    tote = start_fast_tote("--caption --amount --confirm 2")
+    tote = start_tote("--every 1s --caption --amount --confirm 2")
     wait(1.3s)
     expect on_air() == "$500" and page().held == "$400"
     wait(200ms)
@@ -1488,7 +1483,7 @@ test "a held amount only reaches the caption once it's confirmed or approved" {
 
 test "a caption that's deleted is back within a second" {
   with_sum(printing(["$500"]), () => {
-    _ = start_command("--every 5s --out out --caption sum")
+    _ = start_tote("--every 5s --caption")
     wait(each(1.3s, 1.12s))
     remove_file("out/caption.txt")
     wait(900ms)
@@ -1500,7 +1495,7 @@ test "a caption that can't be written is reported once, and holds nothing up" {
   with_sum(printing(["$500"]), () => {
     write_file("out/caption.txt/file", "")
     remove_file("out/caption.txt/file")
-    tote = start_fast_tote("--caption")
+    tote = start_tote("--every 1s --caption")
     wait(2.4s)
     expect page() is Page { total: some("$500"), beats_launched: 3, beats_missed: 0, .. }
     expect tote.stderr().starts_with("tote: can't write caption.txt, but will keep trying: ")
@@ -1516,7 +1511,7 @@ test "without --caption, caption.txt is neither made nor touched" {
   before: Text? = each(none, some("mine"))
   with_sum(printing(["$500"]), () => {
     if before is some(text) { write_file("out/caption.txt", text) }
-    tote = start_fast_tote()
+    tote = start_tote("--every 1s")
     wait(500ms)
     expect page().total == "$500" and on_air() == before
     tote.signal(:term)
@@ -1526,7 +1521,7 @@ test "without --caption, caption.txt is neither made nor touched" {
 
 test "the caption is blank for as long as the total is stale" {
   with_sum([prints("$1", 1s), prints("$2", 5s), prints("$3", 1s)], () => {
-    _ = start_tote("--caption --stale-after 4.2s")
+    _ = start_tote("--every 10s --caption --stale-after 4.2s")
     wait(4.19s)
     expect on_air() == "$1"
     wait(30ms)
@@ -1541,7 +1536,7 @@ test "the caption is blank for as long as the total is stale" {
 test "the caption goes blank as soon as tote is stopped, even if a save is waiting for the disk" {
   signal = each(SignalKind.int, SignalKind.term, SignalKind.hup)
   with_sum([quick_run], () => {
-    tote = start_tote("--caption")
+    tote = start_tote("--every 10s --caption")
     wait(500ms)
     set_disk_fault(:slow(1s))
     wait(700ms)
@@ -1558,7 +1553,7 @@ test "the caption goes blank as soon as tote is stopped, even if a save is waiti
 test "a caption that can't be blanked doesn't stop the total from being marked as stale" {
   with_sum([quick_run], () => {
     write_file("out/caption.txt/file", "")
-    tote = start_tote("--caption")
+    tote = start_tote("--every 10s --caption")
     wait(1s)
     tote.signal(:term)
     expect tote.wait_for_exit(1s) == 143 and page() is Page { total: some("$1"), stale: true, .. }
@@ -1568,12 +1563,12 @@ test "a caption that can't be blanked doesn't stop the total from being marked a
 
 test "a total that's kept across a restart stays off the caption" {
   with_sum([quick_run, prints("$2", 2s)], () => {
-    first = start_tote("--caption")
+    first = start_tote("--every 10s --caption")
     wait(1s)
     first.signal(:kill)
     wait(100ms)
     expect on_air() == "$1"
-    _ = start_tote("--caption")
+    _ = start_tote("--every 10s --caption")
     wait(20ms)
     expect stays_on_air("", 1.9s) and page().total == "$1"
     wait(200ms)
@@ -1583,15 +1578,14 @@ test "a total that's kept across a restart stays off the caption" {
 
 test "a tote that's refused, or gives way, leaves the other's caption alone" {
   with_sum([quick_run], () => {
-    Exec.register("rival", prints("rival", 100ms))
-    first = start_fast_tote("--caption")
+    first = start_tote("--every 1s --caption")
     wait(200ms)
-    refused = start_fast_tote("--caption")
+    refused = start_tote("--every 1s --caption")
     expect stays_on_air("$1", 2.3s) and refused.exit_code() == 1
 
     first.signal(:stop)
     remove_file("out/board.lock")
-    _ = start_command("--every 1s --out out --caption rival")
+    _ = start_rival("--every 1s --caption")
     wait(1.2s)
     if each(false, true) { first.signal(:term) }
     first.signal(:cont)
@@ -1601,7 +1595,7 @@ test "a tote that's refused, or gives way, leaves the other's caption alone" {
 
 test "while board.json can't be saved, the caption doesn't get ahead of it, and goes blank on time" {
   with_sum(printing(["$1", "$2"]), () => {
-    _ = start_fast_tote("--caption")
+    _ = start_tote("--every 1s --caption")
     wait(500ms)
     remove_file("out/board.json")
     write_file("out/board.json/file", "in the way")
@@ -1616,7 +1610,7 @@ test "while board.json can't be saved, the caption doesn't get ahead of it, and 
 
 test "while board.json waits for the disk, the caption still goes blank on time" {
   with_sum([quick_run], () => {
-    _ = start_fast_tote("--caption")
+    _ = start_tote("--every 1s --caption")
     wait(500ms)
     set_disk_fault(:slow(8s))
     expect stays_on_air("$1", 2.48s)
@@ -1632,7 +1626,7 @@ test "however slow the disk is, the caption is never stale, or ahead of board.js
 ) {
   with_sum(List.filled_by(10, run => prints("{run}", 100ms)), () => {
     start = Clock.now()
-    tote = start_fast_tote("--caption")
+    tote = start_tote("--every 1s --caption")
     wait(500ms)
     set_disk_fault(:slow(50ms * sync_time))
     for tick in 0..160 {
@@ -1656,7 +1650,7 @@ test "however slow the disk is, the caption is never stale, or ahead of board.js
 
 test "if newer totals can't be written to the caption, the old one still goes when it's stale" {
   with_sum(printing(["$1", "x".repeat(5000)]), () => {
-    tote = start_fast_tote("--caption")
+    tote = start_tote("--every 1s --caption")
     wait(500ms)
 
     // board.json has room for the long total, and then there's none for a second copy.
@@ -1669,7 +1663,7 @@ test "if newer totals can't be written to the caption, the old one still goes wh
 
 test "on a full disk, the caption still goes blank" {
   with_sum(printing(["$1", "$2"]), () => {
-    tote = start_fast_tote("--caption")
+    tote = start_tote("--every 1s --caption")
     wait(500ms)
     main_host().edit_disk(disk => { disk.free_bytes = 0 })
     expect stays_on_air("$1", 2.48s) and page().total == "$1"
@@ -1680,7 +1674,7 @@ test "on a full disk, the caption still goes blank" {
 
 test "the caption comes back with the folder, however the lock was lost" {
   with_sum([quick_run], () => {
-    tote = start_tote("--caption")
+    tote = start_tote("--every 10s --caption")
     wait(1.2s)
     each(Loss.all).cause()
     wait(900ms)
@@ -1691,7 +1685,7 @@ test "the caption comes back with the folder, however the lock was lost" {
 // The pages that a tote saves, with their dates counted from its start.
 fn pages_with(options: Str) -> List<Page> {
   start = Clock.now()
-  tote = start_fast_tote("--amount {options}")
+  tote = start_tote("--every 1s --amount {options}")
   pages = watch_pages(8)
   tote.signal(:term)
   expect tote.wait_for_exit(1s) == 143 and page() is Page { total: some("$700"), stale: true, .. }
@@ -1718,7 +1712,7 @@ test "whatever fails but the power, the caption is a whole total that's on the b
   halves = Script { steps: [:stdout("$1,"), :sleep(500ms), :stdout("200")] }
   with_sum([halves, prints("$5", 100ms)], () => {
     simulate(() => {
-      tote = start_fast_tote("--caption --amount --confirm 1000")
+      tote = start_tote("--every 1s --caption --amount --confirm 1000")
       for _ in 0..5 {
         wait(300ms)
         if current_failure() is some(:power_loss(_)) { break }
@@ -1730,7 +1724,7 @@ test "whatever fails but the power, the caption is a whole total that's on the b
     })
 
     // A restart clears whatever a power cut left.
-    _ = start_fast_tote("--caption")
+    _ = start_tote("--every 1s --caption")
     wait(50ms)
     expect on_air() == ""
   })
@@ -1738,7 +1732,7 @@ test "whatever fails but the power, the caption is a whole total that's on the b
 
 test "once it's synced, a power cut leaves a whole total in the caption, or the blank from before it" {
   with_sum([prints("$1,200", 100ms)], () => {
-    _ = start_fast_tote("--caption")
+    _ = start_tote("--every 1s --caption")
     wait(500ms)
     main_host().edit_disk(disk => disk.restart(each(0..10)))
     expect on_air() is some("$1,200" | "")
@@ -1750,7 +1744,7 @@ test "a read-only caption that takes a total can also be blanked" {
     write_file("out/caption.txt", "")
     main_host()
       .run_function(() => file_details.chmod("out/caption.txt", 0o444) catch e { panic("{e}") })
-    _ = start_fast_tote("--caption")
+    _ = start_tote("--every 1s --caption")
     wait(500ms)
     expect on_air() == "$1"
     wait(2.6s)
@@ -1764,14 +1758,14 @@ fn counting(runs: Size) -> List<Script> { List.filled_by(runs, run => prints("{r
 // Returns at the first launch, which comes after the folder has been synced.
 fn start_on_slow_disk(sync_time: Duration, options: Str) -> HostProcess {
   set_disk_fault(:slow(sync_time))
-  tote = start_fast_tote(options)
+  tote = start_tote(options)
   while Exec.calls.is_empty() { wait(10ms) }
   tote
 }
 
 test "with syncs of 0.7 s, each total is in the caption within 0.2 s of board.json, and no sooner" {
   with_sum(counting(9), () => {
-    tote = start_on_slow_disk(700ms, "--caption")
+    tote = start_on_slow_disk(700ms, "--every 1s --caption")
     var published = "", since = 0s, totals = 0
     for tick in 1..=800 {
       wait(10ms)
@@ -1807,7 +1801,7 @@ test "whatever the syncs do, the caption keeps up with the fresh total in board.
   lifetime: Halves,
 ) {
   with_sum(counting(13), () => {
-    tote = start_fast_tote("--caption --stale-after {0.5s * lifetime}")
+    tote = start_tote("--every 1s --caption --stale-after {0.5s * lifetime}")
     wait(25ms)
     var was_right = true
     for spell in spells {
@@ -1832,7 +1826,7 @@ test "whatever the syncs do, the caption keeps up with the fresh total in board.
 test "a disk that can't sync a folder still takes the board" {
   with_sum([quick_run], () => {
     main_host().edit_disk(disk => { disk.can_sync_folders = false })
-    tote = start_fast_tote()
+    tote = start_tote("--every 1s")
     wait(500ms)
     expect page().total == "$1" and tote.stderr() == ""
   })
@@ -1842,7 +1836,7 @@ test "a slow command gets through, even if being replaced makes its next run fai
   slow = prints("5", 1.7s)
   finds_lock_file = Script { code: 1 }
   with_sum([slow, finds_lock_file, slow, finds_lock_file, slow], () => {
-    tote = start_fast_tote("--stale-after 1s")
+    tote = start_tote("--every 1s --stale-after 1s")
     wait(5.9s)
     expect replaced_beats(tote.stderr()) == [1, 3] and tote.stderr().count("exited with 1") == 2
     expect page() is Page { total: some("5"), stale: true, age_ms: some(1700..=1900), .. }
@@ -1851,7 +1845,7 @@ test "a slow command gets through, even if being replaced makes its next run fai
 
 test "output that isn't an amount doesn't let another hang be replaced" {
   with_sum(hangs(2) + printing(["oops"]) + hangs(1) + printing(["$500"]), () => {
-    tote = start_fast_tote("--stale-after 1s --amount")
+    tote = start_tote("--every 1s --stale-after 1s --amount")
     expect watch_launches(5.5s) == [0s, 1s, 2s, 3s, 5s]
     expect replaced_beats(tote.stderr()) == [1, 2] and tote.stderr().contains("timed out after 2s")
     expect page() is Page { total: some("$500"), stale: false, .. }
@@ -1877,8 +1871,8 @@ test "whatever comes between hangs, no more than the cap are replaced until ther
   cap: Cap,
 ) {
   with_sum(duds.flat_map(dud => hangs(1) + [dud.script()]) + [prints("$5", 1.7s)], () => {
-    tote = start_fast_tote(
-      "--amount --max-output 8 --stale-after 1s --timeout 2s --max-replacements {cap}"
+    tote = start_tote(
+      "--every 1s --amount --max-output 8 --stale-after 1s --timeout 2s --max-replacements {cap}"
     )
     wait(50ms)
     for _ in 0..200 {
@@ -1893,7 +1887,8 @@ test "whatever comes between hangs, no more than the cap are replaced until ther
 test "when tote is stopped on a slow disk, the attempt gets SIGTERM and the total is marked stale" {
   sync_time = each(4s, 3s, 6s)
   with_sum(printing(["500"]) + hangs(1), () => {
-    tote = start_on_slow_disk(sync_time, "--caption --stale-after 1m --max-replacements 0")
+    tote =
+      start_on_slow_disk(sync_time, "--every 1s --caption --stale-after 1m --max-replacements 0")
     wait(each(5.5s, 19s, 25s, 43s))
     tote.signal(:term)
     wait(1s)
@@ -1919,7 +1914,7 @@ test "however slow the syncs are, and whenever and why tote stops, it stops in g
 ) {
   grace = 0.5s * grace_halves
   with_sum(printing(["500"]) + [stalls(ignores_signals: true)], () => {
-    tote = start_fast_tote("--caption --stale-after 1h --max-replacements 0 --grace {grace}")
+    tote = start_tote("--every 1s --caption --stale-after 1h --max-replacements 0 --grace {grace}")
     wait(50ms)
     set_disk_fault(:slow(1s * sync_seconds))
     wait(1.1s + 0.5s * stopped_at)
@@ -1965,7 +1960,7 @@ fn lock_at_once(path: Path) -> io.File {
 test "a signal ends tote at once while it's syncing a new folder" {
   with_sum([quick_run], () => {
     set_disk_fault(:slow(1m))
-    tote = start_fast_tote()
+    tote = start_tote("--every 1s")
     wait(1s)
     tote.signal(:term)
     expect tote.wait_for_exit(1s) == 143 and tote.stderr() == "" and Exec.calls.is_empty()
