@@ -22,7 +22,7 @@ test "anything else is refused" {
   for text in words[..] + signs + commas + points + lengths { expect Amount.read(text) is none }
 }
 
-// The ticket's words, for a number that has no currency sign.
+// README.md's definition of an amount, for a number that has no currency sign.
 fn model(number: Str) -> Int? {
   parts = number.split('.').list()
   groups = parts[0].split(',').list()
@@ -37,7 +37,7 @@ fn model(number: Str) -> Int? {
   if is_amount { digits.to_int() } else { none }
 }
 
-test "every short run of digits, commas and points is read as the ticket says" {
+test "every short run of digits, commas and points is read as the model reads it" {
   var texts: List<Text> = [""]
   for digit in 1..=9 {
     texts = texts.flat_map(text => ["{text}{digit}", "{text},", "{text}."])
@@ -53,6 +53,6 @@ test "any amount reads back, however it's written" (cents: Cents) {
   expect cents_of("{sign}{whole}") == cents - cents % 100
 }
 
-test "whatever comes after a sign is read as the ticket says" (number: Text) {
+test "whatever comes after a sign is read as the model reads it" (number: Text) {
   expect cents_of("${number}") == model(number)
 }

@@ -419,29 +419,53 @@ test "a replaced attempt that prints too much as it stops doesn't renew the allo
   })
 }
 
-// One run of the command. It prints its number at once, so that there's always something to leak.
-data Run { halves: Halves, succeeds: Bool, ignores_signals: Bool }
-
+// Generated times are counted in these parts of a second, so that they often tie with a beat.
+type Seconds = Int where 0 <= it <= 40
 type Halves = Int where 1 <= it <= 60
-type Runs = List<Run> where it.size <= 8
+type Tenths = Int where 0 <= it <= 30
+type Twentieths = Int where 0 <= it <= 30
+
+// A value for --max-replacements.
 type Cap = Int where 0 <= it <= 2
 
-fn Run.script(self, number: Int) -> Script {
-  Script {
-    steps: [:stdout("${number}"), :sleep(0.5s * @halves)],
-    code: if @succeeds { 0 } else { 1 },
-    ignores_signals: @ignores_signals,
+// What a run of the command does. A generated test draws from the cases that it can judge.
+// - `garbles`: it prints what isn't an amount.
+// - `floods`: it prints more than `--max-output 8` allows.
+type Behavior = succeeds | errs | hangs | garbles | prints_nothing | floods | cannot_start
+
+// A run that has an amount prints it at once, so that there's always something to leak.
+fn Behavior.script(self, dollars: Int, time: Duration) -> Script {
+  match self {
+    :succeeds => Script { steps: [:stdout("${dollars}"), :sleep(time)] }
+    :errs => Script { steps: [:stdout("${dollars}"), :sleep(time)], code: 1 }
+    :hangs => stalls()
+    :garbles => prints("oops", time)
+    :prints_nothing => prints("", time)
+    :floods => prints("$1,000,000", time)
+    :cannot_start => Script { runnable: false }
   }
 }
+
+// A run that may take long enough to be stopped.
+data Run { behavior: Behavior, halves: Halves, ignores_signals: Bool }
+
+fn Run.script(self, dollars: Int) -> Script {
+  Script { ..@behavior.script(dollars, 0.5s * @halves), ignores_signals: @ignores_signals }
+}
+
+type ModeledRun = Run where it.behavior is :succeeds | :errs
+type Runs = List<ModeledRun> where it.size <= 8
 
 fn missed_beats(log: Str) -> List<Int> {
   log.lines().filter_map(line => line.strip_prefix("tote: missed beat ")?.to_int())
 }
 
-// Watches tote from outside, every half second, and checks the first six rules in NOTES.md and the
-// limit at the cap. It doesn't judge whether a replacement or a skip was wise.
-fn check_rules(first_runs: [Run], cap: Cap, lifetime: Duration) {
-  runs = first_runs + List.filled(10, Run { halves: 60, succeeds: true, ignores_signals: false })
+// Watches tote from outside, every half second. It checks the total and its age, each launch and
+// missed beat, the cap and the limit at the cap. It doesn't judge whether a replacement or a skip
+// was wise. Each run prints its own number.
+fn check_rules(first_runs: [ModeledRun], cap: Cap, lifetime: Duration) {
+  slow: ModeledRun = Run { behavior: :succeeds, halves: 60, ignores_signals: false }
+  runs = first_runs + List.filled(10, slow)
   with_sum(List.filled_by(runs.size, number => runs[number].script(number)), () => {
     start = Clock.now()
     tote = start_tote("--every 10s --stale-after {lifetime} --max-replacements {cap}")
@@ -469,7 +493,7 @@ fn check_rules(first_runs: [Run], cap: Cap, lifetime: Duration) {
       }
 
       if ends_at is some(end) and end <= now {
-        if not is_cut_off and runs[latest].succeeds {
+        if not is_cut_off and runs[latest].behavior is :succeeds {
           in_a_row = 0
           shown = latest
           limit = lifetime * 2
@@ -518,8 +542,8 @@ test "whatever the command does, tote keeps its rules" (runs: Runs, cap: Cap) {
 }
 
 test "tote keeps its rules through stalls that reach the cap" {
-  quick = Run { halves: 2, succeeds: true, ignores_signals: false }
-  slow = Run { halves: 34, succeeds: each(true, false), ignores_signals: each(true, false) }
+  quick = Run { behavior: :succeeds, halves: 2, ignores_signals: false }
+  slow = Run { behavior: each(:succeeds, :errs), halves: 34, ignores_signals: each(true, false) }
   check_rules([quick, slow, slow, slow, quick, slow], each(0..=2), each(15s, 4s))
 }
 
@@ -731,21 +755,14 @@ test "with --max-replacements 0, there's no limit at the cap" {
   })
 }
 
-// What a run does before the command settles down.
-type Mishap = hangs(ignores_signals: Bool) | ends(Run)
-
-type Mishaps = List<Mishap> where it.size <= 6
+type EarlierRun = Run where it.behavior is :succeeds | :errs | :hangs
+type EarlierRuns = List<EarlierRun> where it.size <= 6
 
 test "whatever came before, a command that succeeds in a fixed time is published in the end" (
-  mishaps: Mishaps,
+  earlier: EarlierRuns,
   halves: Halves,
 ) {
-  earlier = mishaps.map(mishap => match mishap {
-    :hangs(ignores_signals) => stalls(ignores_signals)
-    :ends(run) => run.script(0)
-  })
-
-  with_sum(earlier + [prints("settled", 0.5s * halves)], () => {
+  with_sum(earlier.map(run => run.script(0)) + [prints("settled", 0.5s * halves)], () => {
     _ = start_tote("--every 1s")
     wait(1s)
     for _ in 0..60 {
@@ -859,7 +876,6 @@ test "a tote that finds another in its folder launches and writes nothing more" 
 }
 
 type Loss = lock_deleted | lock_replaced | folder_removed
-type Tenths = Int where 0 <= it <= 30
 
 fn Loss.cause(self) {
   if self is :folder_removed { remove_folder() } else { remove_file("out/board.lock") }
@@ -869,7 +885,7 @@ fn Loss.cause(self) {
 test "however the lock is lost, and whenever a rival comes, one tote is left with the folder" (
   loss: Loss,
   lost_at: Tenths,
-  rival_after: Tenths,
+  rival_after: Twentieths,
   has_long_beat: Bool,
   is_running: Bool,
 ) {
@@ -1280,15 +1296,16 @@ test "a signal that comes during a pause doesn't approve a run that ends after i
 }
 
 // One beat: what its run does, and then what the producer does.
-data Turn { output: Output, then: Reaction }
+data Turn { behavior: ModeledBehavior, dollars: Dollars, then: Reaction }
 
-type Output = gives(Dollars) | garbles | errs | times_out
+type ModeledBehavior = Behavior where it is :succeeds | :errs | :hangs | :garbles
 type Reaction = watches | approves | restarts(is_killed: Bool)
 type Turns = List<Turn> where it.size <= 12
 type Dollars = Int where 0 <= it <= 5
 type Needed = Int where 1 <= it <= 4
 
-// The ticket's rules. An amount is kept with its beat, and `agreeing` has the held runs that agree.
+// README.md's rules for doubtful amounts. An amount is kept with its beat, and `agreeing` has the
+// held runs that agree.
 data Model {
   max_rise: Dollars?,
   confirm: Needed,
@@ -1330,22 +1347,15 @@ fn Model.caption(self, beat: Int) -> Text {
 }
 
 fn check_turns(turns: [Turn], max_rise: Dollars?, confirm: Needed, has_caption: Bool) {
-  scripts = turns.map(turn => match turn.output {
-    :gives(dollars) => prints("${dollars}", 100ms)
-    :garbles => prints("null", 100ms)
-    :errs => Script { ..prints("$3", 100ms), code: 1 }
-    :times_out => stalls()
-  })
-
   limit = max_rise.map(dollars => "--max-rise {dollars}") else ""
   flag = if has_caption { "--caption" } else { "" }
-  options = "--amount --timeout 200ms --confirm {confirm} {limit} {flag}"
-  with_sum(scripts, () => {
+  options = "--every 1s --amount --timeout 200ms --confirm {confirm} {limit} {flag}"
+  with_sum(turns.map(turn => turn.behavior.script(turn.dollars, 100ms)), () => {
     start = Clock.now()
-    var tote = start_tote("--every 1s {options}"), model = Model { max_rise, confirm }
+    var tote = start_tote(options), model = Model { max_rise, confirm }
     for beat, turn in turns {
       wait(300ms)
-      if turn.output is :gives(dollars) { model.give(dollars, beat) }
+      if turn.behavior is :succeeds { model.give(turn.dollars, beat) }
       model.check(start)
       expect on_air() == if has_caption { some(model.caption(beat)) } else { none }
 
@@ -1369,7 +1379,7 @@ fn check_turns(turns: [Turn], max_rise: Dollars?, confirm: Needed, has_caption: 
       }
 
       wait(start + 1s * (beat + 1) - Clock.now())
-      if turn.then is :restarts(_) { tote = start_tote("--every 1s {options}") }
+      if turn.then is :restarts(_) { tote = start_tote(options) }
     }
   })
 }
@@ -1388,7 +1398,7 @@ test "whatever amounts come in a row, the board keeps to the rules for amounts" 
   max_rise: Dollars?,
   confirm: Needed,
 ) {
-  turns = amounts.map(dollars => Turn { output: :gives(dollars), then: :watches })
+  turns = amounts.map(dollars => Turn { behavior: :succeeds, dollars, then: :watches })
   check_turns(turns, max_rise, confirm, has_caption: each(false, true))
 }
 
@@ -1621,7 +1631,7 @@ test "while board.json waits for the disk, the caption still goes blank on time"
 
 // Run n begins after n seconds, and prints n.
 test "however slow the disk is, the caption is never stale, or ahead of board.json" (
-  sync_time: Tenths,
+  sync_time: Twentieths,
   deleted_at: Tenths,
 ) {
   with_sum(List.filled_by(10, run => prints("{run}", 100ms)), () => {
@@ -1793,7 +1803,8 @@ fn fresh_total() -> Text {
 }
 
 // What the disk's syncs do for a while.
-type Spell = slow(Tenths) | failing_after(Cap)
+type Spell = slow(Tenths) | failing_after(SyncCount)
+type SyncCount = Int where 0 <= it <= 2
 type Spells = List<Spell> where 1 <= it.size <= 3
 
 test "whatever the syncs do, the caption keeps up with the fresh total in board.json" (
@@ -1853,24 +1864,14 @@ test "output that isn't an amount doesn't let another hang be replaced" {
 }
 
 // Every way for a run to give no total, under `--amount --max-output 8`.
-type Dud = hangs | errs | is_blank | garbles | floods | cannot_start
-
-fn Dud.script(self) -> Script {
-  match self {
-    :hangs => stalls()
-    :errs => fails_after(100ms)
-    :is_blank => prints("", 100ms)
-    :garbles => prints("oops", 100ms)
-    :floods => prints("$1,000,000", 100ms)
-    :cannot_start => Script { runnable: false }
-  }
-}
+type Unsuccessful = Behavior where it is not :succeeds
 
 test "whatever comes between hangs, no more than the cap are replaced until there's a total" (
-  duds: [Dud; 3],
+  between: [Unsuccessful; 3],
   cap: Cap,
 ) {
-  with_sum(duds.flat_map(dud => hangs(1) + [dud.script()]) + [prints("$5", 1.7s)], () => {
+  outage = between.flat_map(behavior => hangs(1) + [behavior.script(0, 100ms)])
+  with_sum(outage + [prints("$5", 1.7s)], () => {
     tote = start_tote(
       "--every 1s --amount --max-output 8 --stale-after 1s --timeout 2s --max-replacements {cap}"
     )
@@ -1903,8 +1904,6 @@ test "when tote is stopped on a slow disk, the attempt gets SIGTERM and the tota
 fn complaints(tote: HostProcess) -> List<Text> {
   tote.stderr().lines().filter(line => not line.contains(" beat")).map(line => copy line)
 }
-
-type Seconds = Int where 0 <= it <= 40
 
 test "however slow the syncs are, and whenever and why tote stops, it stops in good order" (
   sync_seconds: Seconds,
