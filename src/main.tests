@@ -3,36 +3,22 @@ import exec { Script }
 import file_details
 import io
 import json
-import sim
+import unix { SignalKind }
 import server/scenarios {
   CommandResult, DiskFault, HostProcess, becomes_true, consistently, current_failure, main_host,
   move_clock, read_file, remove_file, run_command, set_disk_fault, start_command, wait, write_file,
 }
-import unix { SignalKind }
 import ./board { Page }
+import ./scenes/helpers {
+  missed_beats, on_air, page, remove_folder, replaced_beats, start_on_slow_disk, start_rival,
+  start_tote, stays_on_air, watch_launches, watch_pages, with_sum,
+}
+import ./scenes/inputs {
+  Behavior, Cap, Halves, Run, Seconds, Tenths, Twentieths, fails_after, hangs, printing, prints,
+  quick_run, stalls,
+}
 
 with scenarios
-
-fn prints(total: Str, after: Duration) -> Script {
-  Script { steps: [:sleep(after), :stdout("{total}\n")] }
-}
-
-// The command `sum` plays these scripts in turn, and then goes on playing the last.
-fn with_sum(scripts: [Script], scene: fn()) {
-  sim.set_max_delay(0ms)
-  scenarios.run(main, autostart: false, () => {
-    for script in scripts { Exec.register_once("sum", script) }
-    if scripts.last() is some(script) { Exec.register("sum", script) }
-    scene()
-  })
-}
-
-fn start_tote(options: Str) -> HostProcess { start_command("{options} --out out sum") }
-
-fn page() -> Page {
-  text = read_file("out/board.json") else panic("there's no board")
-  json.decode<Page>(text) catch e { panic("the board is damaged: {e}") }
-}
 
 test "each total is published, and the beat doesn't wait for the command" {
   with_sum([prints("$1", 2s), prints("$2", 4s)], () => {
@@ -165,10 +151,6 @@ test "a slow disk doesn't cost a beat" {
     wait(59s)
     expect Exec.calls.size == 7 and not tote.stderr().contains("missed")
   })
-}
-
-fn stalls(ignores_signals: Bool = false) -> Script {
-  Script { steps: [:stdout("$0"), :sleep(24h)], ignores_signals }
 }
 
 test "a stall is replaced, and what it had printed is dropped" {
@@ -316,8 +298,6 @@ test "a total whose run was launched late is dated from the launch, and not from
   })
 }
 
-fn fails_after(time: Duration) -> Script { Script { steps: [:sleep(time)], code: 1 } }
-
 test "a quick failure doesn't pass for a quick total" {
   with_sum([each(fails_after(1s), prints("", 1s)), prints("$2", 12s)], () => {
     tote = start_tote("--every 10s")
@@ -419,46 +399,8 @@ test "a replaced attempt that prints too much as it stops doesn't renew the allo
   })
 }
 
-// Generated times are counted in these parts of a second, so that they often tie with a beat.
-type Seconds = Int where 0 <= it <= 40
-type Halves = Int where 1 <= it <= 60
-type Tenths = Int where 0 <= it <= 30
-type Twentieths = Int where 0 <= it <= 30
-
-// A value for --max-replacements.
-type Cap = Int where 0 <= it <= 2
-
-// What a run of the command does. A generated test draws from the cases that it can judge.
-// - `garbles`: it prints what isn't an amount.
-// - `floods`: it prints more than `--max-output 8` allows.
-type Behavior = succeeds | errs | hangs | garbles | prints_nothing | floods | cannot_start
-
-// A run that has an amount prints it at once, so that there's always something to leak.
-fn Behavior.script(self, dollars: Int, time: Duration) -> Script {
-  match self {
-    :succeeds => Script { steps: [:stdout("${dollars}"), :sleep(time)] }
-    :errs => Script { steps: [:stdout("${dollars}"), :sleep(time)], code: 1 }
-    :hangs => stalls()
-    :garbles => prints("oops", time)
-    :prints_nothing => prints("", time)
-    :floods => prints("$1,000,000", time)
-    :cannot_start => Script { runnable: false }
-  }
-}
-
-// A run that may take long enough to be stopped.
-data Run { behavior: Behavior, halves: Halves, ignores_signals: Bool }
-
-fn Run.script(self, dollars: Int) -> Script {
-  Script { ..@behavior.script(dollars, 0.5s * @halves), ignores_signals: @ignores_signals }
-}
-
 type ModeledRun = Run where it.behavior is :succeeds | :errs
 type Runs = List<ModeledRun> where it.size <= 8
-
-fn missed_beats(log: Str) -> List<Int> {
-  log.lines().filter_map(line => line.strip_prefix("tote: missed beat ")?.to_int())
-}
 
 // Watches tote from outside, every half second. It checks the total and its age, each launch and
 // missed beat, the cap and the limit at the cap. It doesn't judge whether a replacement or a skip
@@ -688,22 +630,6 @@ test "an attempt fails if it can't be given a lifeline, and the beat goes on" {
   })
 }
 
-const quick_run = prints("$1", 100ms)
-
-fn hangs(count: Size) -> List<Script> { List.filled(count, stalls()) }
-
-// Watches a tote that has just been started, and returns when each run was launched, in tenths of a
-// second. It ends 50 ms after `time`.
-fn watch_launches(time: Duration) -> List<Duration> {
-  var launches = List<Duration>()
-  for tick in 0..=time / 100ms {
-    wait(if tick == 0 { 50ms } else { 100ms })
-    launches.grow_to(Exec.calls.size, 100ms * tick)
-  }
-
-  launches
-}
-
 test "a hang at the cap times out after twice --stale-after" {
   with_sum([quick_run, quick_run][..] + hangs(3) + [prints("$6", 100ms)], () => {
     tote = start_tote("--every 1s")
@@ -714,12 +640,6 @@ test "a hang at the cap times out after twice --stale-after" {
     expect replaced_beats(tote.stderr()) == [3, 4]
     expect tote.stderr().ends_with("tote: the attempt timed out after 6s\n")
   })
-}
-
-fn replaced_beats(log: Str) -> List<Int> {
-  log.lines()
-    .filter(line => line.contains("replacing"))
-    .filter_map(line => line.trim_prefix("tote: beat ").cut(':').0.to_int())
 }
 
 test "the limit at the cap doubles when it's reached, and a total puts it back" {
@@ -829,16 +749,6 @@ test "an attempt that prints too much, and reaches its time limit as it stops, h
 
 const relocked = "tote: board.lock was deleted or replaced, so out has been locked again\n"
 const evicted = "tote: another tote has taken over out, so this one is stopping\n"
-
-fn remove_folder() {
-  main_host().run_function(() => io.remove_tree("out") catch e { panic("can't remove it: {e}") })
-}
-
-// A second tote, whose command is `rival`, and prints that.
-fn start_rival(options: Str) -> HostProcess {
-  Exec.register("rival", prints("rival", 100ms))
-  start_command("{options} --out out rival")
-}
 
 fn launches_of_sum() -> Int { Exec.calls.count(words => words[0] == "sum") }
 
@@ -993,20 +903,6 @@ test "tote's own tasks don't take each other for a rival" {
 
     expect tote.exit_code() is none and tote.stderr().count(relocked) == 1 and not page().stale
   })
-}
-
-fn printing(totals: [Str]) -> List<Script> { totals.map(total => prints(total, 100ms)) }
-
-// Watches a tote that has just been started with `--every 1s`, and returns its page 50 ms after
-// each run of 100 ms.
-fn watch_pages(runs: Size) -> List<Page> {
-  var pages = List<Page>()
-  for run in 0..runs {
-    wait(if run == 0 { 150ms } else { 1s })
-    pages.push(page())
-  }
-
-  pages
 }
 
 const not_an_amount = "tote: the attempt failed: its output is not an amount\n"
@@ -1414,18 +1310,6 @@ test "a tote that gives way drops its hold" {
   })
 }
 
-fn on_air() -> Text? { read_file("out/caption.txt") }
-
-// `consistently` only looks every 0.4 s, which could miss a flash, and runs past its time.
-fn stays_on_air(text: Str, time: Duration) -> Bool {
-  for _ in 0..time / 10ms {
-    wait(10ms)
-    if on_air() != text { return false }
-  }
-
-  true
-}
-
 test "with --caption, caption.txt holds each total as it was printed" {
   with_sum(printing(["$1,200", "$1,350"]), () => {
     tote = start_tote("--every 1s --caption")
@@ -1764,14 +1648,6 @@ test "a read-only caption that takes a total can also be blanked" {
 
 // Run n prints n, counting from 1.
 fn counting(runs: Size) -> List<Script> { List.filled_by(runs, run => prints("{run + 1}", 100ms)) }
-
-// Returns at the first launch, which comes after the folder has been synced.
-fn start_on_slow_disk(sync_time: Duration, options: Str) -> HostProcess {
-  set_disk_fault(:slow(sync_time))
-  tote = start_tote(options)
-  while Exec.calls.is_empty() { wait(10ms) }
-  tote
-}
 
 test "with syncs of 0.7 s, each total is in the caption within 0.2 s of board.json, and no sooner" {
   with_sum(counting(9), () => {
