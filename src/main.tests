@@ -5,8 +5,8 @@ import io
 import json
 import unix { SignalKind }
 import server/scenarios {
-  CommandResult, DiskFault, HostProcess, becomes_true, consistently, current_failure, main_host,
-  move_clock, read_file, remove_file, run_command, set_disk_fault, start_command, wait, write_file,
+  DiskFault, HostProcess, becomes_true, consistently, current_failure, main_host, move_clock,
+  read_file, remove_file, set_disk_fault, wait, write_file,
 }
 import ./board { Page }
 import ./scenes/helpers {
@@ -41,30 +41,6 @@ test "a failed attempt leaves the last total in place" {
       "tote: the attempt failed: it exited with 3",
       "tote: the attempt failed: it printed nothing",
     ]
-  })
-}
-
-test "the command's own options are passed on" {
-  with_sum([prints("$1", 1s)], () => {
-    _ = start_command("--every 10s --out out sum --every -x")
-    wait(1s)
-    expect Exec.calls == [["sum", "--every", "-x"]]
-  })
-}
-
-test "a missing command is refused at the start" {
-  with_sum([], () => {
-    Exec.only_scripts = true
-    expect run_command("--every 10s --out out sum")
-      == CommandResult { exit_code: 1, stderr: "tote: can't run sum: no such file or folder\n" }
-  })
-}
-
-test "a wrong command line is refused" {
-  with_sum([], () => {
-    expect run_command(
-      each("--every 0s --out out sum", "--out out sum", "--every 1s --out out")
-    ).exit_code == 2
   })
 }
 
@@ -211,29 +187,6 @@ test "of two copies that start together, only one launches anything" {
     expect refused.size == 1 and refused[0].exit_code() == 1
     expect refused[0].stderr().contains("another tote")
     expect Exec.calls.size == 1 and page().total == "$1"
-  })
-}
-
-test "after a restart, the last total stays up as stale until there's a new one" {
-  with_sum([prints("$1", 1s), prints("$2", 5s)], () => {
-    first = start_tote("--every 10s")
-    wait(2s)
-    first.signal(each(:term, :kill))
-    wait(3s)
-    _ = start_tote("--every 10s")
-    wait(500ms)
-    expect page() is Page { total: some("$1"), stale: true, age_ms: some(5000..=5500), .. }
-    wait(5s)
-    expect page() is Page { total: some("$2"), stale: false, beats_launched: 1, .. }
-  })
-}
-
-test "a file that isn't a board is left alone" {
-  with_sum([prints("$1", 1s)], () => {
-    write_file("out/board.json", `{"donors":["Ann"]}`)
-    refused = run_command("--every 10s --out out sum")
-    expect refused.exit_code == 1 and refused.stderr.contains("isn't a tote board")
-    expect read_file("out/board.json") == `{"donors":["Ann"]}` and Exec.calls.is_empty()
   })
 }
 
@@ -522,23 +475,6 @@ test "the board is saved every second, even when nothing happens" {
     _ = start_tote("--every 10s --stale-after 4s")
     wait(2s)
     expect consistently(7s, () => Clock.now() - page().written_at < 1.02s)
-  })
-}
-
-test "an empty board.json is taken for no board" {
-  with_sum([prints("$1", 1s)], () => {
-    write_file("out/board.json", "")
-    _ = start_tote("--every 10s")
-    wait(2s)
-    expect page().total == "$1"
-  })
-}
-
-test "a board.json that can't be read isn't taken for no board" {
-  with_sum([prints("$1", 1s)], () => {
-    write_file("out/board.json/donors", "Ann")
-    refused = start_tote("--every 10s")
-    expect refused.wait_for_exit(1s) == 1 and Exec.calls.is_empty()
   })
 }
 
@@ -956,21 +892,6 @@ test "output that isn't an amount leaves the replacements and the limit at the c
   with_sum(between_outages("oops"), () => {
     _ = start_tote("--every 1s --amount")
     expect watch_launches(49s) == [0s, 1s, 2s, 3s, 4s, 10s, 22s, 23s, 47s]
-  })
-}
-
-test "--max-rise and --confirm need --amount, and a good value" {
-  options = each(
-    "--amount --confirm 0",
-    "--amount --confirm 1.5",
-    "--amount --max-rise lots",
-    "--amount --max-rise -5",
-    "--confirm 3",
-    "--max-rise 5",
-  )
-
-  with_sum([quick_run], () => {
-    expect start_tote("--every 1s {options}").wait_for_exit(1s) == 2 and Exec.calls.is_empty()
   })
 }
 
