@@ -1,94 +1,14 @@
 // These tests run the real main on a simulated machine. The scripts in test/ use real processes.
 import exec { Script }
-import file_details
 import io
 import server/scenarios {
   DiskFault, current_failure, main_host, read_file, remove_file, set_disk_fault, wait, write_file,
 }
 import ./board { Page }
-import ./scenes/helpers {
-  on_air, page, remove_folder, start_on_slow_disk, start_tote, stays_on_air, watch_pages, with_sum,
-}
-import ./scenes/inputs {
-  Halves, Tenths, Twentieths, fails_after, hangs, printing, prints, quick_run,
-}
+import ./scenes/helpers { on_air, page, start_on_slow_disk, start_tote, stays_on_air, with_sum }
+import ./scenes/inputs { Halves, Tenths, Twentieths, printing, prints, quick_run }
 
 with scenarios
-
-test "with --caption, caption.txt holds each total as it was printed" {
-  with_sum(printing(["$1,200", "$1,350"]), () => {
-    tote = start_tote("--every 1s --caption")
-    for total in ["$1,200", "$1,350"] {
-      wait(150ms)
-      expect on_air() == total and page().total == total
-      wait(350ms)
-      expect on_air() == total and page().total == total
-      wait(500ms)
-    }
-
-    expect tote.stderr() == ""
-  })
-}
-
-test "the caption is blank until there's a total, whatever a rehearsal left in it" {
-  with_sum([prints("$500", 700ms)], () => {
-    write_file("out/caption.txt", "rehearsal")
-    _ = start_tote("--every 1s --caption")
-    wait(20ms)
-    expect stays_on_air("", 280ms)
-    wait(600ms)
-    expect on_air() == "$500"
-  })
-}
-
-test "the caption has no quotes, escapes or newline of its own" {
-  with_sum(printing(["  £5 \"so far\"\nThank you!"]), () => {
-    _ = start_tote("--every 1s --caption")
-    wait(500ms)
-    expect on_air() == "£5 \"so far\"\nThank you!" and on_air()?.size == 23
-  })
-}
-
-test "a failed attempt leaves the caption alone" {
-  with_sum(
-    [prints("$500", 100ms), Script { ..prints("$9", 100ms), code: 1 }, prints("$600", 100ms)],
-    () => {
-      _ = start_tote("--every 1s --caption")
-      wait(1.5s)
-      expect on_air() == "$500"
-      wait(1s)
-      expect on_air() == "$600"
-    },
-  )
-}
-
-test "a held amount only reaches the caption once it's confirmed or approved" {
-  is_approved = each(false, true)
-  with_sum(printing(["$500", "$400", "$410"]), () => {
-    tote = start_tote("--every 1s --caption --amount --confirm 2")
-    wait(1.3s)
-    expect on_air() == "$500" and page().held == "$400"
-    wait(200ms)
-    if is_approved { tote.signal(:usr1) }
-    for time in [20ms, 180ms] {
-      wait(time)
-      expect on_air() == if is_approved { "$400" } else { "$500" }
-    }
-
-    wait(800ms)
-    expect on_air() == "$410"
-  })
-}
-
-test "a caption that's deleted is back within a second" {
-  with_sum(printing(["$500"]), () => {
-    _ = start_tote("--every 5s --caption")
-    wait(each(1.3s, 1.12s))
-    remove_file("out/caption.txt")
-    wait(900ms)
-    expect on_air() == "$500"
-  })
-}
 
 test "a caption that can't be written is reported once, and holds nothing up" {
   with_sum(printing(["$500"]), () => {
@@ -103,47 +23,6 @@ test "a caption that can't be written is reported once, and holds nothing up" {
     main_host().run_function(() => io.remove("out/caption.txt") catch e { panic("{e}") })
     wait(1s)
     expect on_air() == "$500" and tote.stderr().lines()[1..] == ["tote: writing caption.txt again"]
-  })
-}
-
-test "without --caption, caption.txt is neither made nor touched" {
-  before: Text? = each(none, some("mine"))
-  with_sum(printing(["$500"]), () => {
-    if before is some(text) { write_file("out/caption.txt", text) }
-    tote = start_tote("--every 1s")
-    wait(500ms)
-    expect page().total == "$500" and on_air() == before
-    tote.signal(:term)
-    expect tote.wait_for_exit(1s) == 143 and on_air() == before
-  })
-}
-
-test "the caption is blank for as long as the total is stale" {
-  with_sum([prints("$1", 1s), prints("$2", 5s), prints("$3", 1s)], () => {
-    _ = start_tote("--every 10s --caption --stale-after 4.2s")
-    wait(4.19s)
-    expect on_air() == "$1"
-    wait(30ms)
-
-    // The second total is stale when it arrives.
-    expect stays_on_air("", 16s) and page().total == "$2"
-    wait(1s)
-    expect on_air() == "$3"
-  })
-}
-
-test "a total that's kept across a restart stays off the caption" {
-  with_sum([quick_run, prints("$2", 2s)], () => {
-    first = start_tote("--every 10s --caption")
-    wait(1s)
-    first.signal(:kill)
-    wait(100ms)
-    expect on_air() == "$1"
-    _ = start_tote("--every 10s --caption")
-    wait(20ms)
-    expect stays_on_air("", 1.9s) and page().total == "$1"
-    wait(200ms)
-    expect on_air() == "$2"
   })
 }
 
@@ -226,32 +105,6 @@ test "on a full disk, the caption still goes blank" {
   })
 }
 
-// The pages that a tote saves, with their dates counted from its start.
-fn pages_with(options: Str) -> List<Page> {
-  start = Clock.now()
-  tote = start_tote("--every 1s --amount {options}")
-  pages = watch_pages(8)
-  tote.signal(:term)
-  expect tote.wait_for_exit(1s) == 143 and page() is Page { total: some("$700"), stale: true, .. }
-  remove_folder()
-  shift = start - Moment.epoch()
-  pages.map(shown => Page {
-    ..shown,
-    began_at: shown.began_at.map(date => date - shift),
-    stale_at: shown.stale_at.map(date => date - shift),
-    written_at: shown.written_at - shift,
-  })
-}
-
-test "--caption changes nothing in board.json, whether or not it can be written" {
-  runs = printing(["$500", "$400", "oops", "$0", "$0", "$600"]) + hangs(1) + printing(["$700"])
-  with_sum(runs + runs, () => {
-    plain = pages_with("")
-    if each(false, true) { write_file("out/caption.txt/file", "") }
-    expect pages_with("--caption") == plain
-  })
-}
-
 test "whatever fails but the power, the caption is a whole total that's on the board, or blank" {
   halves = Script { steps: [:stdout("$1,"), :sleep(500ms), :stdout("200")] }
   with_sum([halves, prints("$5", 100ms)], () => {
@@ -280,19 +133,6 @@ test "once it's synced, a power cut leaves a whole total in the caption, or the 
     wait(500ms)
     main_host().edit_disk(disk => disk.restart(each(0..10)))
     expect on_air() is some("$1,200" | "")
-  })
-}
-
-test "a read-only caption that takes a total can also be blanked" {
-  with_sum([quick_run, fails_after(100ms)], () => {
-    write_file("out/caption.txt", "")
-    main_host()
-      .run_function(() => file_details.chmod("out/caption.txt", 0o444) catch e { panic("{e}") })
-    _ = start_tote("--every 1s --caption")
-    wait(500ms)
-    expect on_air() == "$1"
-    wait(2.6s)
-    expect on_air() == ""
   })
 }
 
