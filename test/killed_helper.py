@@ -3,15 +3,18 @@
 import os
 import signal
 import sys
-import tempfile
 import time
 from pathlib import Path
 
 sys.dont_write_bytecode = True
-from run import board, is_alive, kill_helper, read, run, top, tote, wait_for
+from harness import board, case, enter_empty_folder, is_alive, kill_helper, read, tote, wait_for
 
 # A run that begins with this notes whether any process in `pids` is still there.
 note_overlaps = "for pid in $(cat pids); do [ -e /proc/$pid ] && echo $pid >> overlaps; done"
+
+
+def has_exited(pid):
+    return ") Z " in read(f"/proc/{int(pid)}/stat") or not is_alive(pid)
 
 
 def check_third_run_is_stopped(hang):
@@ -36,10 +39,12 @@ def check_third_run_is_stopped(hang):
         assert not read("overlaps") and "couldn't be stopped" not in read("log")
 
 
+@case
 def a_hang_is_stopped():
     check_third_run_is_stopped("sleep 25 & echo $! >> pids")
 
 
+@case
 def a_hang_that_ignores_sigterm_and_leaves_its_group_is_stopped():
     sleeps = "sleep 25 & echo $! >> pids; setsid sleep 25 & echo $! >> pids"
     check_third_run_is_stopped(f"echo 999; trap '' TERM; {sleeps}")
@@ -66,7 +71,7 @@ hideouts = [
 
 def start_workers(commands):
     """Returns a script whose first run starts these and hangs, and whose later runs print 1."""
-    os.chdir(tempfile.mkdtemp(dir=top))
+    enter_empty_folder()
     Path("worker").write_text(worker)
     Path("pids").touch()
     return f"""
@@ -88,6 +93,7 @@ def check_workers_were_stopped_gently():
     assert "couldn't be stopped" not in read("log")
 
 
+@case
 def every_process_gets_one_sigterm_and_its_grace_before_the_next_attempt():
     for commands in [*([hideout] for hideout in hideouts), hideouts]:
         with tote("--every 100ms --grace 1s --max-replacements 0", start_workers(commands)):
@@ -97,6 +103,7 @@ def every_process_gets_one_sigterm_and_its_grace_before_the_next_attempt():
             check_workers_were_stopped_gently()
 
 
+@case
 def the_same_goes_if_tote_is_stopped():
     for has_noticed in [False, True]:
         with tote("--every 1m --grace 1s", start_workers(hideouts)) as process:
@@ -108,10 +115,7 @@ def the_same_goes_if_tote_is_stopped():
             check_workers_were_stopped_gently()
 
 
-def has_exited(pid):
-    return ") Z " in read(f"/proc/{int(pid)}/stat") or not is_alive(pid)
-
-
+@case
 def a_grace_period_that_has_begun_does_not_start_again():
     for options in ["--every 1m --timeout 1s", "--every 1s --stale-after 1s"]:
         with tote(f"{options} --grace 4s", start_workers(["sh worker"])):
@@ -123,6 +127,7 @@ def a_grace_period_that_has_begun_does_not_start_again():
             assert time.monotonic() - killed_at < 4
 
 
+@case
 def a_helper_can_be_killed_just_as_its_attempt_starts():
     Path("pids").touch()
     script = f"{note_overlaps}; sleep 25 >&- & echo $! > pids; kill -KILL $PPID"
@@ -133,6 +138,7 @@ def a_helper_can_be_killed_just_as_its_attempt_starts():
         assert not read("overlaps")
 
 
+@case
 def a_child_that_tote_was_started_with_is_left_alone():
     # A shell leaves it one for `2> >(tee log)`.
     def start_bystander():
@@ -145,16 +151,3 @@ def a_child_that_tote_was_started_with_is_left_alone():
         assert wait_for(lambda: board().get("total")) == "1"
         assert not has_exited(read("bystander"))
         os.kill(int(read("bystander")), signal.SIGKILL)
-
-
-run(
-    [
-        a_hang_is_stopped,
-        a_hang_that_ignores_sigterm_and_leaves_its_group_is_stopped,
-        every_process_gets_one_sigterm_and_its_grace_before_the_next_attempt,
-        the_same_goes_if_tote_is_stopped,
-        a_grace_period_that_has_begun_does_not_start_again,
-        a_helper_can_be_killed_just_as_its_attempt_starts,
-        a_child_that_tote_was_started_with_is_left_alone,
-    ]
-)

@@ -1,71 +1,18 @@
 #!/usr/bin/env python3
-# Tests the built program, $PROGRAM, with real processes and signals. It runs in an empty folder.
-# Each case waits for what it expects, so a slow machine only makes it take longer.
-import contextlib
-import ctypes
-import errno
+# Tests the built program with real processes and signals.
 import fcntl
-import json
 import os
-import re
 import shutil
 import signal
-import struct
 import subprocess
-import tempfile
+import sys
 import time
-from datetime import datetime
 from pathlib import Path
 
-cases = []
-
-
-def case(function):
-    cases.append(function)
-    return function
-
-
-def launch(options, script, stderr, stdin, prepare):
-    with open("log", "a") as log:
-        command = [os.environ["PROGRAM"], "--out", "out", *options.split(), "sh", "-c", script]
-        return subprocess.Popen(command, stdin=stdin, stderr=stderr or log, preexec_fn=prepare)
-
-
-@contextlib.contextmanager
-def tote(options, script, stderr=None, stdin=None, prepare=None):
-    process = launch(options, script, stderr, stdin, prepare)
-    try:
-        yield process
-    finally:
-        process.kill()
-        process.wait()
-
-
-def read(name):
-    return Path(name).read_text() if Path(name).exists() else ""
-
-
-def board():
-    """A file that's empty or half written fails the case."""
-    path = Path("out/board.json")
-    return json.loads(path.read_text()) if path.exists() else {}
-
-
-def wait_for(condition):
-    deadline = time.monotonic() + 20
-    while not (found := condition()):
-        assert time.monotonic() < deadline, f"gave up waiting. The log:\n{read('log')[-2000:]}"
-        time.sleep(0.005)
-    return found
-
-
-def is_alive(pid):
-    return Path(f"/proc/{int(pid)}").exists()
-
-
-def missed_beats():
-    spans = re.findall(r"missed beats? (\d+)(?: to (\d+))?", read("log"))
-    return [beat for first, last in spans for beat in range(int(first), int(last or first) + 1)]
+sys.dont_write_bytecode = True
+from harness import (
+    began_at, board, caption, case, enter_empty_folder, is_alive, missed_beats, read, tote, wait_for,
+)
 
 
 @case
@@ -210,8 +157,7 @@ def a_total_is_as_old_as_the_process_that_printed_it():
     with tote("--every 200ms --max-replacements 0", "date +%s.%N; sleep 0.7"):
         wait_for(lambda: board().get("total"))
         page = board()
-    began = datetime.fromisoformat(page["began_at"].replace("Z", "+00:00"))
-    assert began.timestamp() <= float(page["total"])
+    assert began_at(page) <= float(page["total"])
     assert page["age_ms"] >= 700 and page["stale"]
 
 
@@ -278,87 +224,6 @@ def a_stop_does_not_cut_off_a_log_that_is_half_written():
     reported, missed = len(missed_beats()), board()["beats_missed"]
     assert reported == missed, f"{reported} of {missed} missed beats were reported"
     assert read("log").endswith("\n")
-
-
-def filter_calls(calls, action, flags=0):
-    """Has seccomp(2) take this action for these system calls, here and in all descendants."""
-    load_call, jump_if, answer, allow = 0x20, 0x15, 0x06, 0x7FFF0000
-    steps = [
-        (load_call, 0, 0, 0),
-        *((jump_if, len(calls) - index, 0, call) for index, call in enumerate(calls)),
-        (answer, 0, 0, allow),
-        (answer, 0, 0, action),
-    ]
-    code = ctypes.create_string_buffer(b"".join(struct.pack("HBBI", *step) for step in steps))
-    program = struct.pack("HP", len(steps), ctypes.addressof(code))
-    libc, set_no_new_privs, set_filter = ctypes.CDLL(None), 38, 1
-    seccomp = {"x86_64": 317, "aarch64": 277}[os.uname().machine]
-    assert libc.prctl(set_no_new_privs, 1, 0, 0, 0) == 0
-    result = libc.syscall(seccomp, set_filter, flags, program)
-    assert result >= 0
-    return result
-
-
-def deny_signals():
-    """Has kill(2) fail here and in all descendants, as it does for a process under sudo."""
-    kill, pidfd_send_signal = {"x86_64": 62, "aarch64": 129}[os.uname().machine], 424
-    fail_with = 0x50000
-    filter_calls([kill, pidfd_send_signal], fail_with | errno.EPERM)
-
-
-def kill_helper():
-    """The command has to have written its parent's process id in `helper`."""
-    os.kill(int(wait_for(lambda: read("helper"))), signal.SIGKILL)
-
-
-def check_survivor_is_waited_for(stall, loses_helper=False):
-    """The first run times out, and leaves a process that reads `gate` until it's closed here."""
-    script = f"""
-      exec 9> running; flock -n 9 || echo >> overlaps
-      if [ -e ran ]; then echo 1; else exec 8< gate; touch ran; {stall}; fi
-    """
-    os.mkfifo("gate")
-    gate = os.open("gate", os.O_RDWR)
-    with tote("--every 100ms --timeout 1s --max-replacements 0", script, prepare=deny_signals):
-        if loses_helper:
-            kill_helper()
-        wait_for(lambda: "the attempt" in read("log"))
-        time.sleep(0.5)
-        assert not Path("overlaps").exists(), "two attempts ran at once"
-        assert read("log").count("couldn't be stopped") == 1
-        os.close(gate)
-        assert wait_for(lambda: board().get("total")) == "1"
-
-
-@case
-def a_process_that_cannot_be_killed_is_not_overlapped():
-    check_survivor_is_waited_for("cat <&8")
-
-
-@case
-def a_process_that_cannot_be_killed_is_not_overlapped_if_its_helper_was():
-    check_survivor_is_waited_for("cat <&8 > /dev/null & echo $PPID > helper; wait", loses_helper=True)
-
-
-@case
-def the_beats_lost_to_a_survivor_are_missed_with_no_verdict():
-    # The third run loses its helper, and leaves a process that reads `gate` until it's closed here.
-    script = """
-      echo >> runs
-      if [ $(wc -l < runs) = 3 ]; then exec 8< gate; cat <&8 > /dev/null & echo $PPID > helper; fi
-      echo 1
-    """
-    os.mkfifo("gate")
-    gate = os.open("gate", os.O_RDWR)
-    with tote("--every 200ms", script, prepare=deny_signals):
-        kill_helper()
-        wait_for(lambda: "couldn't be stopped" in read("log"))
-        missed = len(missed_beats())
-        wait_for(lambda: len(missed_beats()) >= missed + 5)
-        since = read("log").split("couldn't be stopped")[1]
-        assert not re.search(r"replacing|skipping|waiting \(", since), since
-        os.close(gate)
-        wait_for(lambda: read("runs").count("\n") > 3)
 
 
 @case
@@ -447,7 +312,7 @@ def a_signal_during_a_pause_does_not_approve_a_run_that_ends_after_it():
       esac
     """
     for _ in range(6):
-        os.chdir(tempfile.mkdtemp(dir=top))
+        enter_empty_folder()
         with tote("--every 50ms --amount --max-replacements 0", script) as process:
             pid = wait_for(lambda: board().get("held") and read("pid"))
             process.send_signal(signal.SIGSTOP)
@@ -467,13 +332,6 @@ def the_longest_output_is_not_an_amount():
         with tote("--every 1m --amount", f"head -c 1048576 /dev/zero | tr '\\0' {filler}"):
             wait_for(lambda: "not an amount" in read("log"))
             assert board().get("total") is None
-
-
-def caption():
-    try:
-        return Path("out/caption.txt").read_bytes().decode()
-    except FileNotFoundError:
-        return None
 
 
 @case
@@ -516,7 +374,7 @@ def whatever_is_in_the_way_of_the_caption_the_board_carries_on():
         (lambda path: os.symlink("board.lock", path), os.remove),
     ]
     for make, remove in obstacles:
-        os.chdir(tempfile.mkdtemp(dir=top))
+        enter_empty_folder()
         os.mkdir("out")
         make("out/caption.txt")
         with tote("--every 100ms --stale-after 1m --caption", "cat total"):
@@ -526,15 +384,3 @@ def whatever_is_in_the_way_of_the_caption_the_board_carries_on():
             Path("total").write_text("$500")
             wait_for(lambda: caption() == "$500" and "writing caption.txt again" in read("log"))
             assert board()["total"] == "$500" and "locked again" not in read("log")
-
-
-def run(functions):
-    for function in functions:
-        os.chdir(tempfile.mkdtemp(dir=top))
-        print(function.__name__, flush=True)
-        function()
-
-
-top = os.getcwd()
-if __name__ == "__main__":
-    run(cases)

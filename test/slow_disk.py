@@ -10,7 +10,7 @@ import threading
 import time
 
 sys.dont_write_bytecode = True
-from run import board, caption, filter_calls, read, run, tote, wait_for
+from harness import board, caption, case, enter_empty_folder, filter_calls, read, tote, wait_for
 
 # Anything that waits for one of these takes over a second, which tells it from a busy machine.
 sync_seconds = 1.5
@@ -37,6 +37,10 @@ def delay_syncs():
     threading.Thread(target=hold_each, daemon=True).start()
 
 
+delay_syncs()
+
+
+@case
 def the_caption_waits_for_no_sync():
     with tote(options, "echo >> runs; wc -l < runs"):
         total = None
@@ -47,13 +51,13 @@ def the_caption_waits_for_no_sync():
             assert time.monotonic() - published_at < 1
 
 
+@case
 def the_attempt_is_stopped_during_any_sync():
     script = "[ -e ran ] && { trap 'echo > cleaned; exit' TERM; sleep 60 & wait; }; touch ran; echo 500"
 
     # First the folder and the caption are being synced, and then the next board.
     for delay in [0.2, sync_seconds + 0.2]:
-        os.mkdir("next")
-        os.chdir("next")
+        enter_empty_folder()
         with tote(f"{options} --max-replacements 0", script) as process:
             wait_for(caption)
             time.sleep(delay)
@@ -65,7 +69,3 @@ def the_attempt_is_stopped_during_any_sync():
             assert time.monotonic() - stopped_at > sync_seconds
         assert board()["total"] == "500" and board()["stale"]
         assert all(" beat" in line for line in read("log").splitlines()), read("log")
-
-
-delay_syncs()
-run([the_caption_waits_for_no_sync, the_attempt_is_stopped_during_any_sync])
