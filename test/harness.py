@@ -74,6 +74,10 @@ def wait_for(condition):
     return found
 
 
+def sleep_until(date):
+    time.sleep(max(date - time.time(), 0))
+
+
 def is_alive(pid):
     return Path(f"/proc/{int(pid)}").exists()
 

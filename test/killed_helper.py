@@ -7,7 +7,10 @@ import time
 from pathlib import Path
 
 sys.dont_write_bytecode = True
-from harness import board, case, enter_empty_folder, is_alive, kill_helper, read, tote, wait_for
+from harness import (
+    began_at, board, case, enter_empty_folder, is_alive, kill_helper, read, sleep_until, tote,
+    wait_for,
+)
 
 # A run that begins with this notes whether any process in `pids` is still there.
 note_overlaps = "for pid in $(cat pids); do [ -e /proc/$pid ] && echo $pid >> overlaps; done"
@@ -48,6 +51,26 @@ def a_hang_is_stopped():
 def a_hang_that_ignores_sigterm_and_leaves_its_group_is_stopped():
     sleeps = "sleep 25 & echo $! >> pids; setsid sleep 25 & echo $! >> pids"
     check_third_run_is_stopped(f"echo 999; trap '' TERM; {sleeps}")
+
+
+@case
+def a_killed_helper_uses_no_replacement():
+    script = """
+      echo >> runs; n=$(wc -l < runs)
+      case $n in 2) echo $PPID > helper; sleep 25 ;; 3) sleep 25 ;; esac
+      sleep 0.1; echo $n
+    """
+    with tote("--every 1s --max-replacements 1", script):
+        wait_for(lambda: board().get("total"))
+        start = began_at(board())
+        sleep_until(start + 1.2)
+        kill_helper()
+        sleep_until(start + 3.5)
+        wait_for(lambda: board()["total"] != "1")
+        page = board()
+        assert page["total"] == "4" and began_at(page) < start + 3.5 and page["beats_missed"] == 0
+        assert read("log").count("tote: the attempt failed: it was killed by signal 9\n") == 1
+        assert read("log").count("replacing") == 1 and "beat 3: replacing" in read("log")
 
 
 # It notes each SIGTERM, and then that it had time to clean up. Only SIGKILL ends it early.

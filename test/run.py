@@ -11,7 +11,8 @@ from pathlib import Path
 
 sys.dont_write_bytecode = True
 from harness import (
-    began_at, board, caption, case, enter_empty_folder, is_alive, missed_beats, read, tote, wait_for,
+    began_at, board, caption, case, enter_empty_folder, is_alive, missed_beats, read, running,
+    sleep_until, tote, wait_for,
 )
 
 
@@ -45,6 +46,30 @@ def a_signal_stops_all_that_the_attempt_started():
         pid = wait_for(lambda: read("pid"))
         process.terminate()
         assert process.wait() == -signal.SIGTERM
+        assert not is_alive(pid)
+
+
+@case
+def a_second_ctrl_c_ends_tote_at_once_and_the_attempt_with_it():
+    script = """
+      [ -e ran ] && { trap '' TERM; echo $$ > pid; exec sleep 60; }
+      touch ran; sleep 0.1; echo 500
+    """
+
+    # A script that's run in the background inherits an ignored SIGINT.
+    def allow_ctrl_c():
+        signal.signal(signal.SIGINT, signal.SIG_DFL)
+
+    with tote("--every 1s --caption --grace 30s", script, prepare=allow_ctrl_c) as process:
+        pid = wait_for(lambda: caption() == "500" and read("pid"))
+        sleep_until(began_at(board()) + 1.5)
+        process.send_signal(signal.SIGINT)
+        time.sleep(1)
+        assert process.poll() is None and is_alive(pid)
+        assert board()["total"] == "500" and board()["stale"] and caption() == ""
+        process.send_signal(signal.SIGINT)
+        assert process.wait(1) == -signal.SIGINT
+        time.sleep(1)
         assert not is_alive(pid)
 
 
@@ -178,6 +203,26 @@ def a_second_tote_is_refused():
         with tote("--every 100ms", "touch second") as second:
             assert second.wait(20) == 1
         assert "another tote" in read("log") and not Path("second").exists()
+
+
+@case
+def a_board_that_is_a_link_out_of_the_folder_is_refused():
+    os.mkdir("out")
+    Path("elsewhere").touch()
+    os.symlink("../elsewhere", "out/board.json")
+    with tote("--every 1s", "touch ran; echo 500") as process:
+        assert process.wait(20) == 1
+    assert not Path("ran").exists() and Path("elsewhere").read_text() == ""
+
+
+@case
+def a_command_inside_the_folder_is_refused():
+    os.mkdir("out")
+    Path("out/sum").write_text("#!/bin/sh\ntouch ran; echo 500\n")
+    os.chmod("out/sum", 0o755)
+    with running(["--every", "1s", "--out", "out", "out/sum"]) as process:
+        assert process.wait(20) == 1
+    assert not Path("ran").exists() and os.listdir("out") == ["sum"]
 
 
 @case

@@ -8,7 +8,9 @@ import time
 from pathlib import Path
 
 sys.dont_write_bytecode = True
-from harness import board, case, filter_calls, kill_helper, missed_beats, read, tote, wait_for
+from harness import (
+    board, case, filter_calls, kill_helper, missed_beats, read, sleep_until, tote, wait_for,
+)
 
 
 def deny_signals():
@@ -66,3 +68,30 @@ def the_beats_lost_to_a_survivor_are_missed_with_no_verdict():
         assert not re.search(r"replacing|skipping|waiting \(", since), since
         os.close(gate)
         wait_for(lambda: read("runs").count("\n") > 3)
+
+
+# Like sudo, it doesn't die with its helper, and closes descriptor 4. It ends 15 s after its launch.
+like_sudo = """
+import ctypes, os, time
+set_parent_death_signal = 1
+assert ctypes.CDLL(None).prctl(set_parent_death_signal, 0, 0, 0, 0) == 0
+os.close(4)
+time.sleep(float(open("start").read()) + 15 - time.time())
+open("ended", "w").close()
+"""
+
+
+@case
+def a_command_that_cannot_be_killed_is_waited_for_even_if_it_closes_descriptor_4():
+    Path("like_sudo.py").write_text(like_sudo)
+    script = f"""
+      [ -e start ] || {{ date +%s.%N > start; exec '{sys.executable}' like_sudo.py; }}
+      [ -e ended ] || echo >> overlaps
+      sleep 0.1; echo 500
+    """
+    with tote("--every 1s --timeout 1s", script, prepare=deny_signals):
+        start = float(wait_for(lambda: read("start")))
+        sleep_until(start + 16.5)
+        assert board()["total"] == "500" and not board()["stale"]
+        assert not Path("overlaps").exists(), "two attempts ran at once"
+        assert read("log").count("couldn't be stopped") == 1

@@ -119,6 +119,17 @@ test "a rise of more than --max-rise is held" {
   })
 }
 
+test "with --max-rise 0, an equal amount follows, and --confirm 1 confirms a jump at once" {
+  with_sum(printing(["$500", "£500.00", "$500.01"]), () => {
+    tote = start_tote("--every 1s --amount --max-rise 0 --confirm 1")
+    wait(1.5s)
+    expect page() is Page { total: some("£500.00"), held: none, .. }
+    wait(1s)
+    expect page() is Page { total: some("$500.01"), held: none, held_runs: 0, .. }
+    expect tote.stderr() == "tote: confirmed $500.01 in place of £500.00\n"
+  })
+}
+
 test "by default, there's no limit on a rise" {
   with_sum(printing(rises), () => {
     tote = start_tote("--every 1s --amount")

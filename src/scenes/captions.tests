@@ -1,12 +1,18 @@
 // What --caption shows, and when.
 import exec { Script }
 import file_details
+import io
 import server/scenarios { main_host, remove_file, wait, write_file }
 import /src/board { Page }
 import ./helpers { on_air, page, remove_folder, start_tote, stays_on_air, watch_pages, with_sum }
 import ./inputs { fails_after, hangs, printing, prints, quick_run }
 
 with scenarios
+
+// This changes whenever the file is written or replaced.
+fn caption_stat() -> io.Stat? {
+  main_host().run_function(() => io.stat("out/caption.txt") catch e { panic("{e}") })
+}
 
 // The pages that a tote saves, with their dates counted from its start.
 fn pages_with(options: Str) -> List<Page> {
@@ -126,6 +132,35 @@ test "a caption that's deleted is back within a second" {
     remove_file("out/caption.txt")
     wait(900ms)
     expect on_air() == "$500"
+  })
+}
+
+test "whatever someone else writes in the caption is gone within 0.6 s" {
+  with_sum(printing(["$500"]), () => {
+    tote = start_tote("--every 1m --caption")
+    wait(1.7s)
+    for _ in 0..3 {
+      write_file("out/caption.txt", "$5000")
+      wait(600ms)
+      expect on_air() == "$500"
+      wait(900ms)
+    }
+
+    expect tote.stderr() == ""
+  })
+}
+
+test "a caption that's right already isn't written again" {
+  with_sum(printing(["$500"]), () => {
+    _ = start_tote("--every 1s --caption")
+    wait(500ms)
+    first = caption_stat()
+    for _ in 0..50 {
+      wait(100ms)
+      expect caption_stat() == first
+    }
+
+    expect page().beats_launched == 6 and on_air() == "$500"
   })
 }
 
