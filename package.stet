@@ -7,3 +7,4 @@ limits src/main.stet
   may run $1 *
   only src/attempt may use exec.any_program
   only src/orphans may use ProcessControl
+  only src/publisher may use file_details.resolve_link

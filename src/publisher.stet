@@ -1,6 +1,7 @@
 // Keeps board.json up to date. It has a task of its own, so that a slow sync doesn't delay a beat.
 import error
 import file_changes { Writer, save_by_writer }
+import file_details
 import io
 import json
 import tasks
@@ -150,7 +151,7 @@ pub fn keep_current(file: Path, watch: Stopwatch, has_caption: Bool) {
     failure = match standing {
       :held => save(file, page) else {
         if has_caption { Saved.record(board) }
-        sync_folder()
+        sync_folder(file)
       }
       :unavailable(cause) => some(cause)
       :lost => return
@@ -211,7 +212,7 @@ pub fn sign_off(file: Path, watch: Stopwatch) {
 
     if failure is some(cause) {
       log.line("can't mark the total as stale: {explain(cause)}")
-    } else if sync_folder() is some(cause) {
+    } else if sync_folder(file) is some(cause) {
       log.line("marked the total as stale, but can't sync it: {explain(cause)}")
     }
   })
@@ -247,13 +248,29 @@ fn write_draft(edit draft: Writer, page: Page) {
   draft.sync()
 }
 
-// Returns the error, if there was one. A folder that tote may write but not read can't be synced.
-fn sync_folder() -> io.Error? {
-  claim io.sync called
+// Syncs the folder in which `save` replaced a file. Returns the error, if there was one.
+fn sync_folder(file: Path) -> io.Error? {
+  claim if result is none { io.sync called or io.sync_parent returned _ }
 
-  io.sync(Lease.path()) catch e {
-    return if e.reason is :denied { none } else { e }
+  // If board.json is a link, that's the folder that it leads into.
+  claim before io.sync(_) { is_link returned false }
+  claim before io.sync_parent(synced) { file_details.resolve_link(file) returned synced }
+
+  {
+    if is_link(file) {
+      // The save has just followed this link, and the limits keep both inside --out.
+      io.sync_parent(file_details.resolve_link(file))
+    } else {
+      // A folder that tote may write but not read can't be synced.
+      io.sync(Lease.path()) catch io.Error { reason: :denied, .. } {}
+    }
+  } catch e {
+    return e
   }
 
   none
+}
+
+fn is_link(file: Path) -> Bool {
+  file_details.metadata(file, follow: false)?.kind is some(:link)
 }

@@ -41,8 +41,8 @@ pub fn remove_folder() {
   main_host().run_function(() => io.remove_tree("out") catch e { panic("can't remove it: {e}") })
 }
 
-pub fn page() -> Page {
-  text = read_file("out/board.json") else panic("there's no board")
+pub fn page(file: Str = "out/board.json") -> Page {
+  text = read_file(file) else panic("there's no board")
   json.decode<Page>(text) catch e { panic("the board is damaged: {e}") }
 }
 

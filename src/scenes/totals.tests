@@ -1,7 +1,10 @@
 // Which runs give a total, how old it is, and how it's saved.
 import exec { Script }
+import file_details
+import io
 import server/scenarios {
-  becomes_true, consistently, main_host, move_clock, read_file, set_disk_fault, wait,
+  becomes_true, consistently, main_host, move_clock, read_file, set_disk_fault, start_command, wait,
+  write_file,
 }
 import /src/board { Page }
 import ./helpers { page, start_tote, with_sum }
@@ -11,6 +14,14 @@ with scenarios
 
 // The simulated machine takes a few milliseconds to start tote, and to see that a child has ended.
 fn is_just_after(time: Duration, expected: Duration) -> Bool { expected <= time < expected + 20ms }
+
+// Makes board.json a link to `target`. out/latest is a link to out/sub/board.json.
+fn link_board(target: Path) {
+  io.make_folders("out/sub")
+  file_details.make_symlink("sub/board.json", "out/latest")
+  file_details.make_symlink(target, "out/board.json")
+  io.sync("out")
+}
 
 test "each total is published, and the beat doesn't wait for the command" {
   with_sum([prints("$1", 2s), prints("$2", 4s)], () => {
@@ -139,6 +150,37 @@ test "a disk that can't sync a folder still takes the board" {
   with_sum([quick_run], () => {
     main_host().edit_disk(disk => { disk.can_sync_folders = false })
     tote = start_tote("--every 1s")
+    wait(500ms)
+    expect page().total == "$1" and tote.stderr() == ""
+  })
+}
+
+test "each save outlasts a power cut, even if board.json is a link into a subfolder" {
+  target: Path? =
+    each(none, "sub/board.json", "/here/out/sub/board.json", "../out/sub/board.json", "latest")
+  is_stopped = each(false, true)
+  with_sum([quick_run], () => {
+    if target is some(path) {
+      main_host().run_function(() => link_board(path) catch e { panic("{e}") })
+    }
+
+    tote = start_tote("--every 1s")
+    wait(500ms)
+    if is_stopped { tote.signal(:term) }
+    wait(100ms)
+    expect tote.stderr() == ""
+    main_host().edit_disk(disk => disk.restart(each(0..10)))
+
+    // A scene's `read_file` follows no link.
+    kept = if target is none { page() } else { page("out/sub/board.json") }
+    expect kept.total == "$1" and kept.stale == is_stopped
+  })
+}
+
+test "--out may end in /." {
+  with_sum([quick_run], () => {
+    write_file("out/board.json", "")
+    tote = start_command("--every 1s --out out/. sum")
     wait(500ms)
     expect page().total == "$1" and tote.stderr() == ""
   })
