@@ -16,7 +16,7 @@ import ./caption { Saved, Snapshot }
 import ./hold { Policy, RunCount }
 import ./lease { FolderLock, Lease }
 import ./log { Backlog, Outbox }
-import ./publisher { Display, Draft }
+import ./publisher { Display, LiveBoard }
 import ./runner { Runner }
 import ./schedule { Rules, Schedule }
 import ./stopwatch { Stopwatch }
@@ -55,9 +55,9 @@ type Grace = Duration where it >= 0s
 
 // A total only reaches the board by way of the functions whose claims say how it's dated.
 claim never uses Display.offer except [Runner.finish]
-claim never uses Board.offer except [Draft.offer]
+claim never uses Board.offer except [LiveBoard.offer]
 claim never uses Display.approve except [approval.answer]
-claim never uses Board.approve except [Draft.approve]
+claim never uses Board.approve except [LiveBoard.approve]
 claim never uses Board.show except [Board.offer, Board.approve]
 
 // The board and the caption are only written by atomic saves of the whole file.
@@ -156,7 +156,10 @@ fn serve(folder: Path, options: Options, recipe: Recipe, signals: SignalQueue) -
 
   rules = Rules { lifetime, max_replacements: options.max_replacements, timeout: options.timeout }
   var runner = Runner.new(watch, Schedule.new(options.period, rules), slot)
-  with Display = Draft.new(board), Saved = Snapshot.new(), Outbox = Backlog.new(), Lease = lock {
+  with Display = LiveBoard.new(board),
+      Saved = Snapshot.new(),
+      Outbox = Backlog.new(),
+      Lease = lock {
     until_stopped(grace, () => log.while_writing(() => {
       _ = tasks.race(
         () => {

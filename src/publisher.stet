@@ -23,17 +23,17 @@ pub const sign_off_time = 20s
 
 const changed = tasks.Notify.new()
 
-pub shared port Display = Draft { offer, approve, count, collect, has_changed }
+pub shared port Display = LiveBoard { offer, approve, count, collect, has_changed }
 
 // The board as it should be. Changes that come during a save are all covered by the next one.
-pub type Draft { board: Board, is_collected: Bool = false }
+pub type LiveBoard { board: Board, is_collected: Bool = false }
   claim every method {
     @board.lifetime == old @board.lifetime and @board.policy == old @board.policy
   }
 
-pub fn Draft.new(take board: Board) -> Draft { Draft { board } }
+pub fn LiveBoard.new(take board: Board) -> LiveBoard { LiveBoard { board } }
 
-fn Draft.offer(edit self, text: Str, began: Elapsed) -> Ruling {
+fn LiveBoard.offer(edit self, text: Str, began: Elapsed) -> Ruling {
   claim Board.offer.calls.size == 1 and not @is_collected
   claim before Board.offer(board, offered, dated) {
     board == old @board and offered == text and dated == began
@@ -46,7 +46,7 @@ fn Draft.offer(edit self, text: Str, began: Elapsed) -> Ruling {
   @board.offer(text, began)
 }
 
-fn Draft.approve(edit self) -> Approval? {
+fn LiveBoard.approve(edit self) -> Approval? {
   claim Board.approve.calls.size == 1 and (result is none or not @is_collected)
   claim before Board.approve(board) { board == old @board }
   claim last Board.approve(left) returned approval and left == @board and approval == result
@@ -57,7 +57,7 @@ fn Draft.approve(edit self) -> Approval? {
   approval
 }
 
-fn Draft.count(edit self, counts: Counts) {
+fn LiveBoard.count(edit self, counts: Counts) {
   claim @board.counts == counts and @board.total == old @board.total
   claim @board.held == old @board.held
 
@@ -67,14 +67,14 @@ fn Draft.count(edit self, counts: Counts) {
   changed.wake_all()
 }
 
-fn Draft.collect(edit self) -> Board {
+fn LiveBoard.collect(edit self) -> Board {
   claim result == old @board and @board == old @board
 
   @is_collected = true
   @board
 }
 
-fn Draft.has_changed(self) -> Bool { not @is_collected }
+fn LiveBoard.has_changed(self) -> Bool { not @is_collected }
 
 // Returns the page that an earlier run left, if any. Any other file fails, so it isn't overwritten.
 pub fn load(file: Path) -> Page? {

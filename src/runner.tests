@@ -8,12 +8,12 @@ import ./attempt { Recipe }
 import ./board { Board }
 import ./lease { FolderLock, Lease }
 import ./log { Backlog, Outbox }
-import ./publisher { Draft }
+import ./publisher { LiveBoard }
 import ./schedule { Rules }
 
 with Exec, Scripts = FakeExec.new(), Net = FakeStreams.new(), Process = FakeProcess.new()
 with Fs, Disk, FileInfo, FileControl = FakeDisk.new()
-with Display = Draft.new(Board.new(3m)), Outbox = Backlog.new()
+with Display = LiveBoard.new(Board.new(3m)), Outbox = Backlog.new()
 with Signals = sockets.FakeSignals.new()
 
 // Runs a quick command once a minute, for as long as `scene` lasts.
