@@ -5,6 +5,7 @@ import tasks
 import ./board { Board }
 import ./lease
 import ./log
+import ./outage { Outage }
 import ./stopwatch { Stopwatch }
 
 const file_name = "caption.txt"
@@ -65,7 +66,8 @@ pub fn keep_current(folder: Path, watch: Stopwatch) {
   }
 
   // `fresh_until` is when the total that's in the file goes stale.
-  var fresh_until = forever, is_failing = false
+  var fresh_until = forever
+  var outage = Outage.new("can't write caption.txt", "writing caption.txt again")
   while not tasks.is_canceled() {
     board = Saved.collect()
     now = watch.elapsed()
@@ -73,16 +75,11 @@ pub fn keep_current(folder: Path, watch: Stopwatch) {
     stale_at = now + (board?.time_to_stale(now) else forever)
     {
       if text.is_empty() { blank(folder) } else { show(folder, text, stale_at, watch) }
-      if is_failing { log.line("writing caption.txt again") }
-      is_failing = false
+      outage.note_success()
       fresh_until = stale_at
     } catch e {
       if tasks.is_canceled() { return }
-      if not is_failing {
-        log.line("can't write caption.txt, but will keep trying: {e}")
-      }
-
-      is_failing = true
+      outage.note_failure(e)
     }
 
     wait_for_change(min(now + heartbeat, fresh_until) - watch.elapsed())
@@ -137,7 +134,7 @@ fn blank(folder: Path) {
     discard,
   ]
 
-  if not renew_lock() { return }
+  if not lease.renew().allows_writing() { return }
 
   // A Folder follows no link. One that led to board.json would have it written over.
   out = io.Folder.open_to_edit(folder)
@@ -172,7 +169,7 @@ fn show(folder: Path, text: Str, stale_at: Duration, watch: Stopwatch) {
     discard,
   ]
 
-  if not renew_lock() { return }
+  if not lease.renew().allows_writing() { return }
   out = io.Folder.open_to_edit(folder)
   if holds(out, text) { return }
 
@@ -180,7 +177,7 @@ fn show(folder: Path, text: Str, stale_at: Duration, watch: Stopwatch) {
   out.stage(file_name, text, at: draft_name, durable: false)
 
   // The lock may have been lost during a slow write, or the total may have gone stale.
-  if not renew_lock() { return }
+  if not lease.renew().allows_writing() { return }
   if watch.elapsed() >= stale_at { return discard(out) }
   put_on_air(out)
 }
@@ -198,15 +195,6 @@ fn put_on_air(out: io.Folder) {
 }
 
 fn discard(out: io.Folder) { out.remove(draft_name, durable: false) }
-
-// Returns false if another tote has the folder, and fails if it can't be locked for now.
-fn renew_lock() -> Bool {
-  match lease.renew() {
-    :held => true
-    :unavailable(cause) => fail cause
-    :lost => false
-  }
-}
 
 // A file that can't be read, for whatever reason, has to be written again.
 fn holds(out: io.Folder, text: Str) -> Bool {

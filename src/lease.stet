@@ -14,6 +14,15 @@ const lock_wait = 2s
 // - `lost`: another tote has been found there.
 pub type Standing = held | unavailable(io.Error) | lost
 
+// Returns false if another tote has the folder, and fails if it can't be locked for now.
+pub fn Standing.allows_writing(self) -> Bool {
+  match self {
+    :held => true
+    :unavailable(cause) => fail cause
+    :lost => false
+  }
+}
+
 // A method can't wait, so two tasks never both lock the folder and take each other for a rival.
 pub shared port Lease = FolderLock { check, share, is_lost, path }
 

@@ -10,6 +10,7 @@ import ./board { Approval, Board, Counts, Page, Ruling }
 import ./caption { Saved }
 import ./lease { Lease }
 import ./log
+import ./outage { Outage }
 import ./report
 import ./stopwatch { Stopwatch }
 
@@ -97,6 +98,7 @@ pub fn keep_current(file: Path, watch: Stopwatch, has_caption: Bool) {
 
   claim before save(_, _) {
     after save returned _ { Display.collect called and Stopwatch.now called }
+      and after save failed _ { Display.collect called and Stopwatch.now called }
   }
 
   // Nothing that's saved was worked out before the last sleep.
@@ -119,6 +121,7 @@ pub fn keep_current(file: Path, watch: Stopwatch, has_caption: Bool) {
 
   claim before wait_for_change(_) {
     after save returned _ { Stopwatch.elapsed called }
+      and after save failed _ { Stopwatch.elapsed called }
   }
 
   // Nothing is saved without a lock that has been renewed since the last sleep.
@@ -128,43 +131,35 @@ pub fn keep_current(file: Path, watch: Stopwatch, has_caption: Bool) {
 
   // If there's a caption, it's told of each board that has been saved, and of no other.
   claim before Saved.record(board) {
-    last save returned none
+    last save returned _
       and last Board.page(saved, _) returned _
       and saved == board
       and after Board.page returned _ { save called }
   }
 
-  claim after save returned none { not has_caption or Saved.record called }
+  claim after save returned _ { not has_caption or Saved.record called }
 
   // Each save is then synced, and the caption doesn't wait for that.
-  claim after save returned none { sync_folder called }
+  claim after save returned _ { sync_folder called }
   claim before sync_folder {
-    after save returned none { not has_caption or Saved.record called }
+    after save returned _ { not has_caption or Saved.record called }
   }
 
-  var was_stale = true, is_failing = false
+  var was_stale = true, outage = Outage.new("can't publish", "publishing again")
   while not tasks.is_canceled() {
     standing = lease.renew()
     board = Display.collect()
     now = watch.now()
     page = board.page(now)
-    failure = match standing {
-      :held => save(file, page) else {
-        if has_caption { Saved.record(board) }
-        sync_folder(file)
-      }
-      :unavailable(cause) => some(cause)
-      :lost => return
-    }
-
-    if failure is some(cause) {
+    {
+      if not standing.allows_writing() { return }
+      save(file, page)
+      if has_caption { Saved.record(board) }
+      sync_folder(file)
+      outage.note_success()
+    } catch e {
       if tasks.is_canceled() { return }
-      if not is_failing { log.line("can't publish, but will keep trying: {cause}") }
-
-      is_failing = true
-    } else {
-      if is_failing { log.line("publishing again") }
-      is_failing = false
+      outage.note_failure(e)
     }
 
     if page.stale and not was_stale { log.line("the total is stale") }
@@ -183,7 +178,7 @@ fn wait_for_change(time: Duration) { _ = changed.wait_until(time, () => Display.
 pub fn sign_off(file: Path, watch: Stopwatch) {
   claim (save called) == (lease.renew returned :held)
   claim lease.renew called
-  claim after save returned none { sync_folder called }
+  claim after save returned _ { sync_folder called }
   claim before save(_, page) { last lease.renew returned :held and page.stale }
   claim before save(_, page) { page.held is none and page.held_runs == 0 }
 
@@ -204,16 +199,15 @@ pub fn sign_off(file: Path, watch: Stopwatch) {
     now = watch.now()
     if board.held is some(hold) { report.dropped(hold.amount) }
     board.retire(now.elapsed)
-    failure = match standing {
-      :held => save(file, board.page(now))
-      :unavailable(cause) => some(cause)
-      :lost => return
+    {
+      if not standing.allows_writing() { return }
+      save(file, board.page(now))
+    } catch e {
+      return log.line("can't mark the total as stale: {explain(e)}")
     }
 
-    if failure is some(cause) {
-      log.line("can't mark the total as stale: {explain(cause)}")
-    } else if sync_folder(file) is some(cause) {
-      log.line("marked the total as stale, but can't sync it: {explain(cause)}")
+    sync_folder(file) catch e {
+      log.line("marked the total as stale, but can't sync it: {explain(e)}")
     }
   })
 }
@@ -222,16 +216,15 @@ fn explain(cause: io.Error) -> LogLine {
   if tasks.is_canceled() { "gave up on the disk after {sign_off_time}" } else { "{cause}" }
 }
 
-// Returns as soon as a reader can see the page, or else returns the error. Until `sync_folder`, a
-// power cut may bring back the page before.
-fn save(file: Path, page: Page) -> io.Error? {
+// Returns as soon as a reader can see the page. Until `sync_folder`, a power cut may bring back the
+// page before.
+fn save(file: Path, page: Page) {
   claim before write_draft(_, written) { written == page }
   claim never uses files except [save_by_writer, write_draft]
-  claim (result is none) == (save_by_writer returned _)
-  claim if result is none { write_draft returned _ }
+  claim succeeds == (save_by_writer returned _)
+  claim if succeeds { write_draft returned _ }
 
-  save_by_writer(file, durable: false, draft => write_draft(edit draft, page)) catch e { return e }
-  none
+  save_by_writer(file, durable: false, draft => write_draft(edit draft, page))
 }
 
 fn write_draft(edit draft: Writer, page: Page) {
@@ -248,27 +241,21 @@ fn write_draft(edit draft: Writer, page: Page) {
   draft.sync()
 }
 
-// Syncs the folder in which `save` replaced a file. Returns the error, if there was one.
-fn sync_folder(file: Path) -> io.Error? {
-  claim if result is none { io.sync called or io.sync_parent returned _ }
+// Syncs the folder in which `save` replaced a file.
+fn sync_folder(file: Path) {
+  claim if succeeds { io.sync called or io.sync_parent returned _ }
 
   // If board.json is a link, that's the folder that it leads into.
   claim before io.sync(_) { is_link returned false }
   claim before io.sync_parent(synced) { file_details.resolve_link(file) returned synced }
 
-  {
-    if is_link(file) {
-      // The save has just followed this link, and the limits keep both inside --out.
-      io.sync_parent(file_details.resolve_link(file))
-    } else {
-      // A folder that tote may write but not read can't be synced.
-      io.sync(Lease.path()) catch io.Error { reason: :denied, .. } {}
-    }
-  } catch e {
-    return e
+  if is_link(file) {
+    // The save has just followed this link, and the limits keep both inside --out.
+    io.sync_parent(file_details.resolve_link(file))
+  } else {
+    // A folder that tote may write but not read can't be synced.
+    io.sync(Lease.path()) catch io.Error { reason: :denied, .. } {}
   }
-
-  none
 }
 
 fn is_link(file: Path) -> Bool {
