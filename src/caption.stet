@@ -14,6 +14,10 @@ const draft_name = ".caption.txt.new"
 // The file is checked at least this often, so one that's deleted is back well within a second.
 const heartbeat = 500ms
 
+// How long the last blank has once tote is stopping. It waits for no sync, so this is ample, and
+// it's well within the time that the board's last save may take.
+const sign_off_time = 5s
+
 const changed = tasks.Notify.new()
 const written = tasks.Notify.new()
 
@@ -114,41 +118,22 @@ fn sync(folder: Path) {
 
 // Blanks the caption, since nobody will be there to do it when the total goes stale.
 pub fn sign_off(folder: Path) {
-  tasks.uncanceled(5s, () => blank(folder)) catch e { log.line("can't blank caption.txt: {e}") }
+  tasks.uncanceled(sign_off_time, () => blank(folder)) catch e {
+    log.line("can't blank caption.txt: {e}")
+  }
 }
 
-// A blank is staged as a total is, since a save refuses a read-only file.
 fn blank(folder: Path) {
-  claim before io.Folder.stage(_, _, bytes, name) {
-    name == draft_name and bytes.is_empty() and last lease.renew returned :held
-  }
-
+  claim before write_draft(_, text) { text.is_empty() }
   claim before put_on_air(_) { io.Folder.stage returned _ }
   claim before discard(_) { last lease.renew returned :held }
-  claim never uses files except [
-    files.read,
-    lease.renew,
-    io.Folder.open_to_edit,
-    io.Folder.stage,
-    put_on_air,
-    discard,
-  ]
+  claim never uses files except [write_draft, put_on_air]
 
-  if not lease.renew().allows_writing() { return }
-
-  // A Folder follows no link. One that led to board.json would have it written over.
-  out = io.Folder.open_to_edit(folder)
-  if holds(out, "") { return }
-
-  discard(out)
-  out.stage(file_name, "", at: draft_name, durable: false)
-  put_on_air(out)
+  if write_draft(folder, "") is some(out) { put_on_air(out) }
 }
 
 fn show(folder: Path, text: Str, stale_at: Duration, watch: Stopwatch) {
-  claim before io.Folder.stage(_, _, bytes, name) {
-    name == draft_name and bytes == text.bytes and last lease.renew returned :held
-  }
+  claim before write_draft(_, written_text) { written_text == text }
 
   // Only a whole draft goes on the air, and only if it's fresh and the lock is held by then.
   claim before put_on_air(_) {
@@ -160,26 +145,40 @@ fn show(folder: Path, text: Str, stale_at: Duration, watch: Stopwatch) {
   }
 
   claim before discard(_) { last lease.renew returned :held }
-  claim never uses files except [
-    files.read,
-    lease.renew,
-    io.Folder.open_to_edit,
-    io.Folder.stage,
-    put_on_air,
-    discard,
-  ]
+  claim never uses files except [write_draft, lease.renew, put_on_air, discard]
 
-  if not lease.renew().allows_writing() { return }
-  out = io.Folder.open_to_edit(folder)
-  if holds(out, text) { return }
-
-  discard(out)
-  out.stage(file_name, text, at: draft_name, durable: false)
+  out = write_draft(folder, text) else return
 
   // The lock may have been lost during a slow write, or the total may have gone stale.
   if not lease.renew().allows_writing() { return }
   if watch.elapsed() >= stale_at { return discard(out) }
   put_on_air(out)
+}
+
+// Returns the folder that has the draft, or none if the caption is right already or another tote
+// has taken over. Even a blank goes by way of a draft, since `save` refuses a read-only file.
+fn write_draft(folder: Path, text: Str) -> io.Folder? {
+  claim before io.Folder.stage(_, _, bytes, name) {
+    name == draft_name and bytes == text.bytes and last lease.renew returned :held
+  }
+
+  claim never uses files except [
+    files.read,
+    lease.renew,
+    io.Folder.open_to_edit,
+    io.Folder.stage,
+    discard,
+  ]
+
+  if not lease.renew().allows_writing() { return none }
+
+  // A Folder follows no link. One that led to board.json would have it written over.
+  out = io.Folder.open_to_edit(folder)
+  if holds(out, text) { return none }
+
+  discard(out)
+  out.stage(file_name, text, at: draft_name, durable: false)
+  out
 }
 
 fn put_on_air(out: io.Folder) {
