@@ -1,4 +1,4 @@
-// One run of the refresh command, as a process, and whether it came to a total.
+// One run of the refresh command, as a process.
 import children
 import exec
 import net { Net }
@@ -7,6 +7,7 @@ import tasks
 import ./lease { Lease }
 import ./log
 import ./orphans { Orphans }
+import ./outcome { Finished, Output }
 
 pub data Recipe {
   program: Setting,
@@ -16,13 +17,11 @@ pub data Recipe {
   max_output_bytes: Size,
 }
 
-pub type Outcome = total(Text) | failed(LogLine) | replaced | timed_out
-
 // Holds the attempt that's running, if there is one.
 pub type Slot {
   recipe: Recipe,
   processes: children.Children<Bool>,
-  output: List<u8> = [],
+  output: Output,
   // When the latest attempt times out, or when it began to be stopped, if that was sooner.
   deadline: MonotonicTime? = none,
   // A pipe whose other end the attempt's processes inherit, so it closes when the last has gone.
@@ -36,8 +35,7 @@ pub type Slot {
   // Whether an attempt has been started and not yet seen to end.
   pub readonly is_busy: ProofOnly<Bool> = proof_only(false),
 }
-  // However much the command prints, only one byte too many is kept.
-  claim @output.size <= @recipe.max_output_bytes + 1
+  claim @output.max_bytes == @recipe.max_output_bytes
 
 // There's only ever one child, so its key means nothing.
 const only_child = true
@@ -53,11 +51,13 @@ pub fn Recipe.check(self) { exec.check_exists(@command()) }
 pub fn Slot.new(take recipe: Recipe) -> Slot {
   claim not result.is_busy
 
+  output = Output.new(recipe.max_output_bytes)
+
   // The command isn't sent any input, so it needs no room to queue it.
-  Slot { recipe, processes: children.Children<Bool>.new(0) }
+  Slot { recipe, processes: children.Children<Bool>.new(0), output }
 }
 
-// A start that fails comes back from `outcome`, like any other failure.
+// A start that fails comes back from `tend`, like any other failure.
 pub fn Slot.start(edit self, time_limit: Duration) {
   // Two attempts never run at once.
   proved require not @is_busy
@@ -118,7 +118,7 @@ fn Slot.spawn(edit self) -> exec.StartResult {
   started
 }
 
-// Begins to stop the attempt. It has ended once `outcome` says so.
+// Begins to stop the attempt. It has ended once `tend` says so.
 pub fn Slot.stop(edit self) {
   _ = @begin_grace()
   @processes.stop(only_child)
@@ -148,14 +148,18 @@ fn Slot.stop_orphans(edit self) -> orphans.Status {
 // How much longer the attempt will be let run, which is 0s once it has exited or reached a limit.
 pub fn Slot.time_left(self) -> Duration {
   // The schedule gives no verdict on an attempt that has none left, so this decides which get one.
-  claim if @exit is none and not @has_overflowed() and @deadline is some(deadline) {
+  claim if @exit is none and not @output.has_overflowed() and @deadline is some(deadline) {
     last Clock.monotonic returned now and result == max(deadline - now, 0s)
   } else {
     result == 0s
   }
 
   deadline = @deadline else return 0s
-  if @exit is not none or @has_overflowed() { 0s } else { max(deadline - Clock.monotonic(), 0s) }
+  if @exit is not none or @output.has_overflowed() {
+    0s
+  } else {
+    max(deadline - Clock.monotonic(), 0s)
+  }
 }
 
 // Waits for at most `time`, and less if the attempt prints something or ends.
@@ -173,7 +177,7 @@ pub fn Slot.wait(edit self, time: Duration) {
 }
 
 // Takes in what `wait` found. Returns none unless the attempt has just ended.
-pub fn Slot.outcome(edit self) -> Outcome? {
+pub fn Slot.tend(edit self) -> Finished? {
   claim @is_busy == (old @is_busy and result is none)
   claim if result is not none { last Slot.find_exit returned some(_) and @exit is none }
 
@@ -185,27 +189,13 @@ pub fn Slot.outcome(edit self) -> Outcome? {
   // A process may have closed those itself, so any that tote adopted have to be gone too.
   claim if result is not none { last Slot.stop_orphans returned :gone }
 
-  claim if result is some(outcome) { outcome_of returned outcome }
-  claim if result is some(:total(_)) {
-    last Slot.find_exit returned some(run) and run.status is :exited(0) and run.complete
-  }
-
-  // An attempt that reached its time limit has timed out, whatever it did as it stopped.
-  claim if result is some(outcome) {
-    last Slot.find_exit returned some(run) and (outcome is :timed_out) == (run.status is :timed_out)
-  }
-
-  // Output that was cut short at the limit is never taken for a total.
-  claim before outcome_of(status, _, output) {
-    status is not :exited(_) or output.size <= (old self).recipe.max_output_bytes
-  }
-
-  // An exit is passed on as it was reported, unless there was too much output, and is only held
-  // back for a process that's still there.
-  claim before outcome_of(status, is_complete, _) {
+  // An exit is passed on as it was reported, and is only held back for a process that's still
+  // there.
+  claim if result is some(finished) {
     last Slot.find_exit(slot) returned some(run)
-      and is_complete == run.complete
-      and (status == run.status or slot.has_overflowed())
+      and finished.exit == run
+      and finished.output == slot.output
+      and finished.output.max_bytes == (old self).recipe.max_output_bytes
   }
 
   claim if result is none {
@@ -233,9 +223,7 @@ pub fn Slot.outcome(edit self) -> Outcome? {
   @lifeline = none
   @exit = none
   @is_busy = proof_only(false)
-  is_too_large = @has_overflowed() and run.status is not :timed_out
-  status: exec.ExitStatus = if is_too_large { :too_large } else { run.status }
-  outcome_of(status, run.complete, replace(edit @output, []))
+  Finished { exit: run, output: replace(edit @output, Output.new(@recipe.max_output_bytes)) }
 }
 
 // Gathers the output so far, and returns how the command exited, if it has.
@@ -251,9 +239,9 @@ fn Slot.find_exit(edit self) -> exec.RunResult? {
     invariant not children.Children<Bool>.next returned some(:exited(_, _))
 
     match event {
-      :output(_, bytes) => if not @has_overflowed() {
-        @output.extend(bytes.first_items(@recipe.max_output_bytes + 1 - @output.size))
-        if @has_overflowed() { @stop() }
+      :output(_, bytes) => if not @output.has_overflowed() {
+        @output.add(bytes)
+        if @output.has_overflowed() { @stop() }
       }
       :exited(_, run) => {
         @exit = run
@@ -292,53 +280,3 @@ fn Slot.wait_for_orphans(edit self) {
     while @stop_orphans() is :stopping { _ = tasks.sleep(orphan_poll) }
   })
 }
-
-fn Slot.has_overflowed(self) -> Bool {
-  // Output of exactly the limit is accepted.
-  claim result == (@output.size == @recipe.max_output_bytes + 1)
-
-  @output.size > @recipe.max_output_bytes
-}
-
-fn outcome_of(status: exec.ExitStatus, is_complete: Bool, output: [u8]) -> Outcome {
-  // A total is the whole output of a run that succeeded, and any such output that isn't blank is
-  // one.
-  claim (result is :total(_))
-    == (status is :exited(0)
-      and is_complete
-      and output.utf8() is some(text)
-      and not text.trim().is_empty())
-  claim if result is :total(total) { output.utf8() is some(text) and total == text.trim() }
-
-  // Any other ending is a failure, unless tote itself cut the attempt off.
-  claim (result is :replaced) == (status is :canceled)
-  claim (result is :timed_out) == (status is :timed_out)
-
-  match status {
-    :exited(0) => {}
-    :exited(code) => return :failed("it exited with {code}")
-    :killed(signal) => return :failed("it was killed by signal {signal}")
-    :not_runnable => return :failed("it isn't a program")
-    :failed(cause) => return :failed("it couldn't be run: {cause}")
-    :needs_terminal => return :failed("it needed the terminal")
-    :too_large => return :failed("it printed too much")
-    :timed_out => return :timed_out
-    :canceled => return :replaced
-  }
-
-  if not is_complete {
-    return :failed("it left a process behind, so its output may be incomplete")
-  }
-
-  text = output.utf8() else return :failed("its output isn't UTF-8")
-
-  // A pipeline whose first half failed often exits with 0, and prints nothing.
-  if text.trim().is_empty() { :failed("it printed nothing") } else { :total(text.trim()) }
-}
-
-expect outcome_of(:exited(0), true, " $5\nfrom 2 donors\n") is :total("$5\nfrom 2 donors")
-expect outcome_of(:exited(0), true, " \n") is :failed(_)
-expect outcome_of(:exited(0), true, [0xff]) is :failed(_)
-expect outcome_of(:exited(0), false, "$5") is :failed(_)
-expect outcome_of(:exited(1), true, "$5") is :failed(_)
-expect outcome_of(:canceled, true, "$5") is :replaced

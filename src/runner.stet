@@ -2,12 +2,13 @@
 import sockets { SignalQueue }
 import tasks
 import ./approval
-import ./attempt { Outcome, Slot }
+import ./attempt { Slot }
 import ./beats { Beats, Elapsed, has_closed }
 import ./board { Counts }
 import ./history { History }
 import ./lease
 import ./log
+import ./outcome { Finished, Outcome }
 import ./publisher { Display }
 import ./report
 import ./schedule { Schedule }
@@ -41,10 +42,13 @@ pub fn Runner.run(edit self, signals: SignalQueue) {
   }
 
   claim before Runner.finish(_, outcome) {
-    last Slot.outcome returned some(found) and found == outcome
+    last Slot.tend returned some(finished)
+      and last Finished.outcome(judged) returned found
+      and judged == finished
+      and found == outcome
   }
 
-  claim after Slot.outcome returned some(_) { Runner.finish called }
+  claim after Slot.tend returned some(_) { Runner.finish called }
 
   // A signal that's waiting is answered first, or it could approve an amount that nobody has seen.
   claim before Runner.finish(_, _) {
@@ -90,9 +94,9 @@ pub fn Runner.run(edit self, signals: SignalQueue) {
     // This counts from `now`, or a beat that has opened since then would be slept through.
     wake_at = now + min(@schedule.beats.time_to_change(now), longest_sleep)
     @slot.wait(wake_at - @watch.elapsed())
-    if @slot.outcome() is some(outcome) {
+    if @slot.tend() is some(finished) {
       _ = approval.answer(signals, 0s)
-      @finish(outcome)
+      @finish(finished.outcome())
     }
   }
 
