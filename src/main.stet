@@ -16,6 +16,7 @@ import ./caption { Saved, Snapshot }
 import ./hold { Policy, RunCount }
 import ./lease { FolderLock, Lease }
 import ./log { Backlog, Outbox }
+import ./orphans { Lookout }
 import ./publisher { Display, LiveBoard }
 import ./runner { Runner }
 import ./schedule { Rules, Schedule }
@@ -93,7 +94,9 @@ claim before caption.sign_off(_) { has_caption() }
 // There's only one way to start an attempt, and only one to replace it.
 claim never uses exec.start except [Slot.start]
 claim never uses Slot.start except [Runner.keep_beat]
-claim never uses Slot.stop except [Runner.keep_beat, Slot.find_exit]
+claim never uses Slot.stop except [Runner.keep_beat]
+claim never uses attempt.Attempt.stop except [Slot.stop, attempt.Attempt.find_exit]
+claim never uses Lookout.orphans except [attempt.Attempt.stop_orphans]
 
 // Only the function that has seen what the board made of a total can renew the replacements.
 claim never uses Schedule.finish except [Runner.finish]

@@ -10,48 +10,48 @@ const time_to_die = 1s
 
 pub type Status = gone | stopping | unstoppable
 
-type Stage = tracked | warned | killed(at: MonotonicTime)
-
-pub type Orphans {
+// What it takes to tell an attempt's orphans from other processes, in case it ever has any.
+pub type Lookout {
   // tote's other children, such as the `tee` that a shell leaves it for `2> >(tee log)`.
   bystanders: List<Int>,
   // The command's process id, once it has started.
   pub command: Int? = none,
-  stage: Stage = :tracked,
 }
 
+pub type Orphans { bystanders: List<Int>, kill_at: MonotonicTime, stage: Stage = :found }
+
+type Stage = found | warned | killed(at: MonotonicTime)
+
 // Call this just before an attempt starts.
-pub fn Orphans.new() -> Orphans {
+pub fn Lookout.new() -> Lookout {
   // Where this fails, so does the helper, and no attempt starts.
   _ = Exec.adopt_orphans()
   _ = reap()
-  Orphans { bystanders: adopted() }
+  Lookout { bystanders: adopted() }
 }
 
 // Whether the helper ended before its job was done. It reaps the command last of all, so only then
 // does that pass to tote.
-pub fn Orphans.were_left(self) -> Bool {
-  if @are_being_stopped() { return true }
-
+pub fn Lookout.sees_orphans(self) -> Bool {
   // If the helper was killed before it could report the start, the command may still have run.
-  command = @command else return not @running().is_empty()
+  command = @command else return not adopted_except(@bystanders).is_empty()
   adopted().has(command) or (Exec.unreaped() is :ok(exited) and exited.has(command))
 }
 
-fn Orphans.running(self) -> List<Int> { adopted().filter(pid => not @bystanders.has(pid)) }
-
-pub fn Orphans.are_being_stopped(self) -> Bool { @stage is not :tracked }
+pub fn Lookout.orphans(self, kill_at: MonotonicTime) -> Orphans {
+  Orphans { bystanders: @bystanders, kill_at }
+}
 
 // Sends them SIGTERM the first time, and SIGKILL from `kill_at` on. Call it until they're gone.
-pub fn Orphans.stop(edit self, kill_at: MonotonicTime) -> Status {
-  running = @running()
+pub fn Orphans.stop(edit self) -> Status {
+  running = adopted_except(@bystanders)
   now = Clock.monotonic()
-  if @stage is :tracked {
+  if @stage is :found {
     send(running, [:term, :cont])
     @stage = :warned
   }
 
-  if now >= kill_at {
+  if now >= @kill_at {
     send(running, [:kill])
     if @stage is :warned { @stage = :killed(now) }
   }
@@ -89,6 +89,10 @@ fn descendants_of(pid: Int) -> List<Int> {
 // If they can't be listed for now, the attempt's lifeline still shows that they're there.
 fn adopted() -> List<Int> {
   if Exec.adopted() is :ok(pids) { pids } else { [] }
+}
+
+fn adopted_except(bystanders: [Int]) -> List<Int> {
+  adopted().filter(pid => not bystanders.has(pid))
 }
 
 // Returns whether any adopted process had exited.

@@ -20,10 +20,10 @@ const longest_sleep = 500ms
 
 pub type Runner { watch: Stopwatch, schedule: Schedule, slot: Slot }
   // The schedule never takes an attempt for gone while its processes may be running.
-  claim if @slot.is_busy { @schedule.attempt is not :absent }
+  claim if @slot.is_busy() { @schedule.attempt is not :absent }
 
 pub fn Runner.new(watch: Stopwatch, take schedule: Schedule, take slot: Slot) -> Runner {
-  proved require not slot.is_busy
+  proved require not slot.is_busy()
 
   Runner { watch, schedule, slot }
 }
@@ -173,7 +173,7 @@ spec fn has_done_its_job() -> Bool {
 }
 
 fn Runner.finish(edit self, outcome: Outcome) {
-  proved require not @slot.is_busy
+  proved require not @slot.is_busy()
 
   // Every total is offered to the board, and nothing else is. It's dated from its own launch.
   claim Display.offer.calls.size == if outcome is :total(_) { 1 } else { 0 }
