@@ -5,16 +5,16 @@ import cli
 import exec
 import io
 import sockets { SignalQueue }
-import tasks
 import unix { FileControl }
 import ./amount { Amount }
 import ./approval
 import ./attempt { Recipe, Slot }
 import ./beats { Period }
-import ./board { Board, Lifetime }
+import ./board { Board, Lifetime, Page }
 import ./caption { Saved, Snapshot }
 import ./hold { Policy, RunCount }
 import ./lease { FolderLock, Lease }
+import ./lifecycle { Outlet }
 import ./log { Backlog, Outbox }
 import ./orphans { Lookout }
 import ./publisher { Display, LiveBoard }
@@ -138,65 +138,60 @@ claim before Slot.new(recipe) {
   }
 }
 
-fn serve(folder: Path, options: Options, recipe: Recipe, signals: SignalQueue) -> u8 {
-  recipe.check() catch e {
+fn Options.lifetime(self) -> Lifetime { @stale_after else @period * 3 }
+
+fn Options.policy(self) -> Policy? {
+  if @amount {
+    Policy { max_rise: @max_rise?.cents, confirm: @confirm else 3 }
+  } else {
+    none
+  }
+}
+
+fn Options.rules(self) -> Rules {
+  Rules { lifetime: @lifetime(), max_replacements: @max_replacements, timeout: @timeout }
+}
+
+fn Options.recipe(self) -> Recipe {
+  Recipe {
+    program: @command.setting(),
+    arguments: @arguments.texts(),
+    // By default, even an attempt that ignores SIGTERM is gone before its beat closes.
+    grace: @grace else min(@period / 4, 1s),
+    max_output_bytes: @max_output,
+  }
+}
+
+// Returns the exit code. A command that can't be run is refused before the folder is touched.
+fn start(options: Options, approvals: SignalQueue) -> u8 {
+  options.recipe().check() catch e {
     return io.report(1, "tote: can't run {options.command.text()}: {e}")
   }
 
+  folder = options.out.path()
   lock = FolderLock.acquire(folder) catch io.Error { reason: :busy, .. } {
     return io.report(1, "tote: another tote, or its attempt, is using {folder.display()}")
   }
 
-  grace = recipe.grace
-  slot = Slot.new(recipe)
-  file: Path = "{folder}/board.json"
-  earlier = publisher.load(file)
-  watch = Stopwatch.start()
-  lifetime = options.stale_after else options.period * 3
-  policy = Policy { max_rise: options.max_rise?.cents, confirm: options.confirm else 3 }
-  var board = Board.new(lifetime, if options.amount { policy } else { none })
-  if earlier is some(page) { board.inherit(page, watch.now()) }
-
-  rules = Rules { lifetime, max_replacements: options.max_replacements, timeout: options.timeout }
-  var runner = Runner.new(watch, Schedule.new(options.period, rules), slot)
-  with Display = LiveBoard.new(board),
-      Saved = Snapshot.new(),
-      Outbox = Backlog.new(),
-      Lease = lock {
-    until_stopped(grace, () => log.while_writing(() => {
-      _ = tasks.race(
-        () => {
-          runner.run(signals)
-
-          // A save that's under way is dropped. The attempt and the disk don't wait for each other.
-          tasks.cancel_siblings()
-          _ = tasks.all(() => runner.shut_down(), () => publisher.sign_off(file, watch))
-        },
-        () => publisher.keep_current(file, watch, options.caption),
-        () => approval.keep_answering(signals),
-        () => if options.caption {
-          tasks.cancel_when(
-            () => caption.keep_current(folder, watch),
-            () => caption.keep_synced(folder),
-          )
-          caption.sign_off(folder)  // This is inside the race, so it doesn't wait for a slow sync.
-        } else {
-          _ = tasks.sleep(forever)
-        },
-      )
-    }))
-
+  earlier = publisher.load(folder)
+  with Outbox = Backlog.new(), Lease = lock {
+    serve(folder, options, earlier, approvals)
     if Lease.is_lost() { 1 } else { 0 }
   }
 }
 
-// Runs `work`, and cancels it on a signal, by which tote then ends. Before this, a signal ends tote
-// at once, since there's nothing to clean up and a new folder's sync can't be canceled.
-fn until_stopped(grace: Duration, work: fn()) {
-  // This is only a backstop. It's longer than the attempt, the disk and the log may take.
-  time_to_stop = grace + publisher.sign_off_time + 10s
-  (_, received) = sockets.until_signal([:int, :term, :hup], time_to_stop, work)
-  if received is some(signal) { Signals.exit_with_signal(signal) }
+// Starts the clock, and keeps the board from then on. `earlier` is the page that was in the folder.
+fn serve(folder: Path, options: Options, earlier: Page?, approvals: SignalQueue) {
+  slot = Slot.new(options.recipe())
+  watch = Stopwatch.start()
+  var board = Board.new(options.lifetime(), options.policy())
+  if earlier is some(page) { board.inherit(page, watch.now()) }
+
+  var runner = Runner.new(watch, Schedule.new(options.period, options.rules()), slot)
+  outlet = Outlet { folder, has_caption: options.caption, watch }
+  with Display = LiveBoard.new(board), Saved = Snapshot.new() {
+    lifecycle.run(edit runner, outlet, options.recipe().grace, approvals)
+  }
 }
 
 fn main() -> u8 {
@@ -207,16 +202,8 @@ fn main() -> u8 {
     return cli.report(cli.invalid("tote", "--max-rise and --confirm need --amount"))
   }
 
-  recipe = Recipe {
-    program: options.command.setting(),
-    arguments: options.arguments.texts(),
-    // By default, even an attempt that ignores SIGTERM is gone before its beat closes.
-    grace: options.grace else min(options.period / 4, 1s),
-    max_output_bytes: options.max_output,
-  }
-
   // SIGUSR1 is caught for the whole run, or it would kill a tote that's starting or stopping.
-  sockets.receive_signals([:usr1], signals => {
-    serve(options.out.path(), options, recipe, signals) catch e { io.report(1, "tote: {e}") }
+  sockets.receive_signals([:usr1], approvals => {
+    start(options, approvals) catch e { io.report(1, "tote: {e}") }
   })
 }

@@ -8,7 +8,7 @@ import tasks
 import ./beats { Elapsed }
 import ./board { Approval, Board, Counts, Page, Ruling }
 import ./caption { Saved }
-import ./lease { Lease }
+import ./lease
 import ./log
 import ./outage { Outage }
 import ./report
@@ -77,8 +77,11 @@ fn LiveBoard.collect(edit self) -> Board {
 
 fn LiveBoard.has_changed(self) -> Bool { not @is_collected }
 
+fn board_path(folder: Path) -> Path { "{folder}/board.json" }
+
 // Returns the page that an earlier run left, if any. Any other file fails, so it isn't overwritten.
-pub fn load(file: Path) -> Page? {
+pub fn load(folder: Path) -> Page? {
+  file = board_path(folder)
   saved = io.read(file) catch io.Error { reason: :missing, .. } { return none }
   if saved.is_empty() { return none }
   json.decode<Page>(saved) catch e { fail error.other("{file.display()} isn't a tote board: {e}") }
@@ -86,7 +89,7 @@ pub fn load(file: Path) -> Page? {
 
 // Saves the Display whenever it changes or goes stale, until the task is canceled or another tote
 // has the folder.
-pub fn keep_current(file: Path, watch: Stopwatch, has_caption: Bool) {
+pub fn keep_current(folder: Path, watch: Stopwatch, has_caption: Bool) {
   // Each save is of the latest board, as of a new reading of the clock.
   claim before save(_, page) { last Board.page returned made and made == page }
   claim before Board.page(board, now) {
@@ -153,9 +156,9 @@ pub fn keep_current(file: Path, watch: Stopwatch, has_caption: Bool) {
     page = board.page(now)
     {
       if not standing.allows_writing() { return }
-      save(file, page)
+      save(folder, page)
       if has_caption { Saved.record(board) }
-      sync_folder(file)
+      sync_folder(folder)
       outage.note_success()
     } catch e {
       if tasks.is_canceled() { return }
@@ -175,7 +178,7 @@ fn wait_for_change(time: Duration) { _ = changed.wait_until(time, () => Display.
 
 // Saves the Display with its total marked as stale, since nobody will be there to mark it later.
 // Any hold is dropped.
-pub fn sign_off(file: Path, watch: Stopwatch) {
+pub fn sign_off(folder: Path, watch: Stopwatch) {
   claim (save called) == (lease.renew returned :held)
   claim lease.renew called
   claim after save returned _ { sync_folder called }
@@ -201,12 +204,12 @@ pub fn sign_off(file: Path, watch: Stopwatch) {
     board.retire(now.elapsed)
     {
       if not standing.allows_writing() { return }
-      save(file, board.page(now))
+      save(folder, board.page(now))
     } catch e {
       return log.line("can't mark the total as stale: {explain(e)}")
     }
 
-    sync_folder(file) catch e {
+    sync_folder(folder) catch e {
       log.line("marked the total as stale, but can't sync it: {explain(e)}")
     }
   })
@@ -218,13 +221,13 @@ fn explain(cause: io.Error) -> LogLine {
 
 // Returns as soon as a reader can see the page. Until `sync_folder`, a power cut may bring back the
 // page before.
-fn save(file: Path, page: Page) {
+fn save(folder: Path, page: Page) {
   claim before write_draft(_, written) { written == page }
   claim never uses files except [save_by_writer, write_draft]
   claim succeeds == (save_by_writer returned _)
   claim if succeeds { write_draft returned _ }
 
-  save_by_writer(file, durable: false, draft => write_draft(edit draft, page))
+  save_by_writer(board_path(folder), durable: false, draft => write_draft(edit draft, page))
 }
 
 fn write_draft(edit draft: Writer, page: Page) {
@@ -242,19 +245,22 @@ fn write_draft(edit draft: Writer, page: Page) {
 }
 
 // Syncs the folder in which `save` replaced a file.
-fn sync_folder(file: Path) {
+fn sync_folder(folder: Path) {
   claim if succeeds { io.sync called or io.sync_parent returned _ }
 
   // If board.json is a link, that's the folder that it leads into.
-  claim before io.sync(_) { is_link returned false }
-  claim before io.sync_parent(synced) { file_details.resolve_link(file) returned synced }
+  claim before io.sync(synced) { is_link returned false and identical(synced, folder) }
+  claim before io.sync_parent(synced) {
+    last board_path returned link and file_details.resolve_link(link) returned synced
+  }
 
+  file = board_path(folder)
   if is_link(file) {
     // The save has just followed this link, and the limits keep both inside --out.
     io.sync_parent(file_details.resolve_link(file))
   } else {
     // A folder that tote may write but not read can't be synced.
-    io.sync(Lease.path()) catch io.Error { reason: :denied, .. } {}
+    io.sync(folder) catch io.Error { reason: :denied, .. } {}
   }
 }
 
