@@ -1,8 +1,11 @@
 #!/usr/bin/env python3
-# Runs README.md's display recipe, as it's written there, at chosen times and in chosen time zones.
+# Runs README.md's example and its display recipe, as they're written there.
 import json
 import os
+import re
+import shlex
 import shutil
+import signal
 import subprocess
 import sys
 import time
@@ -10,15 +13,36 @@ from datetime import datetime, timedelta, timezone
 from pathlib import Path
 
 sys.dont_write_bytecode = True
-from harness import began_at, board, case, tote, wait_for
-
-if not shutil.which("jq"):
-    Path(os.environ["SKIP_FILE"]).write_text("jq isn't installed")
-    sys.exit()
+from harness import began_at, board, caption, case, read, running, tote, wait_for
 
 readme = (Path(__file__).parent.parent / "README.md").read_text()
 [recipe] = [line for line in readme.splitlines() if "jq " in line and ".stale_at" in line]
 zones = ["UTC", "Australia/Sydney", "Europe/Dublin", "America/New_York"]
+
+
+@case
+def the_example_runs_as_shown():
+    section = readme.split("## Running a show")[1].split("\n## ")[0]
+    commands = re.findall(r"^    (.*)", section.replace("\\\n", "").replace("/tmp/", ""), re.M)
+    prepare, start, add_pledge, add_mistake, approve = commands
+    program, *arguments = shlex.split(start.replace("telethon", "out"))
+    assert program == "out/tote" and approve == "pkill -USR1 -x tote"
+
+    subprocess.check_call(prepare, shell=True)
+    with running(arguments) as process:
+        assert wait_for(caption) == "$1200"
+        subprocess.check_call(add_pledge, shell=True)
+        wait_for(lambda: caption() == "$1250")
+        subprocess.check_call(add_mistake, shell=True)
+        held = wait_for(lambda: re.search(r"tote: (held .*)\n", read("log")))[1]
+        assert f"`{held}`" in section and caption() == "$1250"
+        process.send_signal(signal.SIGUSR1)  # pkill would reach other totes too.
+        wait_for(lambda: caption() == "$501250")
+
+
+if not shutil.which("jq"):
+    Path(os.environ["SKIP_FILE"]).write_text("jq isn't installed")
+    sys.exit()
 
 
 def write_board(page):
