@@ -27,7 +27,7 @@ The caption stays as it was, and tote logs `held $501250, which jumped from $125
 
 Press Ctrl-C to end the show. The caption goes blank, and board.json keeps the last total, marked as stale.
 
-For a real show, put your own command in place of `awk`. It has to print the total and exit with 0. Everything that follows its name is passed to it.
+For a real show, put your own command in place of `awk`. It has to print the total on standard output and exit with 0. Otherwise the attempt fails, and the last total stays up. Everything that follows the command's name is passed to it.
 
 **The command mustn't leave a process behind.** One that's still there after `--grace` is killed, and its attempt fails. The `sleep` of a shell watchdog is a common cause, so use `--timeout` instead.
 
@@ -111,7 +111,7 @@ Beat n is due n periods after the start. It can be launched until halfway to the
 
 - **Replace,** if starting over should be quicker, or if only that should give a total that isn't stale already. The attempt and all that it started are stopped before the next one begins.
 - Otherwise **wait,** if the attempt should end, or will time out, in time to launch this beat late.
-- Otherwise **skip** the beat.
+- Otherwise **skip** the beat, which gives it up.
 
 An attempt that's already being stopped needs no decision, and the beat is held for it.
 
