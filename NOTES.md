@@ -27,7 +27,7 @@
 - With no success among the last 20 attempts, an attempt is replaced on the first beat when it's as old as `--stale-after`. For this alone, a launch counts from its beat if it came within both a tenth of a beat and 100 ms of it.
 
 ### Attempts
-- The command has no input, and shares tote's standard error. The whitespace around its total counts toward `--max-output`.
+- The command has no input, and shares tote's standard error. The whitespace around its output isn't part of the total, but counts toward `--max-output`.
 - An attempt that asks for the terminal fails. No failure is retried before the next beat.
 - An attempt counts as running while a leftover process has its `--grace`, so a beat may replace it, and its total is then dropped.
 - An attempt that reaches its time limit has timed out, even if it prints too much as it stops. If that was the limit at the cap, the log gives it.

@@ -25,7 +25,7 @@ The caption stays as it was, and tote logs `held $501250, which jumped from $125
 
     pkill -USR1 -x tote
 
-Press Ctrl-C to end the show. The caption goes blank, and board.json keeps the last total, marked as stale.
+Press Ctrl-C in the first terminal to end the show. The caption goes blank, and board.json keeps the last total, marked as stale.
 
 For a real show, put your own command in place of `awk`. It has to print the total on standard output and exit with 0. Otherwise the attempt fails, and the last total stays up. Everything that follows the command's name is passed to it.
 
